@@ -1,0 +1,139 @@
+// One drive's record: the files that it's believed to hold, and the surveys that led there.
+import ./scan { Digest, File, Scan }
+
+pub type DriveNumber = Int where it >= 1
+
+pub data Sighting {
+  file: File,
+  time: Moment,        // when the file was last read
+  is_confirmed: Bool,  // false if the latest survey couldn't look where it is
+}
+
+// A file that a survey found added (`was` is none), removed (`now` is none) or edited.
+pub data Change { path: Text, was: Sighting?, now: Digest? }
+
+pub data Survey {
+  time: Moment,
+  files_read: Size,
+  unreadable: Map<Text, Text>,
+  changes: List<Change>,  // since the survey before, so the first has none
+}
+
+// The survey of another drive that a clone was found to descend from, as an index in its history.
+pub data Origin { drive: DriveNumber, survey: Size }
+
+pub type Drive {
+  pub readonly number: DriveNumber,
+  pub readonly origin: Origin?,
+  pub readonly files: Map<Text, Sighting>,
+  pub readonly history: List<Survey>,  // oldest first
+}
+  claim @history.size > 0
+
+pub fn Drive.new(number: DriveNumber, origin: Origin?, scan: Scan) -> Drive {
+  claim result.number == number and result.history.size == 1
+  claim every path: Text { result.files.has(path) == scan.files.has(path) }
+  claim every path, file in scan.files { result.files.get(path) == sighted(file, scan) }
+
+  Drive { number, origin, files: sightings_of(scan), history: [survey_of(scan, [])] }
+}
+
+pub fn Drive.latest(self) -> read Survey { @history[@history.size - 1] }
+
+// Brings the record up to date with a scan of this drive.
+pub fn Drive.record(edit self, scan: Scan) {
+  claim @number == old @number
+
+  // What was read is confirmed, and nothing else is.
+  claim every path, file in scan.files { @files.get(path) == sighted(file, scan) }
+  claim every path, sighting in @files { sighting.is_confirmed == scan.files.has(path) }
+
+  // What couldn't be looked for keeps its last sighting, and the rest is gone.
+  claim every path: Text {
+    if not scan.files.has(path) {
+      @files.get(path)
+        == if scan.hides(path) { (old @files).get(path).map(unconfirmed) } else { none }
+    }
+  }
+
+  // The history only grows, and it keeps each file that the record has lost.
+  claim @history.size == (old @history).size + 1
+  claim identical(@history[..@history.size - 1], (old @history)[..])
+  claim every path, was in old @files {
+    @files.get(path)?.file.digest == was.file.digest
+      or any change in @latest().changes { change.path == path and change.was == was }
+  }
+
+  var files = sightings_of(scan)
+  for path, was in @files {
+    if not scan.files.has(path) and scan.hides(path) { files[path] = unconfirmed(was) }
+  }
+
+  @history.push(survey_of(scan, changes_between(@files, files)))
+  @files = files
+}
+
+fn sighted(file: File, scan: Scan) -> Sighting {
+  claim result.file == file and result.time == scan.time and result.is_confirmed
+
+  Sighting { file, time: scan.time, is_confirmed: true }
+}
+
+fn unconfirmed(last: Sighting) -> Sighting {
+  claim result.file == last.file and result.time == last.time and not result.is_confirmed
+
+  Sighting { ..last, is_confirmed: false }
+}
+
+fn sightings_of(scan: Scan) -> Map<Text, Sighting> {
+  claim every path: Text {
+    result.get(path) == scan.files.get(path).map(file => sighted(file, scan))
+  }
+
+  var files = Map<Text, Sighting>()
+  for path, file in scan.files { files[path] = sighted(file, scan) }
+  files
+}
+
+fn survey_of(scan: Scan, take changes: List<Change>) -> Survey {
+  Survey { time: scan.time, files_read: scan.files.size, unreadable: scan.unreadable, changes }
+}
+
+fn changes_between(before: Map<Text, Sighting>, after: Map<Text, Sighting>) -> List<Change> {
+  claim every path, was in before {
+    after.get(path)?.file.digest == was.file.digest
+      or any change in result { change.path == path and change.was == was }
+  }
+
+  var changes = List<Change>()
+  for path, was in before {
+    now = after.get(path)?.file.digest
+    if now != was.file.digest { changes.push(Change { path, was, now }) }
+  }
+
+  for path, now in after {
+    if not before.has(path) {
+      changes.push(Change { path, was: none, now: now.file.digest })
+    }
+  }
+
+  changes
+}
+
+// Returns the files that the record had after an earlier survey, by undoing the later ones.
+pub fn Drive.files_at(self, survey: Size) -> Map<Text, Sighting> {
+  require survey < @history.size
+
+  var files = copy @files
+  for later in reverse @history[survey + 1..] {
+    for change in later.changes {
+      if change.was is some(was) {
+        files[change.path] = was
+      } else {
+        _ = files.swap_remove(change.path)
+      }
+    }
+  }
+
+  files
+}

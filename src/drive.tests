@@ -1,0 +1,40 @@
+import ./samples { Word, day, drive_of, file_of, scan_from }
+
+test "a survey lists what was removed, edited and added" {
+  drive = drive_of(1, ["a b c", "b=2 c d"])
+  expect drive.files.keys() == ["b", "c", "d"]
+  expect drive.latest().changes.map(change => (change.path, change.was?.file.digest, change.now))
+    == [
+      ("a", file_of("a").digest, none),
+      ("b", file_of("b").digest, file_of("2").digest),
+      ("d", none, file_of("d").digest),
+    ]
+}
+
+test "files beneath an unreadable folder keep their last sighting, however long it lasts" {
+  drive = drive_of(1, ["a d/x dd", "a d/x dd", "a !d", "a !d"])
+  expect drive.files["d/x"] == Sighting { file: file_of("d/x"), time: day(1), is_confirmed: false }
+  expect drive.files["a"] == Sighting { file: file_of("a"), time: day(3), is_confirmed: true }
+  expect not drive.files.has("dd")
+}
+
+test "once the folder can be read again, its files are confirmed or removed" {
+  drive = drive_of(1, ["a d/x d/y", "a !d", "a d/x"])
+  expect drive.files["d/x"].is_confirmed and drive.files["d/x"].time == day(2)
+  expect drive.latest().changes.map(change => (change.path, change.was?.time)) == [("d/y", day(0))]
+}
+
+fn digests(files: Map<Text, Sighting>) -> Map<Text, Digest> {
+  Map.of_pairs(files.map((path, sighting) => (copy path, sighting.file.digest)))
+}
+
+test "every earlier state can be had back" (first: List<Word>, later: List<List<Word>>) {
+  var drive = Drive.new(1, none, scan_from(first))
+  var states = [digests(drive.files)].map(state => copy state)
+  for words in later {
+    drive.record(scan_from(words))
+    states.push(digests(drive.files))
+  }
+
+  for survey, state in states { expect digests(drive.files_at(survey)) == state }
+}
