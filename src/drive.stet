@@ -1,4 +1,5 @@
 // One drive's record: the files that it's believed to hold, and the surveys that led there.
+import bytes { Bytes }
 import ./scan { Digest, File, Scan }
 
 pub type DriveNumber = Int where it >= 1
@@ -29,6 +30,8 @@ pub type Drive {
   pub readonly history: List<Survey>,  // oldest first
 }
   claim @history.size > 0
+
+pub Drive is Bytes { is_saved = true }
 
 pub fn Drive.new(number: DriveNumber, origin: Origin?, scan: Scan) -> Drive {
   claim result.number == number and result.history.size == 1

@@ -1,0 +1,84 @@
+// The catalog is a folder with one file for each drive, such as 3.drive. Every change replaces one
+// whole file, so readers need no lock, and a change to one drive can't touch another's record.
+import bytes
+import crc
+import io
+import ./drive { Drive, DriveNumber }
+
+pub data Catalog { folder: Path }
+
+pub type Problem = no_drives | no_such_drive(Int) | damaged(Text)
+
+Problem is Shown {
+  fn text(self) -> LogLine {
+    match self {
+      :no_drives => "the catalog has no drives yet: survey one, or check --catalog"
+      :no_such_drive(number) => "the catalog has no drive {number}"
+      :damaged(path) => "{path} is damaged, or was written by a newer version"
+    }
+  }
+}
+
+// Makes the folder if it's missing, and keeps other writers out until the result is dropped.
+pub fn Catalog.lock(self) -> io.Lock {
+  io.make_folders(@folder)
+  io.lock("{@folder}/")
+}
+
+// In rising order.
+pub fn Catalog.numbers(self) -> List<DriveNumber> {
+  names = io.list_names(@folder) catch io.Error { reason: :missing, .. } { return [] }
+  names.filter_map(name => number_in(name)).sorted()
+}
+
+pub fn Catalog.next_number(self) -> DriveNumber { Int(@numbers().last() else return 1) + 1 }
+
+// Only one drive is in memory at a time. Fails if there are none, since an answer from an empty
+// catalog would pass off a mistyped folder as a cupboard that doesn't have the files.
+pub fn Catalog.each_drive(self, visit: fn(Drive)) {
+  numbers = @numbers()
+  if numbers.is_empty() { fail Problem.no_drives }
+  for number in numbers { visit(@load(number)) }
+}
+
+pub fn Catalog.load(self, number: DriveNumber) -> Drive {
+  claim if succeeds { result.number == number }
+
+  path = @path_of(number)
+  saved = io.read(path) catch io.Error { reason: :missing, .. } {
+    fail Problem.no_such_drive(number)
+  }
+
+  drive = decode(saved) else fail Problem.damaged("{path}")
+  if drive.number != number { fail Problem.damaged("{path}") }
+  drive
+}
+
+// Fails if that number already has a record.
+pub fn Catalog.add(self, drive: Drive) {
+  claim never uses files except [io.save_new]
+
+  io.save_new(@path_of(drive.number), encode(drive))
+}
+
+pub fn Catalog.replace(self, drive: Drive) { io.save(@path_of(drive.number), encode(drive)) }
+
+fn Catalog.path_of(self, number: DriveNumber) -> Path { "{@folder}/{number}.drive" }
+
+fn number_in(name: Str) -> DriveNumber? {
+  number = try (try name.strip_suffix(".drive")).to_int()
+  if name == "{number}.drive" { DriveNumber.of(number) } else { none }
+}
+
+// A record ends with a checksum, so that damage isn't read as a different list of files.
+fn encode(drive: Drive) -> List<u8> {
+  var saved = bytes.encode(drive)
+  saved.put_be32(crc.crc32c(0, saved))
+  saved
+}
+
+fn decode(saved: [u8]) -> Drive? {
+  checksum = try saved.be32(saved.size - 4)
+  body = saved[..saved.size - 4]
+  if crc.crc32c(0, body) == checksum { bytes.try_decode<Drive>(body) } else { none }
+}
