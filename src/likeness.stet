@@ -9,17 +9,22 @@ import ./scan { Digest, Scan }
 
 const empty_digest: Digest = sha256.sha256("")
 
-// A scan, with a number for each of its distinct contents.
-pub type Specimen { scan: read Scan, contents: Map<Digest, Size> }
+// A scan, with a number for each of its paths and each of its distinct contents.
+pub type Specimen {
+  pub readonly scan: read Scan,
+  paths: Map<Text, Size>,
+  pub readonly contents: Map<Digest, Size>,
+}
 
 pub fn Specimen.new(scan: Scan) -> Specimen {
-  var contents = Map<Digest, Size>()
-  for _, file in scan.files {
-    next = contents.size
-    if file.digest != empty_digest { _ = contents.get_or_insert(file.digest, next) }
+  var paths = Map<Text, Size>(), contents = Map<Digest, Size>()
+  for path, file in scan.files {
+    (next_path, next_contents) = (paths.size, contents.size)
+    paths[path] = next_path
+    if file.digest != empty_digest { _ = contents.get_or_insert(file.digest, next_contents) }
   }
 
-  Specimen { scan, contents }
+  Specimen { scan, paths, contents }
 }
 
 // A scan compared with a drive as it was after one survey.
@@ -28,6 +33,7 @@ pub data Likeness {
   survey: Size,  // an index in the drive's history
   is_latest: Bool,
   distance: Size,  // the paths, plus the contents, that only one side has. Hidden files don't count
+  paths: BitSet,   // the specimen's numbers for the paths that both have
   shared: BitSet,  // the specimen's numbers for the contents that both have
   gained: Size,    // contents that only the scan has
   edited: Size,    // contents that only the record has, where the scan has a file at the same path
@@ -50,7 +56,7 @@ pub fn Specimen.likenesses(self, drive: Drive) -> List<Likeness> {
 
 fn Specimen.compare(self, drive: Drive, survey: Size, files: Map<Text, Sighting>) -> Likeness {
   var shared = BitSet.new(), edited = Set<Digest>(), lost = Set<Digest>(), hidden = Set<Digest>()
-  var visible_paths = 0, shared_paths = 0, older = 0
+  var paths = BitSet.new(), visible_paths = 0, older = 0
   for path, sighting in files {
     digest = sighting.file.digest
     if @scan.hides(path) {
@@ -61,7 +67,7 @@ fn Specimen.compare(self, drive: Drive, survey: Size, files: Map<Text, Sighting>
     visible_paths += 1
     now = @scan.files.get(path)
     if now is some(file) {
-      shared_paths += 1
+      paths.add(@paths[path])
       if file.digest != digest and file.modified < sighting.file.modified { older += 1 }
     }
 
@@ -78,11 +84,12 @@ fn Specimen.compare(self, drive: Drive, survey: Size, files: Map<Text, Sighting>
     drive: drive.number,
     survey,
     is_latest: survey == drive.history.size - 1,
-    distance: visible_paths + @scan.files.size - 2 * shared_paths + gained + lost.size,
+    distance: visible_paths + @scan.files.size - 2 * paths.count() + gained + lost.size,
     gained,
     edited: edited.size,
     vanished: lost.size - edited.size,
     hidden: hidden.count(digest => not lost.has(digest) and not @is_among(shared, digest)),
+    paths,
     shared,
     older,
   }
