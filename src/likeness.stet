@@ -101,7 +101,7 @@ fn Specimen.is_among(self, numbers: BitSet, digest: Digest) -> Bool {
 
 // Returns the survey with the least distance, and the later one in a tie. It undoes one change at a
 // time, so a long history costs no more than its changes.
-fn Specimen.nearest_survey(self, drive: Drive) -> Size {
+pub fn Specimen.nearest_survey(self, drive: Drive) -> Size {
   var nearest = drive.history.size - 1
   if nearest == 0 { return 0 }
 

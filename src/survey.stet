@@ -1,0 +1,109 @@
+// Surveys the drive that's plugged in: scans it, decides which drive it is, and saves the result.
+import io
+import ./catalog { Catalog }
+import ./drive { Drive, DriveNumber, Origin }
+import ./likeness { Likeness, Specimen }
+import ./recognition { Verdict, is_related, recognize }
+import ./scan { Scan }
+import ./scanner { scan_drive }
+
+// Which drive the operator says this is.
+pub type Choice = automatic | new | known(DriveNumber) | clone_of(DriveNumber)
+
+pub data Outcome {
+  scan: Scan,
+  verdict: Verdict,
+  related: List<Likeness>,  // the evidence for an automatic verdict
+  record: Drive?,           // the drive's new record, unless the verdict is empty or uncertain
+}
+
+pub data CatalogOnDrive {}
+
+CatalogOnDrive is Shown {
+  fn text(self) -> LogLine { "the catalog can't be inside the folder that's surveyed" }
+}
+
+pub fn survey(catalog: Catalog, mount: Path, choice: Choice, is_dry_run: Bool) -> Outcome {
+  // An empty folder never replaces a record, whatever the operator says.
+  claim before Catalog.replace(_, _) {
+    last scan_drive returned scan and (scan.files.size > 0 or scan.unreadable.size > 0)
+  }
+
+  // Only the record that was recognized, or that the operator named, is ever replaced.
+  claim before Catalog.replace(_, saved) {
+    choice == :known(saved.number)
+      or last recognize returned :known(number) and number == saved.number
+  }
+
+  claim Catalog.replace.calls.size + Catalog.add.calls.size <= if is_dry_run { 0 } else { 1 }
+  claim never uses files except [files.read, Catalog.lock, Catalog.add, Catalog.replace]
+
+  if io.is_within(catalog.folder, mount) { fail CatalogOnDrive {} }
+
+  // The lock covers the scan too. Otherwise a slow scan could be saved after a later one of the
+  // same drive, and would look like a clone.
+  _lock = if is_dry_run { none } else { some(catalog.lock()) }
+
+  // A scan can take hours, so a mistyped number is reported first.
+  if choice is :known(number) | :clone_of(number) { _ = catalog.load(number) }
+
+  scan = scan_drive(mount)
+  (verdict, related) = decide(catalog, scan, choice)
+  record = record_for(catalog, scan, verdict)
+  if not is_dry_run and record is some(drive) {
+    if verdict is :known(_) { catalog.replace(drive) } else { catalog.add(drive) }
+  }
+
+  Outcome { scan, verdict, related, record }
+}
+
+fn decide(catalog: Catalog, scan: Scan, choice: Choice) -> (Verdict, List<Likeness>) {
+  if scan.files.is_empty() {
+    // With nothing to read, the most that a survey may do is to mark a drive's files unconfirmed.
+    if choice is :known(number) and hides_all_of(scan, catalog.load(number)) {
+      return (:known(number), [])
+    }
+
+    return (:empty, [])
+  }
+
+  match choice {
+    :new => (:new, [])
+    :known(number) => (:known(number), [])
+    :clone_of(number) => {
+      survey = Specimen(scan).nearest_survey(catalog.load(number))
+      (:clone(Origin { drive: number, survey }), [])
+    }
+    :automatic => {
+      specimen = Specimen(scan)
+      related = related_drives(catalog, specimen)
+      (recognize(specimen, related), related)
+    }
+  }
+}
+
+fn hides_all_of(scan: Scan, drive: Drive) -> Bool {
+  scan.unreadable.size > 0 and drive.files.all((path, _) => scan.hides(path))
+}
+
+fn related_drives(catalog: Catalog, specimen: Specimen) -> List<Likeness> {
+  var related = List<Likeness>()
+  for number in catalog.numbers() {
+    related.append(specimen.likenesses(catalog.load(number)).filter(found => is_related(found)))
+  }
+
+  related
+}
+
+fn record_for(catalog: Catalog, scan: Scan, verdict: Verdict) -> Drive? {
+  match verdict {
+    :empty | :uncertain(_) => none
+    :new => Drive.new(catalog.next_number(), none, scan)
+    :clone(origin) => Drive.new(catalog.next_number(), origin, scan)
+    :known(number) => {
+      var drive = catalog.load(number)
+      drive.record(scan)
+      drive
+    }
+  }
+}

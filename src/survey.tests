@@ -1,0 +1,86 @@
+import file_details
+import io
+import system { FakeDisk }
+import ./catalog { Problem }
+
+with Fs, Disk, FileInfo, FileControl = FakeDisk.new()
+
+fn cupboard() -> Catalog { Catalog { folder: "catalog" } }
+
+// Surveys a drive that has these files, each of which holds its own name. "!d" can't be read.
+fn survey_of(words: Str, choice: Choice = :automatic, is_dry_run: Bool = false) -> Verdict {
+  Fs.denied = []
+  io.remove_tree("usb")
+  io.make_folders("usb")
+  for word in words.words() {
+    if word.strip_prefix("!") is some(name) {
+      io.make_folders("usb/{name}")
+      Fs.denied.push("usb/{name}")
+    } else {
+      Fs.files["usb/{word}"] = copy word.bytes
+    }
+  }
+
+  survey(cupboard(), "usb", choice, is_dry_run).verdict
+}
+
+fn saved() -> List<Drive> { cupboard().numbers().map(number => cupboard().load(number)) }
+
+test "a drive and its clone get separate histories" {
+  expect survey_of("a b c") == :new
+  expect survey_of("a b c x") == :known(1)
+  before = cupboard().load(1)
+
+  expect survey_of("a b c y") == :clone(Origin { drive: 1, survey: 0 })
+  expect survey_of("a b c y z") == :known(2)
+  expect cupboard().load(1) == before
+  expect cupboard().load(2).files.keys() == ["a", "b", "c", "y", "z"]
+  expect saved().map(drive => drive.history.size) == [2, 2]
+}
+
+test "an empty folder changes nothing, whatever the operator says" {
+  _ = survey_of("a b")
+  before = saved()
+  choice: Choice = each(:automatic, :new, :known(1), :clone_of(1))
+  expect survey_of(each("", "!lost+found"), choice) == :empty
+  expect saved() == before
+}
+
+test "an uncertain match changes nothing until the operator settles it" {
+  _ = survey_of("a b c d")
+  before = saved()
+  expect survey_of("a b x y") == :uncertain(:partial)
+  expect saved() == before
+
+  expect survey_of("a b x y", :known(1)) == :known(1)
+  expect survey_of("a b c z", :clone_of(1)) == :clone(Origin { drive: 1, survey: 0 })
+  expect survey_of("a b x y", :new) == :new
+  expect saved().map(drive => drive.files.keys().join("")) == ["abxy", "abcz", "abxy"]
+}
+
+test "a drive whose only folder is unreadable can be named, and then loses nothing" {
+  _ = survey_of("d/a d/b")
+  expect survey_of("!d") == :empty
+  expect survey_of("!d", :known(1)) == :known(1)
+  expect cupboard().load(1).files.values().map(sighting => sighting.is_confirmed) == [false, false]
+}
+
+test "a dry run writes nothing" {
+  expect survey_of("a b", is_dry_run: true) == :new
+  expect not io.exists("catalog")
+}
+
+test "refuses an unknown drive, and a catalog on the drive itself" {
+  expect survey_of("a", each(:known(7), :clone_of(7))) fails Problem.no_such_drive(7)
+
+  file_details.make_symlink("usb", "link")
+  expect survey(Catalog { folder: "link/catalog" }, "usb", :new, false) fails CatalogOnDrive {}
+  expect io.list_names("usb") == ["a"]
+}
+
+test "a damaged record stops recognition, since it may be this drive's" {
+  _ = survey_of("a b")
+  io.save("catalog/1.drive", "junk")
+  expect survey_of("a b") fails Problem.damaged("catalog/1.drive")
+  expect cupboard().numbers() == [1]
+}
