@@ -43,6 +43,10 @@ pub fn Drive.new(number: DriveNumber, origin: Origin?, scan: Scan) -> Drive {
 
 pub fn Drive.latest(self) -> read Survey { @history[@history.size - 1] }
 
+pub fn Drive.unconfirmed_count(self) -> Size {
+  @files.count((_, sighting) => not sighting.is_confirmed)
+}
+
 // Brings the record up to date with a scan of this drive.
 pub fn Drive.record(edit self, scan: Scan) {
   claim @number == old @number

@@ -1,24 +1,82 @@
 // The command line of `drives`.
 import cli
 import io
-import ./scanner
+import settings
+import ./catalog { Catalog }
+import ./drive { DriveNumber }
+import ./listings
+import ./survey { Choice, survey }
+import ./survey_report { survey_report }
 
-// Catalogs removable drives.
+// Catalogs removable drives, and says which to fetch for a list of files.
+data Options {
+  catalog: cli.File?,  // the catalog's folder (default: ~/.local/share/drives)
+  command: Command,
+}
+
 type Command =
-  | survey(folder: cli.File)  // read the drive that's plugged in at FOLDER
+  | survey(folder: cli.File, SurveyOptions)  // record the drive that's plugged in at FOLDER
+  | list                                     // list the known drives
 
-Command is cli.Cli
+data SurveyOptions {
+  known: DriveNumber?,     // it's this known drive
+  clone_of: DriveNumber?,  // it's a new clone of this drive
+  new: Bool,               // it's a new drive
+  dry_run: Bool,           // say which drive it is, and record nothing
+}
+  where [known is not none, clone_of is not none, new].count(is_given => is_given) <= 1,
+    "give only one of --as, --clone-of and --new"
+
+Options is cli.Cli { catalog as "-c --catalog FOLDER", command as "COMMAND" }
+
+SurveyOptions is cli.Cli {
+  known as "--as DRIVE"
+  clone_of as "--clone-of DRIVE"
+  dry_run as "-n --dry-run"
+}
+
+table Status   | exit_code: u8 {
+  done         | 0
+  incomplete   | 1
+  failed       | 2
+  not_recorded | 3
+}
 
 fn main() -> u8 {
-  command = cli.read<Command>("drives") catch e { return cli.report(e) }
-  :survey(folder) = command
-  scan = scanner.scan_drive(folder.path()) catch e {
-    return match e {
-      io.Error(error) => io.report(2, "drives: {error}")
-      scanner.Unplugged(_) => io.report(2, "drives: the drive was unplugged during the survey")
-    }
+  options = cli.read<Options>("drives") catch e { return cli.report(e) }
+  status = run(options) catch e { return io.report(Status.failed.exit_code, "drives: {e}") }
+  status.exit_code
+}
+
+fn run(options: Options) -> Status {
+  catalog = Catalog { folder: options.catalog?.path() else default_catalog_folder() }
+  match options.command {
+    :survey(folder, survey_options) => return run_survey(catalog, folder.path(), survey_options)
+    :list => io.write_stdout(listings.list_drives(catalog))
   }
 
-  Console.print("Read {scan.files.size.with_noun("file", "files")}.")
-  0
+  :done
+}
+
+fn default_catalog_folder() -> Path {
+  settings.path("XDG_DATA_HOME/drives")
+    else settings.path("HOME/.local/share/drives")
+    else fail settings.invalid("HOME", "it isn't set, so give --catalog")
+}
+
+fn run_survey(catalog: Catalog, mount: Path, options: SurveyOptions) -> Status {
+  outcome = survey(catalog, mount, options.choice(), options.dry_run)
+  Console.print(survey_report(outcome))
+  if options.dry_run {
+    Console.print("This was a dry run, so the catalog is unchanged.")
+  }
+
+  if outcome.record is none { return :not_recorded }
+  if outcome.scan.unreadable.is_empty() { :done } else { :incomplete }
+}
+
+fn SurveyOptions.choice(self) -> Choice {
+  if @known is some(number) { return :known(number) }
+  if @clone_of is some(number) { return :clone_of(number) }
+  if @new { :new } else { :automatic }
 }

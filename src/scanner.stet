@@ -7,6 +7,12 @@ import ./scan { File, Scan }
 // The folder stopped being the drive that the scan began with.
 pub data Unplugged {}
 
+Unplugged is Shown {
+  fn text(self) -> LogLine {
+    "the drive was unplugged during the survey, so nothing was recorded"
+  }
+}
+
 // Fails if the top folder can't be listed. Anything below it that can't be read is noted instead.
 pub fn scan_drive(mount: Path) -> Scan {
   claim never uses files except [files.read]

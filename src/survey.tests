@@ -84,3 +84,31 @@ test "a damaged record stops recognition, since it may be this drive's" {
   expect survey_of("a b") fails Problem.damaged("catalog/1.drive")
   expect cupboard().numbers() == [1]
 }
+
+test "whichever disk call fails, the record is the old one or has all that the scan saw" {
+  _ = survey_of("a b d/c d/e")
+  before = cupboard().load(1)
+  Fs.files["usb/x"] = copy "x".bytes
+
+  Fs.failing_calls = [each(0..120)]
+  var is_saved = true
+  _ = survey(cupboard(), "usb", :automatic, false).verdict catch _ {
+    is_saved = false
+    :empty
+  }
+
+  Fs.failing_calls = []
+  Disk.restart(each(0..3))
+
+  expect cupboard().numbers() == [1]
+  after = cupboard().load(1)
+  if after == before and not is_saved { return }
+
+  scan = Scan { time: after.latest().time, unreadable: after.latest().unreadable }
+  expect after.history.size == 2 and after.history[0] == before.history[0]
+  expect after.files.has("x") != scan.hides("x")
+  for path, was in before.files {
+    expect after.files[path].file == was.file
+    expect after.files[path].is_confirmed != scan.hides(path)
+  }
+}

@@ -1,0 +1,34 @@
+// How times, sizes and counts are worded.
+import printf
+import time
+
+// As in "2027-01-09 07:02 UTC (3 days ago)". The clock is read here, after the record was, so that
+// a survey that another run has just saved doesn't seem to be in the future.
+pub fn when(moment: Moment) -> Text {
+  now = Clock.now()
+  clock = time.time_of_day(moment)
+  "{time.date(moment)} {clock.hour.zero_pad(2)}:{clock.minute.zero_pad(2)} UTC ({age(now - moment)})"
+}
+
+fn age(elapsed: Duration) -> Text {
+  if elapsed < 0s { return "later than this machine's clock" }
+  if elapsed < 1m { return "just now" }
+
+  minutes = elapsed.seconds() / 60
+  if elapsed < 1h { return "{minutes.with_noun("minute", "minutes")} ago" }
+  if elapsed < 24h { return "{(minutes / 60).with_noun("hour", "hours")} ago" }
+  "{(minutes / (24 * 60)).with_noun("day", "days")} ago"
+}
+
+pub fn size(bytes: Int) -> Text { printf.format_size(bytes, :decimal) }
+
+pub fn files(count: Int) -> Text { count.with_noun("file", "files") }
+
+// Other people named these files, so a name mustn't be able to start a line or move the cursor.
+pub fn safe(name: Str) -> Text { printf.replace_control_chars(name) }
+
+test "an age is rounded down to its largest unit" {
+  expect [age(59s), age(1m), age(59m), age(1h), age(23h), age(47h)]
+    == ["just now", "1 minute ago", "59 minutes ago", "1 hour ago", "23 hours ago", "1 day ago"]
+  expect age(0s - 1s) == "later than this machine's clock"
+}

@@ -1,0 +1,137 @@
+// These tests run the real main on a simulated machine, where each drive is a folder.
+import server/scenarios {
+  CommandResult, check_all_or_nothing, check_concurrent, main_host, move_clock, remove_file,
+  run_command, write_file,
+}
+
+// Each file holds its own name, less its drive's folder.
+fn write_drive(folder: Str, paths: Str) {
+  for path in paths.words() { write_file("{folder}/{path}", path) }
+}
+
+fn with_cupboard(scene: fn()) {
+  scenarios.run(main, autostart: false, settings: ["XDG_DATA_HOME=data"], () => {
+    write_drive("red", "a b docs/c docs/d")
+    write_drive("blue", "p q r s")
+    scene()
+  })
+}
+
+fn deny(path: Str) { main_host().edit_disk(disk => disk.denied.push(path)) }
+
+fn expect_output(command: Str, exit_code: Int, text: Str) {
+  expect run_command(command) == CommandResult { exit_code, stdout: "{text}\n" }
+}
+
+test "surveys a new drive, its return and its clone" with scenarios {
+  with_cupboard(() => {
+    expect_output("survey red", 0, "New drive 1.\nRead 4 files, 14 B.")
+    expect_output("survey red", 0, "Known drive 1: no changes.\nRead 4 files, 14 B.")
+
+    write_drive("copy", "a b docs/c docs/d own")
+    write_file("red/b", "edited")
+    move_clock(48h)
+    expect_output(
+      "survey red",
+      0,
+      "Known drive 1: 0 added, 1 edited, 0 removed.\nRead 4 files, 19 B.",
+    )
+
+    move_clock(3h)
+    expect_output("survey copy", 0, """
+      New drive 2: a clone of drive 1 as of its survey 2.
+      Either may be the one that was surveyed first, so check how the two are marked.
+      Read 5 files, 17 B.
+      """)
+    expect_output("list", 0, """
+      Drive  Files  Unconfirmed  Last surveyed                       Clone of
+      1          4            0  2027-03-03 09:00 UTC (3 hours ago)
+      2          5            0  2027-03-03 12:00 UTC (just now)     1
+      """)
+  })
+}
+
+test "says why a survey wasn't recorded" with scenarios {
+  with_cupboard(() => {
+    _ = run_command("survey red")
+    for path in ["a", "b"] { remove_file("red/{path}") }
+    write_drive("red", "x")
+    expect_output("survey red", 3, """
+      Not recorded: the match is uncertain, because it's only partly like a known drive.
+        Drive 1: 2 in common, 0 different, 2 missing, 0 unreadable, 1 only here
+      Say which drive it is, with --as DRIVE, --clone-of DRIVE or --new.
+      Read 3 files, 13 B.
+      """)
+    expect_output("survey red --as 1 --dry-run", 0, """
+      Known drive 1: 1 added, 0 edited, 2 removed.
+      Read 3 files, 13 B.
+      This was a dry run, so the catalog is unchanged.
+      """)
+
+    for path in ["x", "docs/c", "docs/d"] { remove_file("red/{path}") }
+    expect_output("survey red --as 1", 3, """
+      Not recorded: there's no file to read. Is the drive plugged in and mounted?
+      Read 0 files, 0 B.
+      """)
+  })
+}
+
+test "reports a newly unreadable folder" with scenarios {
+  with_cupboard(() => {
+    _ = run_command("survey red")
+    deny("red/docs")
+    expect_output("survey red", 1, """
+      Known drive 1: no changes.
+      Read 2 files, 2 B.
+      Couldn't read docs: access is denied
+      Unconfirmed: 2 files, kept as last seen.
+      """)
+  })
+}
+
+test "mistakes exit with 2" with scenarios {
+  with_cupboard(() => {
+    for (command, message) in [
+      ("list", "the catalog has no drives yet"),
+      ("survey absent", "no such file or folder"),
+      ("survey red --as 9", "the catalog has no drive 9"),
+      ("survey red --as 1 --new", "give only one of"),
+      ("survey red --catalog red/catalog", "can't be inside"),
+    ] {
+      result = run_command(command)
+      expect result.exit_code == 2 and result.stdout == "" and result.stderr.contains(message)
+    }
+  })
+}
+
+// Drive 1 is red, which has changed since, and blue is unknown.
+fn with_one_surveyed(scene: fn()) {
+  with_cupboard(() => {
+    expect run_command("survey red").exit_code == 0
+    write_drive("red", "e")
+    scene()
+  })
+}
+
+table Concurrent | arguments: Str {
+  survey_known   | "survey red"
+  survey_new     | "survey blue"
+  list           | "list"
+}
+
+test "two commands at once act as if one ran after the other" (
+  first: Concurrent,
+  second: Concurrent,
+) with scenarios {
+  with_one_surveyed(() => check_concurrent(first.arguments, second.arguments, reads: ["list"]))
+}
+
+// Disk errors are tried in survey.tests, because one on the drive rightly leaves a third state, in
+// which the survey is saved with a file unconfirmed.
+test "after a kill or a power cut, a survey is saved whole or not at all" with scenarios {
+  // `list` would print ages, which change as the test runs. A dry run compares every file.
+  reads: List<Text> = ["survey red --dry-run", "survey blue --dry-run"]
+  with_one_surveyed(
+    () => check_all_or_nothing(each("survey red", "survey blue"), reads: reads, except: [:error])
+  )
+}

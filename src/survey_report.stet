@@ -1,0 +1,67 @@
+// Tells the operator what a survey found, and what to do if it wasn't recorded.
+import ./display
+import ./drive { Drive, Survey }
+import ./likeness { Likeness }
+import ./scan { Scan }
+import ./survey { Outcome }
+
+pub fn survey_report(outcome: Outcome) -> Text {
+  var lines = verdict_lines(outcome) + scan_lines(outcome.scan)
+  if outcome.record is some(drive) and drive.unconfirmed_count() > 0 {
+    lines.push("Unconfirmed: {display.files(drive.unconfirmed_count())}, kept as last seen.")
+  }
+
+  lines.join("\n")
+}
+
+fn verdict_lines(outcome: Outcome) -> List<Text> {
+  if outcome.verdict is :uncertain(doubt) {
+    var lines: List<Text> = ["Not recorded: the match is uncertain, because {doubt.message}."]
+    for likeness in outcome.related.sorted_by(likeness => likeness.distance) {
+      lines.push("  {evidence(likeness)}")
+    }
+
+    return lines + ["Say which drive it is, with --as DRIVE, --clone-of DRIVE or --new."]
+  }
+
+  drive = outcome.record
+    else return ["Not recorded: there's no file to read. Is the drive plugged in and mounted?"]
+
+  match outcome.verdict {
+    :known(_) => ["Known drive {drive.number}: {change_summary(drive.latest())}."]
+    :clone(origin) => [
+      "New drive {drive.number}: a clone of drive {origin.drive} as of its survey {origin.survey + 1}.",
+      "Either may be the one that was surveyed first, so check how the two are marked.",
+    ]
+    else => ["New drive {drive.number}."]
+  }
+}
+
+fn evidence(likeness: Likeness) -> Text {
+  state = if likeness.is_latest { "" } else { " as of its survey {likeness.survey + 1}" }
+  "Drive {likeness.drive}{state}: {likeness.shared.count()} in common, {likeness.edited} different, "
+    + "{likeness.vanished} missing, {likeness.hidden} unreadable, {likeness.gained} only here"
+}
+
+pub fn change_summary(survey: Survey) -> Text {
+  if survey.changes.is_empty() { return "no changes" }
+
+  added = survey.changes.count(change => change.was is none)
+  removed = survey.changes.count(change => change.now is none)
+  "{added} added, {survey.changes.size - added - removed} edited, {removed} removed"
+}
+
+fn scan_lines(scan: Scan) -> List<Text> {
+  var total = 0
+  for _, file in scan.files { total += file.size }
+
+  var lines: List<Text> = ["Read {display.files(scan.files.size)}, {display.size(total)}."]
+  if scan.skipped > 0 {
+    lines.push(
+      "Skipped {scan.skipped.with_noun("link or special file", "links or special files")}."
+    )
+  }
+
+  for path, reason in scan.unreadable { lines.push("Couldn't read {display.safe(path)}: {reason}") }
+  lines
+}
