@@ -63,6 +63,20 @@ pub fn Catalog.add(self, drive: Drive) {
 
 pub fn Catalog.replace(self, drive: Drive) { io.save(@path_of(drive.number), encode(drive)) }
 
+pub fn Catalog.set_label(self, number: DriveNumber, label: Str) {
+  claim before Catalog.replace(_, saved) {
+    last Catalog.load returned was
+      and identical(saved.files, was.files)
+      and identical(saved.history, was.history)
+      and saved.number == was.number
+  }
+
+  _lock = @lock()
+  var drive = @load(number)
+  drive.set_label(label)
+  @replace(drive)
+}
+
 fn Catalog.path_of(self, number: DriveNumber) -> Path { "{@folder}/{number}.drive" }
 
 fn number_in(name: Str) -> DriveNumber? {

@@ -1,6 +1,7 @@
 // How times, sizes and counts are worded.
 import printf
 import time
+import ./drive { DriveNumber }
 
 // As in "2027-01-09 07:02 UTC (3 days ago)". The clock is read here, after the record was, so that
 // a survey that another run has just saved doesn't seem to be in the future.
@@ -23,6 +24,11 @@ fn age(elapsed: Duration) -> Text {
 pub fn size(bytes: Int) -> Text { printf.format_size(bytes, :decimal) }
 
 pub fn files(count: Int) -> Text { count.with_noun("file", "files") }
+
+// As in "3 (blue Seagate)".
+pub fn drive_name(number: DriveNumber, label: Str) -> Text {
+  if label.is_empty() { "{number}" } else { "{number} ({safe(label)})" }
+}
 
 // Other people named these files, so a name mustn't be able to start a line or move the cursor.
 pub fn safe(name: Str) -> Text { printf.replace_control_chars(name) }

@@ -25,6 +25,7 @@ pub data Origin { drive: DriveNumber, survey: Size }
 
 pub type Drive {
   pub readonly number: DriveNumber,
+  pub readonly label: Text = "",  // how the staff can find it in the cupboard
   pub readonly origin: Origin?,
   pub readonly files: Map<Text, Sighting>,
   pub readonly history: List<Survey>,  // oldest first
@@ -47,9 +48,15 @@ pub fn Drive.unconfirmed_count(self) -> Size {
   @files.count((_, sighting) => not sighting.is_confirmed)
 }
 
+pub fn Drive.set_label(edit self, label: Str) {
+  claim identical(self, Drive { ..old self, label })
+
+  @label = label
+}
+
 // Brings the record up to date with a scan of this drive.
 pub fn Drive.record(edit self, scan: Scan) {
-  claim @number == old @number
+  claim @number == old @number and @label == old @label
 
   // What was read is confirmed, and nothing else is.
   claim every path, file in scan.files { @files.get(path) == sighted(file, scan) }

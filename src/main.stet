@@ -17,6 +17,8 @@ data Options {
 type Command =
   | survey(folder: cli.File, SurveyOptions)  // record the drive that's plugged in at FOLDER
   | list                                     // list the known drives
+  | history(drive: DriveNumber)              // show what each survey of a drive found
+  | label(drive: DriveNumber, text: Text)    // note how to find a drive in the cupboard
 
 data SurveyOptions {
   known: DriveNumber?,     // it's this known drive
@@ -42,6 +44,9 @@ table Status   | exit_code: u8 {
   not_recorded | 3
 }
 
+// Surveys and labels are the only ways to write, and their own claims say what they may change.
+claim never uses files except [files.read, survey, Catalog.set_label]
+
 fn main() -> u8 {
   options = cli.read<Options>("drives") catch e { return cli.report(e) }
   status = run(options) catch e { return io.report(Status.failed.exit_code, "drives: {e}") }
@@ -53,6 +58,8 @@ fn run(options: Options) -> Status {
   match options.command {
     :survey(folder, survey_options) => return run_survey(catalog, folder.path(), survey_options)
     :list => io.write_stdout(listings.list_drives(catalog))
+    :history(number) => io.write_stdout(listings.history(catalog.load(number)))
+    :label(number, text) => catalog.set_label(number, text)
   }
 
   :done

@@ -89,12 +89,46 @@ test "reports a newly unreadable folder" with scenarios {
   })
 }
 
+test "a label lasts, and the history shows each survey's changes" with scenarios {
+  with_cupboard(() => {
+    _ = run_command("survey red")
+    expect run_command("label 1 'red Seagate'") == CommandResult {}
+
+    move_clock(24h)
+    remove_file("red/a")
+    write_file("red/new\nline", "a")
+    _ = run_command("survey red")
+
+    move_clock(24h)
+    write_file("red/b", "edited")
+    write_drive("red", "e")
+    _ = run_command("survey red")
+
+    deny("red/docs")
+    expect run_command("survey red").stdout.starts_with("Known drive 1 (red Seagate): no changes.")
+    expect_output("history 1", 0, """
+      Drive 1 (red Seagate)
+      Survey 1, 2027-03-01 09:00 UTC (2 days ago): read 4 files
+      Survey 2, 2027-03-02 09:00 UTC (1 day ago): read 4 files, 1 added, 0 edited, 1 removed
+        removed     a
+        added       new�line
+      Survey 3, 2027-03-03 09:00 UTC (just now): read 5 files, 1 added, 1 edited, 0 removed
+        edited      b
+        added       e
+      Survey 4, 2027-03-03 09:00 UTC (just now): read 3 files, no changes
+        unreadable  docs (access is denied)
+      """)
+  })
+}
+
 test "mistakes exit with 2" with scenarios {
   with_cupboard(() => {
     for (command, message) in [
       ("list", "the catalog has no drives yet"),
       ("survey absent", "no such file or folder"),
       ("survey red --as 9", "the catalog has no drive 9"),
+      ("history 9", "the catalog has no drive 9"),
+      ("label 9 blue", "the catalog has no drive 9"),
       ("survey red --as 1 --new", "give only one of"),
       ("survey red --catalog red/catalog", "can't be inside"),
     ] {
@@ -116,6 +150,7 @@ fn with_one_surveyed(scene: fn()) {
 table Concurrent | arguments: Str {
   survey_known   | "survey red"
   survey_new     | "survey blue"
+  label          | "label 1 red"
   list           | "list"
 }
 

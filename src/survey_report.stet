@@ -28,7 +28,9 @@ fn verdict_lines(outcome: Outcome) -> List<Text> {
     else return ["Not recorded: there's no file to read. Is the drive plugged in and mounted?"]
 
   match outcome.verdict {
-    :known(_) => ["Known drive {drive.number}: {change_summary(drive.latest())}."]
+    :known(_) => [
+      "Known drive {display.drive_name(drive.number, drive.label)}: {change_summary(drive.latest())}.",
+    ]
     :clone(origin) => [
       "New drive {drive.number}: a clone of drive {origin.drive} as of its survey {origin.survey + 1}.",
       "Either may be the one that was surveyed first, so check how the two are marked.",
