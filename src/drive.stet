@@ -134,6 +134,15 @@ fn changes_between(before: Map<Text, Sighting>, after: Map<Text, Sighting>) -> L
   changes
 }
 
+// Visits the last sighting of each file that a survey found removed or edited, oldest first.
+pub fn Drive.each_former(self, visit: fn(Str, Sighting)) {
+  for survey in @history {
+    for change in survey.changes {
+      if change.was is some(was) { visit(change.path, was) }
+    }
+  }
+}
+
 // Returns the files that the record had after an earlier survey, by undoing the later ones.
 pub fn Drive.files_at(self, survey: Size) -> Map<Text, Sighting> {
   require survey < @history.size

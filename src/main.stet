@@ -4,6 +4,7 @@ import io
 import settings
 import ./catalog { Catalog }
 import ./drive { DriveNumber }
+import ./find { FindOptions, find }
 import ./listings
 import ./survey { Choice, survey }
 import ./survey_report { survey_report }
@@ -16,6 +17,7 @@ data Options {
 
 type Command =
   | survey(folder: cli.File, SurveyOptions)  // record the drive that's plugged in at FOLDER
+  | find(pattern: Text, FindOptions)         // search paths for PATTERN, which may have * and ?
   | list                                     // list the known drives
   | history(drive: DriveNumber)              // show what each survey of a drive found
   | label(drive: DriveNumber, text: Text)    // note how to find a drive in the cupboard
@@ -57,6 +59,14 @@ fn run(options: Options) -> Status {
   catalog = Catalog { folder: options.catalog?.path() else default_catalog_folder() }
   match options.command {
     :survey(folder, survey_options) => return run_survey(catalog, folder.path(), survey_options)
+    :find(pattern, find_options) => {
+      table = find(catalog, pattern, find_options) else {
+        Console.print("No file matches.")
+        return :incomplete
+      }
+
+      io.write_stdout(table)
+    }
     :list => io.write_stdout(listings.list_drives(catalog))
     :history(number) => io.write_stdout(listings.history(catalog.load(number)))
     :label(number, text) => catalog.set_label(number, text)

@@ -4,6 +4,8 @@ import server/scenarios {
   run_command, write_file,
 }
 
+const digest_of_a = "ca978112ca1bbdcafac231b39a23dc4da786eff8147c4e72b9807785afee48bb"
+
 // Each file holds its own name, less its drive's folder.
 fn write_drive(folder: Str, paths: Str) {
   for path in paths.words() { write_file("{folder}/{path}", path) }
@@ -117,6 +119,31 @@ test "a label lasts, and the history shows each survey's changes" with scenarios
         added       e
       Survey 4, 2027-03-03 09:00 UTC (just now): read 3 files, no changes
         unreadable  docs (access is denied)
+      """)
+  })
+}
+
+test "finds files offline, and says how sure each sighting is" with scenarios {
+  with_cupboard(() => {
+    write_drive("red", "f g")
+    write_drive("blue", "Docs/e")
+    _ = run_command("survey red")
+    _ = run_command("survey blue")
+    move_clock(48h)
+    remove_file("red/a")
+    deny("red/docs")
+    _ = run_command("survey red")
+
+    expect_output("find docs", 0, """
+      Drive  Last seen                          State        Size  Path
+      1      2027-03-01 09:00 UTC (2 days ago)  unconfirmed   6 B  docs/c
+      1      2027-03-01 09:00 UTC (2 days ago)  unconfirmed   6 B  docs/d
+      2      2027-03-01 09:00 UTC (2 days ago)  confirmed     6 B  Docs/e
+      """)
+    expect_output("find a", 1, "No file matches.")
+    expect_output("find a --former --digests", 0, """
+      Drive  Last seen                          State  Size  Path  Digest
+      1      2027-03-01 09:00 UTC (2 days ago)  gone    1 B  a     sha256:{digest_of_a}
       """)
   })
 }
