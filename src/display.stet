@@ -1,7 +1,9 @@
 // How times, sizes and counts are worded.
+import codec
 import printf
 import time
 import ./drive { DriveNumber }
+import ./scan { Digest }
 
 // As in "2027-01-09 07:02 UTC (3 days ago)". The clock is read here, after the record was, so that
 // a survey that another run has just saved doesn't seem to be in the future.
@@ -22,6 +24,9 @@ fn age(elapsed: Duration) -> Text {
 }
 
 pub fn size(bytes: Int) -> Text { printf.format_size(bytes, :decimal) }
+
+// In the form that a list of wanted files takes.
+pub fn digest(digest: Digest) -> Text { "sha256:{codec.hex(digest)}" }
 
 pub fn files(count: Int) -> Text { count.with_noun("file", "files") }
 

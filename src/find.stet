@@ -1,6 +1,5 @@
 // Searches the catalog by path, with no drive plugged in.
 import cli
-import codec
 import glob
 import text_search
 import unicode
@@ -62,7 +61,7 @@ fn row(
     display.safe(path),
   ]
 
-  if options.digests { cells.push("sha256:{codec.hex(sighting.file.digest)}") }
+  if options.digests { cells.push(display.digest(sighting.file.digest)) }
   cells
 }
 

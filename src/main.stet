@@ -2,10 +2,12 @@
 import cli
 import io
 import settings
+import system
 import ./catalog { Catalog }
 import ./drive { DriveNumber }
 import ./find { FindOptions, find }
 import ./listings
+import ./plan_report { Report }
 import ./survey { Choice, survey }
 import ./survey_report { survey_report }
 
@@ -17,10 +19,11 @@ data Options {
 
 type Command =
   | survey(folder: cli.File, SurveyOptions)  // record the drive that's plugged in at FOLDER
-  | find(pattern: Text, FindOptions)         // search paths for PATTERN, which may have * and ?
-  | list                                     // list the known drives
-  | history(drive: DriveNumber)              // show what each survey of a drive found
-  | label(drive: DriveNumber, text: Text)    // note how to find a drive in the cupboard
+  | plan(wanted: cli.FileOrDash?)  // choose drives for the files that WANTED or stdin lists
+  | find(pattern: Text, FindOptions)  // search paths for PATTERN, which may have * and ?
+  | list  // list the known drives
+  | history(drive: DriveNumber)  // show what each survey of a drive found
+  | label(drive: DriveNumber, text: Text)  // note how to find a drive in the cupboard
 
 data SurveyOptions {
   known: DriveNumber?,     // it's this known drive
@@ -59,6 +62,7 @@ fn run(options: Options) -> Status {
   catalog = Catalog { folder: options.catalog?.path() else default_catalog_folder() }
   match options.command {
     :survey(folder, survey_options) => return run_survey(catalog, folder.path(), survey_options)
+    :plan(wanted) => return run_plan(catalog, wanted)
     :find(pattern, find_options) => {
       table = find(catalog, pattern, find_options) else {
         Console.print("No file matches.")
@@ -90,6 +94,15 @@ fn run_survey(catalog: Catalog, mount: Path, options: SurveyOptions) -> Status {
 
   if outcome.record is none { return :not_recorded }
   if outcome.scan.unreadable.is_empty() { :done } else { :incomplete }
+}
+
+fn run_plan(catalog: Catalog, wanted: cli.FileOrDash?) -> Status {
+  var lines = List<Text>()
+  io.reader_or_stdin(wanted?.path()).each_line(line => lines.push(system.decode_file_name(line)))
+
+  report = Report.new(catalog, lines)
+  io.write_stdout(report.text())
+  if report.has_found_all() { :done } else { :incomplete }
 }
 
 fn SurveyOptions.choice(self) -> Choice {

@@ -148,10 +148,70 @@ test "finds files offline, and says how sure each sighting is" with scenarios {
   })
 }
 
+test "plans the trips, with each sighting's age and what wasn't found" with scenarios {
+  with_cupboard(() => {
+    write_drive("red", "f g")
+    _ = run_command("survey red")
+    _ = run_command("survey blue")
+    _ = run_command("label 2 'top shelf'")
+    move_clock(48h)
+    remove_file("red/a")
+    deny("red/docs")
+    _ = run_command("survey red")
+
+    write_file("wanted", "p\r\nc\r\n\r\nabsent\r\n/b\r\na\r\n")
+    expect_output("plan wanted", 1, """
+      Fetch 2 drives for 3 of 5 wanted files.
+
+      Drive 1:
+        c   /docs/c  seen 2027-03-01 09:00 UTC (2 days ago), UNCONFIRMED
+        /b  /b       seen 2027-03-03 09:00 UTC (just now)
+
+      Drive 2 (top shelf):
+        p  /p  seen 2027-03-01 09:00 UTC (2 days ago)
+
+      Not found:
+        absent
+        a       gone from drive 1, last seen 2027-03-01 09:00 UTC (2 days ago)
+      Part of drive 1 couldn't be read, and may hold more files.
+      """)
+    expect run_command("plan")
+      == CommandResult { stdout: "Fetch 0 drives for 0 of 0 wanted files.\n" }
+  })
+}
+
+test "a plan points out a name that matches different files" with scenarios {
+  with_cupboard(() => {
+    write_drive("blue", "old/a")
+    _ = run_command("survey red")
+    _ = run_command("survey blue")
+    expect run_command("plan -", input: "a\np\n") == CommandResult {
+      stdout: """
+        Fetch 1 drive for 2 of 2 wanted files.
+
+        Drive 2:
+          a  /old/a  seen 2027-03-01 09:00 UTC (just now)
+          p  /p      seen 2027-03-01 09:00 UTC (just now)
+
+        a also matches files with other contents:
+          drive 1  /a  seen 2027-03-01 09:00 UTC (just now)  sha256:{digest_of_a}
+
+        """,
+    }
+
+    write_drive("blue", "1/p 2/p 3/p 4/p 5/p 6/p 7/p")
+    _ = run_command("survey blue --as 2")
+    expect run_command("plan", input: "p").stdout
+      .ends_with("and 2 more, which the find command lists\n")
+  })
+}
+
 test "mistakes exit with 2" with scenarios {
   with_cupboard(() => {
     for (command, message) in [
       ("list", "the catalog has no drives yet"),
+      ("plan", "the catalog has no drives yet"),
+      ("plan absent", "no such file or folder"),
       ("survey absent", "no such file or folder"),
       ("survey red --as 9", "the catalog has no drive 9"),
       ("history 9", "the catalog has no drive 9"),
