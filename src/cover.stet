@@ -14,7 +14,7 @@ pub data Cover {
 }
 
 // A few seconds' work.
-const default_steps = 500_000_000
+const default_steps = 2_000_000_000
 
 pub fn fewest_drives(needs: [Need], steps: Int = default_steps) -> Cover {
   drive_count = (needs.flat_map(need => copy need).max() else -1) + 1

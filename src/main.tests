@@ -1,7 +1,8 @@
 // These tests run the real main on a simulated machine, where each drive is a folder.
+import io
 import server/scenarios {
-  CommandResult, check_all_or_nothing, check_concurrent, main_host, move_clock, remove_file,
-  run_command, write_file,
+  read_file_bytes, set_disk_fault, start_command, wait, CommandResult, check_all_or_nothing,
+  check_concurrent, main_host, move_clock, remove_file, run_command, write_file,
 }
 
 const digest_of_a = "ca978112ca1bbdcafac231b39a23dc4da786eff8147c4e72b9807785afee48bb"
@@ -203,6 +204,27 @@ test "a plan points out a name that matches different files" with scenarios {
     _ = run_command("survey blue --as 2")
     expect run_command("plan", input: "p").stdout
       .ends_with("and 2 more, which the find command lists\n")
+  })
+}
+
+test "a drive that's removed or swapped during its survey changes nothing" with scenarios {
+  with_cupboard(() => {
+    _ = run_command("survey red")
+    before = read_file_bytes("data/drives/1.drive")
+
+    set_disk_fault(:stalled("red/b"))
+    process = start_command("survey red --as 1")
+    wait(1s)
+    is_swapped = each(false, true)
+    main_host().run_function(() => {
+      io.rename("red", "elsewhere")
+      if is_swapped { io.rename("blue", "red") }
+    })
+
+    set_disk_fault(:ok)
+
+    expect process.wait_for_exit(1m) == 2 and process.stderr().contains("unplugged")
+    expect read_file_bytes("data/drives/1.drive") == before
   })
 }
 

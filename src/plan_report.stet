@@ -34,8 +34,9 @@ pub fn Report.has_found_all(self) -> Bool { @plan.not_found.is_empty() }
 
 pub fn Report.text(self) -> Text {
   trips = @plan.picks.group_by(pick => pick.lead.drive)
-  var text = "Fetch {trips.size.with_noun("drive", "drives")} for {@plan.picks.size} of "
-    + "{@wanted.size.with_noun("wanted file", "wanted files")}.\n"
+  var text =
+    "Fetch {trips.size.with_noun("drive", "drives")} for {@plan.picks.size.with_commas()} of "
+      + "{@wanted.size.with_noun("wanted file", "wanted files")}.\n"
   if not @plan.is_fewest {
     text.add("Fewer may do: there were too many choices to try them all.\n")
   }

@@ -1,0 +1,44 @@
+#!/bin/sh
+# Runs the built program, $PROGRAM, on a drive with many files and on a cupboard that's hard to plan.
+set -eu
+export XDG_DATA_HOME="$PWD/data"
+
+expect_text() {
+  grep -qF -- "$1" out || { echo "expected '$1', but got: $(head out)"; exit 1; }
+}
+
+# Creates each file that standard input names, holding its own last name.
+make_files() {
+  awk -F / '{ print $NF > $0; close($0) }'
+}
+
+seq -f 'big/%g' 0 99 | xargs mkdir -p
+seq 100000 | awk '{ print "big/" ($1 % 100) "/doc" $1 }' | make_files
+"$PROGRAM" survey big > out
+expect_text 'Read 100,000 files'
+
+mv big/7 big/renamed
+"$PROGRAM" survey big > out
+expect_text 'Known drive 1: 1000 added, 0 edited, 1000 removed.'
+
+seq 100000 | sed 's/^/doc/' | "$PROGRAM" plan > out
+expect_text 'Fetch 1 drive for 100,000 of 100,000 wanted files.'
+
+# 3,000 files are scattered over 150 drives, with up to four copies of each. The search has to give
+# up on proving the fewest, say so, and still assign every file.
+export XDG_DATA_HOME="$PWD/scattered"
+seq -f 'drive%g' 0 149 | xargs mkdir
+awk 'BEGIN {
+  state = 1
+  for (file = 1; file <= 3000; file++) for (copy = 0; copy < 4; copy++) {
+    state = state * 16807 % 2147483647
+    print "drive" (state % 150) "/item" file
+  }
+}' | make_files
+for number in $(seq 0 149); do "$PROGRAM" survey "drive$number" > out; done
+expect_text 'New drive 150.'
+
+seq 3000 | sed 's/^/item/' | "$PROGRAM" plan > out
+expect_text 'for 3,000 of 3,000 wanted files.'
+expect_text 'Fewer may do'
+[ "$(grep -c '^  item' out)" = 3000 ]
