@@ -89,6 +89,10 @@ test "reports a newly unreadable folder" with scenarios {
       Couldn't read docs: access is denied
       Unconfirmed: 2 files, kept as last seen.
       """)
+
+    for path in ["red/a", "red/b"] { deny(path) }
+    expect run_command("survey red").stdout.starts_with("Not recorded: no file could be read.")
+    expect run_command("survey red --as 1").stdout.ends_with("4 files, kept as last seen.\n")
   })
 }
 

@@ -24,8 +24,7 @@ fn verdict_lines(outcome: Outcome) -> List<Text> {
     return lines + ["Say which drive it is, with --as DRIVE, --clone-of DRIVE or --new."]
   }
 
-  drive = outcome.record
-    else return ["Not recorded: there's no file to read. Is the drive plugged in and mounted?"]
+  drive = outcome.record else return empty_lines(outcome.scan)
 
   match outcome.verdict {
     :known(_) => [
@@ -37,6 +36,17 @@ fn verdict_lines(outcome: Outcome) -> List<Text> {
     ]
     else => ["New drive {drive.number}."]
   }
+}
+
+fn empty_lines(scan: Scan) -> List<Text> {
+  if scan.unreadable.is_empty() {
+    return ["Not recorded: there's no file to read. Is the drive plugged in and mounted?"]
+  }
+
+  [
+    "Not recorded: no file could be read.",
+    "If all of a known drive's files are unreadable, --as DRIVE marks them unconfirmed.",
+  ]
 }
 
 fn evidence(likeness: Likeness) -> Text {
