@@ -19,3 +19,29 @@
 5. Every wanted file is assigned to a drive that it was seen on, or is listed as not found.
 6. A plan that says it has the fewest drives has the fewest.
 7. A survey never writes to the drive, and one that's cut short leaves the catalog as it was.
+
+## Other rules
+- Drives are compared by their distinct contents. A moved file still counts, copies count once, and
+  empty files don't count. Files beneath an unreadable folder count neither as kept nor as lost.
+- A drive is new unless at least a quarter of it, or of a known drive, is in the other, or may be in
+  its unreadable parts.
+- A match needs more than half of the record's contents, and those have to be at least half of what's
+  on the drive now.
+- A match is uncertain if more than one file and more than a tenth of the record have vanished, if a
+  file has gone back to a version with an older date, if two drives match equally, or if the drive
+  has a file that only a rival match has. So identical clones always need `--as`.
+- A drive whose files are all empty is uncertain.
+- If no file can be read, `--as` is accepted only when all of that drive's files are in the
+  unreadable parts. So a wiped drive keeps its record. To forget a drive, delete its file, such as
+  3.drive, from the catalog's folder. A new drive gets the number after the highest one left.
+- A file that changes while it's read counts as unreadable. Disks mounted inside the folder are
+  surveyed as part of it.
+- A survey isn't recorded if the folder has been removed or swapped by the time it ends, and is
+  refused if the catalog is inside the folder.
+- Surveys and labels wait for each other. Searches and dry runs never wait.
+- A damaged record stops each command that needs it, including recognition. An empty catalog is an
+  error, and not a "not found".
+- A sighting is dated from the start of its survey, and is shown in UTC.
+- A wanted name has no wildcards, and its case and spaces matter. Blank lines and repeats are ignored.
+  `find` ignores case and accents, and matches any part of a path.
+- Among drives that are equally useful, a plan leans toward the most recently seen.
