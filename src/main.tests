@@ -79,6 +79,96 @@ test "says why a survey wasn't recorded" with scenarios {
   })
 }
 
+// A drive with 12 bytes of its maker's files, and these others.
+fn write_makers_drive(folder: Str, others: [(Str, Str)]) {
+  write_file("{folder}/Maker/start.exe", "exe\n")
+  write_file("{folder}/Maker/start.dmg", "dmg\n")
+  write_file("{folder}/Maker/warranty.pdf", "pdf\n")
+  for (path, contents) in others { write_file("{folder}/{path}", contents) }
+}
+
+// Expects a survey and its dry run to say that too few of drive 1's bytes were seen.
+fn expect_too_few_bytes(folder: Str, evidence: Str, scan_lines: Str) {
+  before = read_file_bytes("data/drives/1.drive")
+  report = """
+    Not recorded: the match is uncertain, because half or more of a known drive's bytes weren't seen on it.
+      Drive 1: {evidence}
+    Say which drive it is, with --as DRIVE, --clone-of DRIVE or --new.
+    {scan_lines}
+    """
+
+  expect_output("survey {folder}", 3, report)
+  expect_output(
+    "survey {folder} --dry-run",
+    3,
+    "{report}\nThis was a dry run, so the catalog is unchanged.",
+  )
+  expect read_file_bytes("data/drives/1.drive") == before
+}
+
+test "a second drive of the same make isn't taken for the first" with scenarios {
+  with_cupboard(() => {
+    write_makers_drive("smith", [("laptop-smith.img", "smith".repeat(8))])
+    write_makers_drive("jones", [("phone-jones.img", "jones".repeat(6))])
+    expect_output("survey smith", 0, "New drive 1.\nRead 4 files, 52 B.")
+    expect_too_few_bytes(
+      "jones",
+      "3 in common, 0 different, 1 missing, 0 unreadable, 1 only here",
+      "Read 4 files, 42 B.",
+    )
+
+    expect_output("survey jones --new", 0, "New drive 2.\nRead 4 files, 42 B.")
+    expect_output("survey smith", 0, "Known drive 1: no changes.\nRead 4 files, 52 B.")
+    expect run_command("plan", input: "laptop-smith.img\nphone-jones.img\n").stdout
+      .starts_with("Fetch 2 drives for 2 of 2 wanted files.")
+  })
+}
+
+test "an unreadable folder doesn't pass one drive off as another of the same make" with scenarios {
+  with_cupboard(() => {
+    write_makers_drive("first", [])
+    for number in 0..200 { write_file("first/evidence/{number}", "document {number}") }
+    write_makers_drive("second", [("note", "n"), ("evidence/other", "other")])
+    deny("second/evidence")
+
+    expect run_command("survey first").exit_code == 0
+    expect_too_few_bytes(
+      "second",
+      "3 in common, 0 different, 0 missing, 200 unreadable, 1 only here",
+      "Read 4 files, 13 B.\nCouldn't read evidence: access is denied",
+    )
+  })
+}
+
+test "half of a record's bytes isn't enough, one more is, and --as needs none" with scenarios {
+  with_cupboard(() => {
+    image = "eleven byte"
+    write_makers_drive("first", [("note", "n"), ("disk.img", image), ("copy.img", image)])
+    expect_output("survey first", 0, "New drive 1.\nRead 6 files, 35 B.")
+
+    write_makers_drive("half", [("disk.img", "other".repeat(6))])
+    expect_too_few_bytes(
+      "half",
+      "3 in common, 1 different, 1 missing, 0 unreadable, 1 only here",
+      "Read 4 files, 42 B.",
+    )
+
+    write_makers_drive("over", [("note", "n"), ("disk.img", "later".repeat(6))])
+    expect_output(
+      "survey over",
+      0,
+      "Known drive 1: 0 added, 1 edited, 1 removed.\nRead 5 files, 43 B.",
+    )
+
+    write_makers_drive("named", [("note", "n"), ("disk.img", "final".repeat(7))])
+    expect_output(
+      "survey named --as 1",
+      0,
+      "Known drive 1: 0 added, 1 edited, 0 removed.\nRead 5 files, 48 B.",
+    )
+  })
+}
+
 test "reports a newly unreadable folder" with scenarios {
   with_cupboard(() => {
     _ = run_command("survey red")
