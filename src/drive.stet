@@ -48,6 +48,24 @@ pub fn Drive.unconfirmed_count(self) -> Size {
   @files.count((_, sighting) => not sighting.is_confirmed)
 }
 
+// Whether the scan read more than half of the record's bytes, confirmed or not, at any paths.
+pub spec fn has_read_most(scan: Scan, drive: Drive) -> Bool {
+  contents = distinct_contents(drive.files.values())
+  2 * contents.filter(file => has_read(scan, file.digest)).sum(file => file.size)
+    > contents.sum(file => file.size)
+}
+
+spec fn has_read(scan: Scan, digest: Digest) -> Bool {
+  any _, file in scan.files { file.digest == digest }
+}
+
+spec fn distinct_contents(sightings: [Sighting]) -> [File] {
+  last = sightings.last() else return []
+  earlier = sightings[..sightings.size - 1]
+  is_copy = any sighting in earlier { sighting.file.digest == last.file.digest }
+  if is_copy { distinct_contents(earlier) } else { distinct_contents(earlier) + [last.file] }
+}
+
 pub fn Drive.set_label(edit self, label: Str) {
   claim identical(self, Drive { ..old self, label })
 

@@ -1,7 +1,7 @@
 // Surveys the drive that's plugged in: scans it, decides which drive it is, and saves the result.
 import io
 import ./catalog { Catalog }
-import ./drive { Drive, DriveNumber, Origin }
+import ./drive { Drive, DriveNumber, Origin, has_read_most }
 import ./likeness { Likeness, Specimen }
 import ./recognition { Verdict, is_related, recognize }
 import ./scan { Scan }
@@ -33,6 +33,15 @@ pub fn survey(catalog: Catalog, mount: Path, choice: Choice, is_dry_run: Bool) -
   claim before Catalog.replace(_, saved) {
     choice == :known(saved.number)
       or last recognize returned :known(number) and number == saved.number
+  }
+
+  // Unless the operator names the drive, the survey has read more than half of its record's bytes.
+  claim before Catalog.replace(_, saved) {
+    choice == :known(saved.number)
+      or last scan_drive returned scan
+        and any Catalog.load returned was {
+          was.number == saved.number and has_read_most(scan, was)
+        }
   }
 
   claim Catalog.replace.calls.size + Catalog.add.calls.size <= if is_dry_run { 0 } else { 1 }

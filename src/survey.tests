@@ -2,12 +2,13 @@ import file_details
 import io
 import system { FakeDisk }
 import ./catalog { Problem }
+import ./samples { file_of }
 
 with Fs, Disk, FileInfo, FileControl = FakeDisk.new()
 
 fn cupboard() -> Catalog { Catalog { folder: "catalog" } }
 
-// Surveys a drive that has these files, each of which holds its own name. "!d" can't be read.
+// Surveys a drive with these files. "a=x" holds x, "a" holds its own name, and "!d" can't be read.
 fn survey_of(words: Str, choice: Choice = :automatic, is_dry_run: Bool = false) -> Verdict {
   Fs.denied = []
   io.remove_tree("usb")
@@ -17,7 +18,8 @@ fn survey_of(words: Str, choice: Choice = :automatic, is_dry_run: Bool = false) 
       io.make_folders("usb/{name}")
       Fs.denied.push("usb/{name}")
     } else {
-      Fs.files["usb/{word}"] = copy word.bytes
+      (path, contents) = word.cut('=')
+      Fs.files["usb/{path}"] = copy (contents else path).bytes
     }
   }
 
@@ -56,6 +58,74 @@ test "an uncertain match changes nothing until the operator settles it" {
   expect survey_of("a b c z", :clone_of(1)) == :clone(Origin { drive: 1, survey: 0 })
   expect survey_of("a b x y", :new) == :new
   expect saved().map(drive => drive.files.keys().join("")) == ["abxy", "abcz", "abxy"]
+}
+
+// Every drive of this make has these files, so that by their count the drives look alike.
+const makers_files = "m1 m2 m3"
+
+// What else a drive may have. The sizes are near the maker's 6 bytes, so exact halves are common.
+table Extra     | path: Str | contents: Str {
+  note          | "note"    | "n"
+  blank         | "blank"   | ""
+  exhibit       | "img"     | "smith6"
+  other_exhibit | "img"     | "jones-7"
+  copied        | "copy"    | "smith6"
+  inside        | "d/x"     | "five5"
+  inside_copy   | "d/y"     | "jones-7"
+  large         | "d/z"     | "twelve-bytes"
+}
+
+data Plugged { extras: List<Extra>, is_d_unreadable: Bool }
+type Surveys = List<Plugged> where it.size <= 6
+
+fn Plugged.words(self) -> Text {
+  extras = @extras.map(extra => "{extra.path}={extra.contents}").join(" ")
+  "{makers_files} {extras} {if @is_d_unreadable { "!d" } else { "" }}"
+}
+
+// Counts from the drawn drive itself, and not from what the scanner made of it.
+fn Plugged.shows_most_of(self, record: Drive) -> Bool {
+  var readable = Map.of(makers_files.words().list(), name => (copy name, file_of(name).digest))
+  for extra in @extras {
+    if @is_d_unreadable and extra.path.starts_with("d/") { continue }
+    readable[extra.path] = file_of(extra.contents).digest
+  }
+
+  contents = Set.of(record.files.map((_, seen) => (seen.file.digest, seen.file.size))).keys()
+  shown = contents.filter(((digest, _)) => readable.values().has(digest))
+  2 * shown.sum(((_, size)) => size) > contents.sum(((_, size)) => size)
+}
+
+test "no record is changed unasked by a drive that shows half of its bytes or less" (
+  surveys: Surveys,
+) {
+  for plugged in surveys {
+    before = saved()
+    predicted = survey_of(plugged.words(), is_dry_run: true)
+    verdict = survey_of(plugged.words())
+    expect verdict == predicted
+    for was in before {
+      expect cupboard().load(was.number) == was or plugged.shows_most_of(was)
+    }
+
+    if verdict is :uncertain(_) {
+      expect saved() == before
+      _ = survey_of(plugged.words(), :new)
+    }
+  }
+}
+
+test "each drive that comes back unchanged and readable is recognized" (surveys: Surveys) {
+  drives = surveys.map(plugged => Plugged { ..plugged, is_d_unreadable: false }.words())
+  for words in drives { _ = survey_of(words, :new) }
+
+  states =
+    saved().map(drive => Set.of(drive.files.map((path, seen) => (copy path, seen.file.digest))))
+
+  for at, words in drives {
+    has_twin = states.count(state => state == states[at]) > 1
+    expect survey_of(words) == if has_twin { :uncertain(:tie) } else { :known(at + 1) }
+  }
 }
 
 test "a drive whose only folder is unreadable can be named, and then loses nothing" {
