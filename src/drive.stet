@@ -48,11 +48,41 @@ pub fn Drive.unconfirmed_count(self) -> Size {
   @files.count((_, sighting) => not sighting.is_confirmed)
 }
 
+pub fn Drive.is_mostly_read_by(self, scan: Scan) -> Bool {
+  claim result == has_read_most(scan, self)
+
+  var scanned = Set<Digest>()
+  for _, file in scan.files { scanned.add(file.digest) }
+  prove every digest: Digest { scanned.has(digest) == has_read(scan, digest) }
+
+  spec sightings = @files.values()
+  var counted = Set<Digest>(), all_bytes = 0, read_bytes = 0
+  for at in 0..@files.size {
+    invariant every digest: Digest {
+      counted.has(digest) == any sighting in sightings[..at] { sighting.file.digest == digest }
+    }
+
+    invariant all_bytes == distinct_contents(sightings[..at]).sum(file => file.size)
+    invariant read_bytes == bytes_read(scan, distinct_contents(sightings[..at]))
+
+    file = @files.value_at(at).file
+    if counted.add(file.digest) {
+      all_bytes += file.size
+      if scanned.has(file.digest) { read_bytes += file.size }
+    }
+  }
+
+  2 * read_bytes > all_bytes
+}
+
 // Whether the scan read more than half of the record's bytes, confirmed or not, at any paths.
 pub spec fn has_read_most(scan: Scan, drive: Drive) -> Bool {
   contents = distinct_contents(drive.files.values())
-  2 * contents.filter(file => has_read(scan, file.digest)).sum(file => file.size)
-    > contents.sum(file => file.size)
+  2 * bytes_read(scan, contents) > contents.sum(file => file.size)
+}
+
+spec fn bytes_read(scan: Scan, contents: [File]) -> Int {
+  contents.sum(file => if has_read(scan, file.digest) { file.size } else { 0 })
 }
 
 spec fn has_read(scan: Scan, digest: Digest) -> Bool {

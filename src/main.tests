@@ -173,7 +173,8 @@ test "reports a newly unreadable folder" with scenarios {
   with_cupboard(() => {
     _ = run_command("survey red")
     deny("red/docs")
-    expect_output("survey red", 1, """
+    expect run_command("survey red").exit_code == 3
+    expect_output("survey red --as 1", 1, """
       Known drive 1: no changes.
       Read 2 files, 2 B.
       Couldn't read docs: access is denied
@@ -183,6 +184,20 @@ test "reports a newly unreadable folder" with scenarios {
     for path in ["red/a", "red/b"] { deny(path) }
     expect run_command("survey red").stdout.starts_with("Not recorded: no file could be read.")
     expect run_command("survey red --as 1").stdout.ends_with("4 files, kept as last seen.\n")
+  })
+}
+
+test "an unreadable folder with less than half of the bytes needs no --as" with scenarios {
+  with_cupboard(() => {
+    write_drive("red", "exhibit.img")
+    _ = run_command("survey red")
+    deny("red/docs")
+    expect_output("survey red", 1, """
+      Known drive 1: no changes.
+      Read 3 files, 13 B.
+      Couldn't read docs: access is denied
+      Unconfirmed: 2 files, kept as last seen.
+      """)
   })
 }
 
@@ -202,7 +217,8 @@ test "a label lasts, and the history shows each survey's changes" with scenarios
     _ = run_command("survey red")
 
     deny("red/docs")
-    expect run_command("survey red").stdout.starts_with("Known drive 1 (red Seagate): no changes.")
+    expect run_command("survey red --as 1").stdout
+      .starts_with("Known drive 1 (red Seagate): no changes.")
     expect_output("history 1", 0, """
       Drive 1 (red Seagate)
       Survey 1, 2027-03-01 09:00 UTC (2 days ago): read 4 files
@@ -227,7 +243,7 @@ test "finds files offline, and says how sure each sighting is" with scenarios {
     move_clock(48h)
     remove_file("red/a")
     deny("red/docs")
-    _ = run_command("survey red")
+    _ = run_command("survey red --as 1")
 
     expect_output("find docs", 0, """
       Drive  Last seen                          State        Size  Path
@@ -252,7 +268,7 @@ test "plans the trips, with each sighting's age and what wasn't found" with scen
     move_clock(48h)
     remove_file("red/a")
     deny("red/docs")
-    _ = run_command("survey red")
+    _ = run_command("survey red --as 1")
 
     write_file("wanted", "p\r\nc\r\n\r\nabsent\r\n/b\r\na\r\n")
     expect_output("plan wanted", 1, """

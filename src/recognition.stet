@@ -12,9 +12,11 @@ pub table Doubt | message: Str {
   mixed         | "it has files from two different versions of a known drive"
   many_vanished | "it's like a known drive, but lacks many of that drive's files"
   older_files   | "it's like a known drive, but has older versions of some files"
+  few_bytes     | "half or more of a known drive's bytes weren't seen on it"
 }
 
-// `likenesses` compares the specimen with every known drive.
+// `likenesses` compares the specimen with every known drive. This goes by counts of files, and a
+// survey only accepts its "known" if most of that record's bytes were read too.
 pub fn recognize(specimen: Specimen, likenesses: [Likeness]) -> Verdict {
   claim (result is :empty) == specimen.scan.files.is_empty()
 

@@ -32,7 +32,7 @@ test "a returning drive is known, with or without changes" {
   expect verdict(returning, ["p q r", "a b c > a b c d e"]) == :known(2)
 }
 
-test "a drive is known even if most of it has become unreadable" {
+test "unreadable files don't count against a match, which leaves it to the survey's rule on bytes" {
   expect verdict("a !d", ["a d/w d/x d/y d/z"]) == :known(1)
 }
 

@@ -86,7 +86,14 @@ fn decide(catalog: Catalog, scan: Scan, choice: Choice) -> (Verdict, List<Likene
     :automatic => {
       specimen = Specimen(scan)
       related = related_drives(catalog, specimen)
-      (recognize(specimen, related), related)
+      verdict = recognize(specimen, related)
+
+      // Recognition counts files, so a maker's small ones can outvote the only one that matters.
+      if verdict is :known(number) and not catalog.load(number).is_mostly_read_by(scan) {
+        return (:uncertain(:few_bytes), related)
+      }
+
+      (verdict, related)
     }
   }
 }

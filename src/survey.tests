@@ -60,6 +60,36 @@ test "an uncertain match changes nothing until the operator settles it" {
   expect saved().map(drive => drive.files.keys().join("")) == ["abxy", "abcz", "abxy"]
 }
 
+test "a record's contents count as read at any path, even if their own folder is unreadable" {
+  _ = survey_of("a b c d/x=exhibit")
+  expect survey_of("a b c !d") == :uncertain(:few_bytes)
+  expect survey_of(each("a b c moved=exhibit", "a b c moved=exhibit !d")) == :known(1)
+}
+
+test "unconfirmed files are among a record's bytes, and former ones aren't" {
+  _ = survey_of("a b c d/x=exhibit")
+  expect survey_of("a b c !d", :known(1)) == :known(1)
+  expect survey_of(each("a b c !d", "a b c")) == :uncertain(:few_bytes)
+  expect survey_of("a b c d/x=exhibit", is_dry_run: true) == :known(1)
+
+  expect survey_of("a b c", :known(1)) == :known(1)
+  expect survey_of("a b c") == :known(1)
+}
+
+test "copies that were read count once" {
+  _ = survey_of("a=1234 b=1234 c img=exhibit")
+  expect survey_of("a=1234 b=1234 c extra=1234") == :uncertain(:few_bytes)
+}
+
+test "a clone or another doubt keeps its verdict, however few bytes were read" {
+  _ = survey_of("a b c d e img=exhibit")
+  expect survey_of("a b c d") == :uncertain(:many_vanished)
+  expect survey_of("a b c") == :uncertain(:partial)
+
+  expect survey_of("a b c d e img=exhibit x") == :known(1)
+  expect survey_of("a b c d e img=other") == :clone(Origin { drive: 1, survey: 0 })
+}
+
 // Every drive of this make has these files, so that by their count the drives look alike.
 const makers_files = "m1 m2 m3"
 
@@ -156,13 +186,15 @@ test "a damaged record stops recognition, since it may be this drive's" {
 }
 
 test "whichever disk call fails, the record is the old one or has all that the scan saw" {
-  _ = survey_of("a b d/c d/e")
+  // An error may hide d, so the drive is either named or has most of its bytes elsewhere.
+  choice: Choice = each(:known(1), :automatic)
+  _ = survey_of(if choice is :automatic { "a=aaaa b=bbbb d/c d/e" } else { "a b d/c d/e" })
   before = cupboard().load(1)
   Fs.files["usb/x"] = copy "x".bytes
 
   Fs.failing_calls = [each(0..120)]
   var is_saved = true
-  _ = survey(cupboard(), "usb", :automatic, false).verdict catch _ {
+  _ = survey(cupboard(), "usb", choice, false).verdict catch _ {
     is_saved = false
     :empty
   }

@@ -66,7 +66,10 @@ diff -r data data.before
 
 chmod 0 red/docs
 plug_in red
-drives 1 survey usb
+drives 3 survey usb
+expect_text "half or more of a known drive's bytes weren't seen on it."
+diff -r data data.before
+drives 1 survey usb --as 1
 chmod 755 red/docs
 expect_text 'Known drive 1: no changes.'
 expect_text 'Unconfirmed: 2 files, kept as last seen.'
