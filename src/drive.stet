@@ -51,6 +51,11 @@ pub fn Drive.unconfirmed_count(self) -> Size {
 pub fn Drive.is_mostly_read_by(self, scan: Scan) -> Bool {
   claim result == has_read_most(scan, self)
 
+  // A drive that still shows all of its contents is never turned away, if they have any bytes.
+  claim if every _, sighting in @files { has_read(scan, sighting.file.digest) } {
+    result or distinct_contents(@files.values()).sum(file => file.size) == 0
+  }
+
   var scanned = Set<Digest>()
   for _, file in scan.files { scanned.add(file.digest) }
   prove every digest: Digest { scanned.has(digest) == has_read(scan, digest) }
@@ -64,6 +69,8 @@ pub fn Drive.is_mostly_read_by(self, scan: Scan) -> Bool {
 
     invariant all_bytes == distinct_contents(sightings[..at]).sum(file => file.size)
     invariant read_bytes == bytes_read(scan, distinct_contents(sightings[..at]))
+    invariant read_bytes == all_bytes
+      or any _, sighting in @files { not has_read(scan, sighting.file.digest) }
 
     file = @files.value_at(at).file
     if counted.add(file.digest) {
