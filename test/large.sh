@@ -24,6 +24,17 @@ expect_text 'Known drive 1: 1000 added, 0 edited, 1000 removed.'
 seq 100000 | sed 's/^/doc/' | "$PROGRAM" plan > out
 expect_text 'Fetch 1 drive for 100,000 of 100,000 wanted files.'
 
+# One exhibit outweighs all of those files, so a drive with another in its place is uncertain.
+truncate -s 5M big/exhibit.img
+"$PROGRAM" survey big > out
+expect_text 'Known drive 1: 1 added, 0 edited, 0 removed.'
+
+truncate -s 7M big/exhibit.img
+code=0
+"$PROGRAM" survey big > out || code=$?
+expect_text "half or more of a known drive's bytes weren't seen on it."
+[ "$code" = 3 ]
+
 # 3,000 files are scattered over 150 drives, with up to four copies of each. The search has to give
 # up on proving the fewest, say so, and still assign every file.
 export XDG_DATA_HOME="$PWD/scattered"
