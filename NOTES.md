@@ -1,28 +1,26 @@
 # Notes
 
 ## Open questions about the spec
-- **A clone and a changed drive can look the same.** Contents alone can't tell a drive that has
-  changed a little from a clone that has changed a little, until the other copy turns up. The first
-  to be seen continues the record, and the second gets a record of its own. So a label that was
-  given before the split may belong to either, and the survey says so. For the same reason, a drive
-  whose latest changes were all undone is taken for a clone. Should these cases ask the operator?
-- **A wanted name may match files with different contents.** The plan fetches one of them, and lists
-  the others. Should it fetch them all?
-- **An unconfirmed file may no longer be readable.** The plan takes an extra drive if that gets it a
-  confirmed copy. Should fewer trips come first?
+None.
 
 ## Rules that must always hold
 1. An empty folder never overwrites a known drive's record.
 2. An uncertain match never overwrites a known drive's record.
-3. Files beneath a newly unreadable folder keep their last sighting, and are marked unconfirmed.
+3. Files beneath a newly unreadable folder keep their last sighting, and are marked unconfirmed when
+   the survey is recorded.
 4. Each drive keeps a history of its own, and no survey erases what an earlier one saw.
 5. Every wanted file is assigned to a drive that it was seen on, or is listed as not found.
 6. A plan that says it has the fewest drives has the fewest.
 7. A survey never writes to the drive, and one that's cut short leaves the catalog as it was.
+8. Unless the operator names the drive, its record is never changed by a survey that read no more
+   than half of that record's bytes.
+9. A drive that comes back unchanged and fully readable is recognized, unless it's identical to
+   another or its files are all empty.
 
 ## Other rules
 - Drives are compared by their distinct contents. A moved file still counts, copies count once, and
-  empty files don't count. Files beneath an unreadable folder count neither as kept nor as lost.
+  empty files don't count. In the counts of files below, those beneath an unreadable folder are
+  neither kept nor lost.
 - A drive is new unless at least a quarter of it, or of a known drive, is in the other, or may be in
   its unreadable parts.
 - A match needs more than half of the record's contents, and those have to be at least half of what's
@@ -30,6 +28,11 @@
 - A match is uncertain if more than one file and more than a tenth of the record have vanished, if a
   file has gone back to a version with an older date, if two drives match equally, or if the drive
   has a file that only a rival match has. So identical clones always need `--as`.
+- The rule on bytes is the last check, so a clone or another doubt is reported in its own words.
+- The first of two clones to be seen continues the record, without a question, if it passes as that
+  drive. The second gets a record of its own. So a label that was given before the split may belong
+  to either, and the survey says so. A drive whose latest changes were all undone is taken for a
+  clone.
 - A drive whose files are all empty is uncertain.
 - If no file can be read, `--as` is accepted only when all of that drive's files are in the
   unreadable parts. So a wiped drive keeps its record. To forget a drive, delete its file, such as
@@ -44,4 +47,6 @@
 - A sighting is dated from the start of its survey, and is shown in UTC.
 - A wanted name has no wildcards, and its case and spaces matter. Blank lines and repeats are ignored.
   `find` ignores case and accents, and matches any part of a path.
+- For a name that matches different contents, a plan fetches one and lists the others.
+- A confirmed copy is worth an extra trip, so a plan takes another drive to get one.
 - Among drives that are equally useful, a plan leans toward the most recently seen.
