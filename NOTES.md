@@ -14,8 +14,8 @@ None.
 7. A survey never writes to the drive, and one that's cut short leaves the catalog as it was.
 8. Unless the operator names the drive, its record is never changed by a survey that read no more
    than half of that record's bytes.
-9. A drive that comes back unchanged and fully readable is recognized, unless it's identical to
-   another or its files are all empty.
+9. A drive that comes back unchanged and fully readable is recognized, unless another has the same
+   paths and the same distinct contents, or its files are all empty.
 
 ## Other rules
 - Drives are compared by their distinct contents. A moved file still counts, copies count once, and

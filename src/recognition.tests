@@ -55,6 +55,7 @@ test "each kind of doubt makes the match uncertain" {
   expect verdict(each("a b x y", "a", "a b c d t u v w x"), ["a b c d"]) == :uncertain(:partial)
   expect verdict("x !d", ["d/a d/b"]) == :uncertain(:partial)
   expect verdict("a b", ["a b", "a b"]) == :uncertain(:tie)
+  expect verdict("a b c=a", ["a b c=a", "a b c=b"]) == :uncertain(:tie)
   expect verdict("a b !d", ["a b d/x", "a b d/y"]) == :uncertain(:tie)
   expect verdict("a b c x y z", ["a b c x", "a b c y z"]) == :uncertain(:mixed)
   expect verdict("a b c d x", ["a b c d > a b c d x y z"]) == :uncertain(:mixed)

@@ -3,6 +3,7 @@ import io
 import system { FakeDisk }
 import ./catalog { Problem }
 import ./samples { file_of }
+import ./scan { Digest }
 
 with Fs, Disk, FileInfo, FileControl = FakeDisk.new()
 
@@ -145,12 +146,16 @@ test "no record is changed unasked by a drive that shows half of its bytes or le
   }
 }
 
+fn nonempty_contents(drive: Drive) -> Set<Digest> {
+  Set.of(drive.files.values().filter(seen => seen.file.size > 0).map(seen => seen.file.digest))
+}
+
 test "each drive that comes back unchanged and readable is recognized" (surveys: Surveys) {
   drives = surveys.map(plugged => Plugged { ..plugged, is_d_unreadable: false }.words())
   for words in drives { _ = survey_of(words, :new) }
 
-  states =
-    saved().map(drive => Set.of(drive.files.map((path, seen) => (copy path, seen.file.digest))))
+  // Drives with the same paths and the same contents are twins, whichever path has which.
+  states = saved().map(drive => (Set.of(drive.files.keys()), nonempty_contents(drive)))
 
   for at, words in drives {
     has_twin = states.count(state => state == states[at]) > 1
