@@ -35,11 +35,23 @@ pub type Drive {
 pub Drive is Bytes { is_saved = true }
 
 pub fn Drive.new(number: DriveNumber, origin: Origin?, scan: Scan) -> Drive {
-  claim result.number == number and result.history.size == 1
-  claim every path: Text { result.files.has(path) == scan.files.has(path) }
-  claim every path, file in scan.files { result.files.get(path) == sighted(file, scan) }
+  claim result.number == number and result.origin == origin and is_first_record(result, scan)
 
   Drive { number, origin, files: sightings_of(scan), history: [survey_of(scan, [])] }
+}
+
+// Whether the record has just this one survey, and exactly the files that it read.
+pub spec fn is_first_record(drive: Drive, scan: Scan) -> Bool {
+  drive.history.size == 1
+    and is_survey_of(drive.history[0], scan)
+    and (every path: Text { drive.files.has(path) == scan.files.has(path) })
+    and every path, file in scan.files { drive.files.get(path) == sighted(file, scan) }
+}
+
+spec fn is_survey_of(survey: Survey, scan: Scan) -> Bool {
+  survey.time == scan.time
+    and survey.files_read == scan.files.size
+    and identical(survey.unreadable, scan.unreadable)
 }
 
 pub fn Drive.latest(self) -> read Survey { @history[@history.size - 1] }
@@ -111,27 +123,7 @@ pub fn Drive.set_label(edit self, label: Str) {
 
 // Brings the record up to date with a scan of this drive.
 pub fn Drive.record(edit self, scan: Scan) {
-  claim @number == old @number and @label == old @label
-
-  // What was read is confirmed, and nothing else is.
-  claim every path, file in scan.files { @files.get(path) == sighted(file, scan) }
-  claim every path, sighting in @files { sighting.is_confirmed == scan.files.has(path) }
-
-  // What couldn't be looked for keeps its last sighting, and the rest is gone.
-  claim every path: Text {
-    if not scan.files.has(path) {
-      @files.get(path)
-        == if scan.hides(path) { (old @files).get(path).map(unconfirmed) } else { none }
-    }
-  }
-
-  // The history only grows, and it keeps each file that the record has lost.
-  claim @history.size == (old @history).size + 1
-  claim identical(@history[..@history.size - 1], (old @history)[..])
-  claim every path, was in old @files {
-    @files.get(path)?.file.digest == was.file.digest
-      or any change in @latest().changes { change.path == path and change.was == was }
-  }
+  claim is_brought_up_to_date(old self, scan, self)
 
   var files = sightings_of(scan)
   for path, was in @files {
@@ -140,6 +132,43 @@ pub fn Drive.record(edit self, scan: Scan) {
 
   @history.push(survey_of(scan, changes_between(@files, files)))
   @files = files
+}
+
+// Whether `now` is the record `was` with this scan added to it.
+pub spec fn is_brought_up_to_date(was: Drive, scan: Scan, now: Drive) -> Bool {
+  now.number == was.number
+    and now.label == was.label
+    and now.origin == was.origin
+    and confirms_what_was_read(scan, now)
+    and keeps_what_was_hidden(was, scan, now)
+    and adds_to_history(was, scan, now)
+}
+
+// What was read is confirmed, and nothing else is.
+spec fn confirms_what_was_read(scan: Scan, now: Drive) -> Bool {
+  (every path, file in scan.files { now.files.get(path) == sighted(file, scan) })
+    and every path, sighting in now.files { sighting.is_confirmed == scan.files.has(path) }
+}
+
+// What couldn't be looked for keeps its last sighting, and the rest is gone.
+spec fn keeps_what_was_hidden(was: Drive, scan: Scan, now: Drive) -> Bool {
+  every path: Text {
+    if not scan.files.has(path) {
+      now.files.get(path)
+        == if scan.hides(path) { was.files.get(path).map(unconfirmed) } else { none }
+    }
+  }
+}
+
+// The history only grows, and it keeps each file that the record has lost.
+spec fn adds_to_history(was: Drive, scan: Scan, now: Drive) -> Bool {
+  now.history.size == was.history.size + 1
+    and identical(now.history[..was.history.size], was.history[..])
+    and is_survey_of(now.latest(), scan)
+    and every path, last in was.files {
+      now.files.get(path)?.file.digest == last.file.digest
+        or any change in now.latest().changes { change.path == path and change.was == last }
+    }
 }
 
 fn sighted(file: File, scan: Scan) -> Sighting {

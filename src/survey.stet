@@ -1,7 +1,7 @@
 // Surveys the drive that's plugged in: scans it, decides which drive it is, and saves the result.
 import io
 import ./catalog { Catalog }
-import ./drive { Drive, DriveNumber, Origin, has_read_most }
+import ./drive { Drive, DriveNumber, Origin, has_read_most, is_brought_up_to_date, is_first_record }
 import ./likeness { Likeness, Specimen }
 import ./recognition { Verdict, is_related, recognize }
 import ./scan { Scan }
@@ -42,6 +42,32 @@ pub fn survey(catalog: Catalog, mount: Path, choice: Choice, is_dry_run: Bool) -
         and any Catalog.load returned was {
           was.number == saved.number and has_read_most(scan, was)
         }
+  }
+
+  // A record is only replaced by the one that was loaded, brought up to date with this scan.
+  claim before Catalog.replace(_, saved) {
+    last scan_drive returned scan
+      and last Catalog.load returned was
+      and is_brought_up_to_date(was, scan, saved)
+  }
+
+  // A new record, even a clone's, has what this scan read and nothing of another drive's.
+  claim before Catalog.add(_, saved) {
+    last scan_drive returned scan and scan.files.size > 0 and is_first_record(saved, scan)
+  }
+
+  // The operator is told what happened: nothing is saved if the verdict is empty or uncertain, and
+  // otherwise the record that's reported has been saved, unless this is a dry run.
+  claim if succeeds {
+    match result.verdict {
+      :empty | :uncertain(_) =>
+        result.record is none and not Catalog.add called and not Catalog.replace called
+      :known(number) => result.record is some(drive)
+        and drive.number == number
+        and (is_dry_run or last Catalog.replace(_, saved) returned _ and identical(saved, drive))
+      :new | :clone(_) => result.record is some(drive)
+        and (is_dry_run or last Catalog.add(_, saved) returned _ and identical(saved, drive))
+    }
   }
 
   claim Catalog.replace.calls.size + Catalog.add.calls.size <= if is_dry_run { 0 } else { 1 }

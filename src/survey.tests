@@ -2,6 +2,7 @@ import file_details
 import io
 import system { FakeDisk }
 import ./catalog { Problem }
+import ./drive { Sighting }
 import ./samples { file_of }
 import ./scan { Digest }
 
@@ -39,6 +40,20 @@ test "a drive and its clone get separate histories" {
   expect cupboard().load(1) == before
   expect cupboard().load(2).files.keys() == ["a", "b", "c", "y", "z"]
   expect saved().map(drive => drive.history.size) == [2, 2]
+}
+
+test "a known drive keeps its label, origin, history and unconfirmed files" {
+  _ = survey_of("a b c")
+  _ = survey_of("a b c exhibit notes d/x gone", :clone_of(1))
+  cupboard().set_label(2, "red")
+  before = cupboard().load(2)
+
+  expect survey_of("a b c exhibit notes !d", each(:automatic, :known(2))) == :known(2)
+  after = cupboard().load(2)
+  expect after.label == "red" and after.origin == Origin { drive: 1, survey: 0 }
+  expect after.history[..1] == before.history
+  expect after.files["d/x"] == Sighting { ..before.files["d/x"], is_confirmed: false }
+  expect after.latest().changes.map(change => change.was) == [before.files["gone"]]
 }
 
 test "an empty folder changes nothing, whatever the operator says" {
