@@ -27,6 +27,19 @@ pub fn Catalog.lock(self) -> io.Lock {
 
 // In rising order.
 pub fn Catalog.numbers(self) -> List<DriveNumber> {
+  // No record in the folder is passed over.
+  claim if succeeds {
+    every io.list_names(_) returned names {
+      every number: DriveNumber { result.has(number) == names.has("{number}.drive") }
+    }
+  }
+
+  // Only a missing folder counts as having no records.
+  claim if succeeds {
+    (last io.list_names(folder) returned _ and folder == @folder)
+      or io.list_names failed io.Error { reason: :missing, .. }
+  }
+
   names = io.list_names(@folder) catch io.Error { reason: :missing, .. } { return [] }
   names.filter_map(name => number_in(name)).sorted()
 }
@@ -43,6 +56,12 @@ pub fn Catalog.each_drive(self, visit: fn(Drive)) {
 
 pub fn Catalog.load(self, number: DriveNumber) -> Drive {
   claim if succeeds { result.number == number }
+  claim if succeeds {
+    last io.read(path, _) returned saved
+      and path == @path_of(number)
+      and decode(saved) is some(drive)
+      and identical(drive, result)
+  }
 
   path = @path_of(number)
   saved = io.read(path) catch io.Error { reason: :missing, .. } {
@@ -57,11 +76,26 @@ pub fn Catalog.load(self, number: DriveNumber) -> Drive {
 // Fails if that number already has a record.
 pub fn Catalog.add(self, drive: Drive) {
   claim never uses files except [io.save_new]
+  claim before io.save_new(path, saved, _) {
+    path == @path_of(drive.number) and saved == encode(drive)
+  }
+
+  claim if succeeds { io.save_new returned _ }
 
   io.save_new(@path_of(drive.number), encode(drive))
 }
 
-pub fn Catalog.replace(self, drive: Drive) { io.save(@path_of(drive.number), encode(drive)) }
+pub fn Catalog.replace(self, drive: Drive) {
+  // It only writes this drive's own file, and in one piece.
+  claim never uses files except [io.save]
+  claim before io.save(path, saved, is_durable) {
+    path == @path_of(drive.number) and saved == encode(drive) and is_durable
+  }
+
+  claim if succeeds { io.save returned _ }
+
+  io.save(@path_of(drive.number), encode(drive))
+}
 
 pub fn Catalog.set_label(self, number: DriveNumber, label: Str) {
   claim before Catalog.replace(_, saved) {
@@ -70,6 +104,8 @@ pub fn Catalog.set_label(self, number: DriveNumber, label: Str) {
       and identical(saved.history, was.history)
       and saved.number == was.number
   }
+
+  claim before Catalog.load(_, _) { Catalog.lock returned _ }
 
   _lock = @lock()
   var drive = @load(number)
@@ -80,6 +116,8 @@ pub fn Catalog.set_label(self, number: DriveNumber, label: Str) {
 fn Catalog.path_of(self, number: DriveNumber) -> Path { "{@folder}/{number}.drive" }
 
 fn number_in(name: Str) -> DriveNumber? {
+  claim every number: DriveNumber { (result == number) == (name == "{number}.drive") }
+
   number = try (try name.strip_suffix(".drive")).to_int()
   if name == "{number}.drive" { DriveNumber.of(number) } else { none }
 }
@@ -96,3 +134,5 @@ fn decode(saved: [u8]) -> Drive? {
   body = saved[..saved.size - 4]
   if crc.crc32c(0, body) == checksum { bytes.try_decode<Drive>(body) } else { none }
 }
+
+pub proof fn a_record_reads_back(drive: Drive) { claim decode(encode(drive)) == drive }

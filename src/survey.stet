@@ -70,6 +70,15 @@ pub fn survey(catalog: Catalog, mount: Path, choice: Choice, is_dry_run: Bool) -
     }
   }
 
+  // Nothing is written until the catalog is known to be outside the drive, and nothing that leads
+  // to a save is read until the lock has been taken.
+  claim before Catalog.lock(_) {
+    last io.is_within(inner, outer) returned false and inner == catalog.folder and outer == mount
+  }
+
+  claim before scan_drive(folder) { folder == mount and (is_dry_run or Catalog.lock returned _) }
+  claim before Catalog.load(_, _) { is_dry_run or Catalog.lock returned _ }
+
   claim Catalog.replace.calls.size + Catalog.add.calls.size <= if is_dry_run { 0 } else { 1 }
   claim never uses files except [files.read, Catalog.lock, Catalog.add, Catalog.replace]
 
