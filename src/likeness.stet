@@ -2,21 +2,32 @@
 //
 // Files are compared by their contents, so a moved file still counts and copies count once. Empty
 // files are on every drive, so their contents don't count at all.
-import bitset { BitSet }
-import sha256
-import ./drive { Drive, DriveNumber, Sighting }
-import ./scan { Digest, Scan }
+part proofs/likeness
 
-const empty_digest: Digest = sha256.sha256("")
+import bitset { BitSet }
+import ./counting { keys_are_distinct, same_count, set_count }
+import ./drive { Drive, DriveNumber, Sighting }
+import ./resemblance {
+  contents_with, distance_between, empty_digest, fate_of, gained_contents, is_in_view, is_older,
+  older_files, recorded_contents, scanned_contents, was_read,
+}
+import ./scan { Digest, Scan }
 
 // A scan, with a number for each of its paths and each of its distinct contents.
 pub type Specimen {
   pub readonly scan: read Scan,
-  paths: Map<Text, Size>,
+  pub readonly paths: Map<Text, Size>,
   pub readonly contents: Map<Digest, Size>,
 }
+  claim every path: Text { @paths.has(path) == @scan.files.has(path) }
+  claim every digest: Digest {
+    @contents.has(digest) == (digest != empty_digest and was_read(digest, @scan))
+  }
+  claim every at, number in @contents.values() { number == at }
 
 pub fn Specimen.new(scan: Scan) -> Specimen {
+  claim identical(result.scan, scan)
+
   var paths = Map<Text, Size>(), contents = Map<Digest, Size>()
   for path, file in scan.files {
     (next_path, next_contents) = (paths.size, contents.size)
@@ -35,6 +46,7 @@ pub data Likeness {
   distance: Size,  // the paths, plus the contents, that only one side has. Hidden files don't count
   paths: BitSet,   // the specimen's numbers for the paths that both have
   shared: BitSet,  // the specimen's numbers for the contents that both have
+  kept: Size,      // the number of those contents
   gained: Size,    // contents that only the scan has
   edited: Size,    // contents that only the record has, where the scan has a file at the same path
   vanished: Size,  // the others that only the record has, and that the scan could have seen
@@ -42,8 +54,29 @@ pub data Likeness {
   older: Size,     // files that differ from the record's, and were modified before them
 }
 
+// Whether the likeness compares the specimen with this drive as it was last seen.
+pub spec fn is_latest_likeness(likeness: Likeness, specimen: Specimen, drive: Drive) -> Bool {
+  likeness.is_latest
+    and likeness.drive == drive.number
+    and has_true_counts(likeness, drive.files, specimen.scan)
+}
+
+// Whether the likeness has the true counts for these files and this scan.
+pub spec fn has_true_counts(likeness: Likeness, files: Map<Text, Sighting>, scan: Scan) -> Bool {
+  likeness.kept == contents_with(:kept, files, scan)
+    and likeness.edited == contents_with(:edited, files, scan)
+    and likeness.vanished == contents_with(:vanished, files, scan)
+    and likeness.hidden == contents_with(:hidden, files, scan)
+    and likeness.gained == gained_contents(files, scan)
+    and likeness.older == older_files(files, scan)
+    and likeness.distance == distance_between(files, scan)
+}
+
 // Compares with the drive's latest state, and with its nearest earlier one if that's nearer still.
 pub fn Specimen.likenesses(self, drive: Drive) -> List<Likeness> {
+  claim result.size > 0 and is_latest_likeness(result[0], self, drive)
+  claim every at, found in result { found.drive == drive.number and found.is_latest == (at == 0) }
+
   latest = drive.history.size - 1
   var found: List<Likeness> = [@compare(drive, latest, drive.files)]
   nearest = @nearest_survey(drive)
@@ -55,9 +88,23 @@ pub fn Specimen.likenesses(self, drive: Drive) -> List<Likeness> {
 }
 
 fn Specimen.compare(self, drive: Drive, survey: Size, files: Map<Text, Sighting>) -> Likeness {
+  claim result.drive == drive.number and result.survey == survey
+  claim result.is_latest == (survey == drive.history.size - 1)
+  claim has_true_counts(result, files, @scan)
+
   var shared = BitSet.new(), edited = Set<Digest>(), lost = Set<Digest>(), hidden = Set<Digest>()
-  var paths = BitSet.new(), visible_paths = 0, older = 0
-  for path, sighting in files {
+  var paths = BitSet.new(), visible_paths = 0, shared_paths = 0, kept = 0, older = 0
+  spec entries = files.entry_list()
+  for at in 0..files.size {
+    invariant visible_paths == files.keys()[..at].count(path => not @scan.hides(path))
+    invariant shared_paths
+      == files.keys()[..at].count(path => not @scan.hides(path) and @scan.files.has(path))
+    invariant older == entries[..at].count(entry => is_older(entry.key, entry.value, @scan))
+    invariant kept == @contents.entry_list().count(entry => shared.has(entry.value))
+    invariant @has_sorted(entries[..at], shared, lost, edited, hidden)
+
+    path = files.key_at(at)
+    sighting = files.value_at(at)
     digest = sighting.file.digest
     if @scan.hides(path) {
       if digest != empty_digest { hidden.add(digest) }
@@ -68,31 +115,56 @@ fn Specimen.compare(self, drive: Drive, survey: Size, files: Map<Text, Sighting>
     now = @scan.files.get(path)
     if now is some(file) {
       paths.add(@paths[path])
+      shared_paths += 1
       if file.digest != digest and file.modified < sighting.file.modified { older += 1 }
     }
 
     if @contents.get(digest) is some(number) {
-      shared.add(number)
+      spec before = shared
+      if shared.add(number) { kept += 1 }
+      proof count_differs_at(
+        @contents.entry_list(),
+        number,
+        entry => before.has(entry.value),
+        entry => shared.has(entry.value),
+      )
     } else if digest != empty_digest {
       lost.add(digest)
       if now is not none { edited.add(digest) }
     }
   }
 
-  gained = @contents.size - shared.count()
+  proof contents_add_up(self, files, shared, lost, edited, hidden)
+  proof paths_add_up(files, @scan)
+
+  gained = @contents.size - kept
   Likeness {
     drive: drive.number,
     survey,
     is_latest: survey == drive.history.size - 1,
-    distance: visible_paths + @scan.files.size - 2 * paths.count() + gained + lost.size,
+    distance: visible_paths + @scan.files.size - 2 * shared_paths + gained + lost.size,
+    kept,
     gained,
     edited: edited.size,
     vanished: lost.size - edited.size,
-    hidden: hidden.count(digest => not lost.has(digest) and not @is_among(shared, digest)),
+    hidden: @count_only_hidden(hidden, shared, lost),
     paths,
     shared,
     older,
   }
+}
+
+// Contents that the record also has in view aren't counted as hidden.
+fn Specimen.count_only_hidden(
+  self,
+  hidden: Set<Digest>,
+  shared: BitSet,
+  lost: Set<Digest>,
+) -> Size {
+  claim result
+    == hidden.keys().count(digest => not lost.has(digest) and not @is_among(shared, digest))
+
+  hidden.count(digest => not lost.has(digest) and not @is_among(shared, digest))
 }
 
 fn Specimen.is_among(self, numbers: BitSet, digest: Digest) -> Bool {

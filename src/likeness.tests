@@ -10,7 +10,7 @@ test "sorts contents into shared, gained, edited, vanished and hidden" {
     panic("one survey has one likeness")
   }
 
-  expect (found.shared.count(), found.gained) == (2, 2)
+  expect (found.shared.count(), found.kept, found.gained) == (2, 2, 2)
   expect (found.edited, found.vanished, found.hidden) == (1, 1, 1)
 }
 

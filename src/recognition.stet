@@ -55,7 +55,7 @@ pub fn recognize(specimen: Specimen, likenesses: [Likeness]) -> Verdict {
 }
 
 spec fn is_safe_to_continue(likeness: Likeness) -> Bool {
-  kept = likeness.shared.count()
+  kept = likeness.kept
   kept > likeness.edited + likeness.vanished
     and kept >= likeness.gained
     and (likeness.vanished <= 1 or 9 * likeness.vanished <= kept + likeness.edited)
@@ -65,17 +65,17 @@ spec fn is_safe_to_continue(likeness: Likeness) -> Bool {
 // Whether a quarter of the smaller side is in the other, or may be in its unreadable parts. Drives
 // that have less in common, such as a maker's manual, are taken to be different.
 pub fn is_related(likeness: Likeness) -> Bool {
-  overlap = likeness.shared.count() + likeness.hidden
+  overlap = likeness.kept + likeness.hidden
   overlap > 0 and 3 * overlap >= min(likeness.gained, likeness.edited + likeness.vanished)
 }
 
 fn is_mostly_same(likeness: Likeness) -> Bool {
-  shared = likeness.shared.count()
+  shared = likeness.kept
   shared > likeness.edited + likeness.vanished and shared >= likeness.gained
 }
 
 fn has_lost_many(likeness: Likeness) -> Bool {
-  expected = likeness.shared.count() + likeness.edited + likeness.vanished
+  expected = likeness.kept + likeness.edited + likeness.vanished
   likeness.vanished > max(1, expected / 10)
 }
 

@@ -51,7 +51,7 @@ fn empty_lines(scan: Scan) -> List<Text> {
 
 fn evidence(likeness: Likeness) -> Text {
   state = if likeness.is_latest { "" } else { " as of its survey {likeness.survey + 1}" }
-  "Drive {likeness.drive}{state}: {likeness.shared.count()} in common, {likeness.edited} different, "
+  "Drive {likeness.drive}{state}: {likeness.kept} in common, {likeness.edited} different, "
     + "{likeness.vanished} missing, {likeness.hidden} unreadable, {likeness.gained} only here"
 }
 

@@ -1,0 +1,30 @@
+// Lemmas about counting, for the other modules' proofs.
+
+// Two lists without repeats have equal counts, if their tests pick out the same items.
+pub proof fn same_count<T: Exact>(xs: [T], f: fn(T) -> Bool, ys: [T], g: fn(T) -> Bool) {
+  require xs.all_distinct(x => x), ys.all_distinct(y => y)
+  require every x in xs {
+    if f(x) { ys.has(x) and g(x) }
+  }
+
+  require every y in ys {
+    if g(y) { xs.has(y) and f(y) }
+  }
+
+  claim xs.count(f) == ys.count(g)
+
+  pigeonhole(xs.filter(f), x => x, ys.filter(g))
+  pigeonhole(ys.filter(g), y => y, xs.filter(f))
+}
+
+pub proof fn set_count<T: Key + Copy>(set: Set<T>, f: fn(T) -> Bool, ys: [T], g: fn(T) -> Bool) {
+  require ys.all_distinct(y => y)
+  require every x: T { (set.has(x) and f(x)) == (ys.has(x) and g(x)) }
+  claim set.keys().count(f) == ys.count(g)
+
+  same_count(set.keys(), f, ys, g)
+}
+
+pub proof fn keys_are_distinct<K: Key + Copy, V: Any>(map: Map<K, V>) {
+  claim map.keys().all_distinct(key => key)
+}

@@ -1,0 +1,90 @@
+// What it means for a scan to be like a record's files, as slow and plain definitions for claims.
+// They share no code with likeness.stet, which is proved to count the same.
+import sha256
+import ./drive { Sighting }
+import ./scan { Digest, Scan }
+
+pub const empty_digest: Digest = sha256.sha256("")
+
+// What has become of some contents that a record has.
+pub type Fate = kept | edited | vanished | hidden
+
+pub spec fn fate_of(digest: Digest, files: Map<Text, Sighting>, scan: Scan) -> Fate {
+  if not is_in_view(digest, files, scan) { return :hidden }
+  if was_read(digest, scan) { return :kept }
+
+  is_overwritten = any path, sighting in files {
+    sighting.file.digest == digest and not scan.hides(path) and scan.files.has(path)
+  }
+
+  if is_overwritten { :edited } else { :vanished }
+}
+
+// Whether the record has these contents in a place where the scan could look.
+pub spec fn is_in_view(digest: Digest, files: Map<Text, Sighting>, scan: Scan) -> Bool {
+  any path, sighting in files { sighting.file.digest == digest and not scan.hides(path) }
+}
+
+pub spec fn was_read(digest: Digest, scan: Scan) -> Bool {
+  any _, file in scan.files { file.digest == digest }
+}
+
+pub spec fn contents_with(fate: Fate, files: Map<Text, Sighting>, scan: Scan) -> Int {
+  recorded_contents(files).count(digest => fate_of(digest, files, scan) == fate)
+}
+
+pub spec fn gained_contents(files: Map<Text, Sighting>, scan: Scan) -> Int {
+  scanned_contents(scan).count(digest => not is_in_view(digest, files, scan))
+}
+
+// The files that differ from the record's, and were modified before them.
+pub spec fn older_files(files: Map<Text, Sighting>, scan: Scan) -> Int {
+  files.entry_list().count(entry => is_older(entry.key, entry.value, scan))
+}
+
+pub spec fn is_older(path: Str, recorded: Sighting, scan: Scan) -> Bool {
+  not scan.hides(path)
+    and scan.files.get(path) is some(file)
+    and file.digest != recorded.file.digest
+    and file.modified < recorded.file.modified
+}
+
+// The paths, plus the contents, that only one side has. Hidden files don't count.
+pub spec fn distance_between(files: Map<Text, Sighting>, scan: Scan) -> Int {
+  files.keys().count(path => not scan.hides(path) and not scan.files.has(path))
+    + scan.files.keys().count(path => scan.hides(path) or not files.has(path))
+    + gained_contents(files, scan)
+    + contents_with(:edited, files, scan)
+    + contents_with(:vanished, files, scan)
+}
+
+pub spec fn recorded_contents(files: Map<Text, Sighting>) -> [Digest] {
+  claim result.all_distinct(digest => digest)
+  claim every digest: Digest {
+    result.has(digest)
+      == (digest != empty_digest and any _, sighting in files { sighting.file.digest == digest })
+  }
+
+  distinct_contents(files.values().map(sighting => sighting.file.digest))
+}
+
+pub spec fn scanned_contents(scan: Scan) -> [Digest] {
+  claim result.all_distinct(digest => digest)
+  claim every digest: Digest {
+    result.has(digest) == (digest != empty_digest and was_read(digest, scan))
+  }
+
+  distinct_contents(scan.files.values().map(file => file.digest))
+}
+
+// Copies count once, and empty files don't count.
+spec fn distinct_contents(digests: [Digest]) -> [Digest] {
+  claim result.all_distinct(digest => digest)
+  claim every digest: Digest {
+    result.has(digest) == (digest != empty_digest and digests.has(digest))
+  }
+
+  last = digests.last() else return []
+  earlier = distinct_contents(digests[..digests.size - 1])
+  if last == empty_digest or earlier.has(last) { earlier } else { earlier + [last] }
+}
