@@ -35,6 +35,12 @@ pub fn recognize(specimen: Specimen, likenesses: [Likeness]) -> Verdict {
     }
   }
 
+  // A drive is new if, and only if, it has contents and no known drive is related to it.
+  claim (result is :new)
+    == (not specimen.scan.files.is_empty()
+      and not specimen.contents.is_empty()
+      and every other in likenesses { not is_related(other) })
+
   if specimen.scan.files.is_empty() { return :empty }
   if specimen.contents.is_empty() { return :uncertain(:no_contents) }
 

@@ -58,6 +58,25 @@ pub spec fn distance_between(files: Map<Text, Sighting>, scan: Scan) -> Int {
     + contents_with(:vanished, files, scan)
 }
 
+// Whether a quarter of the smaller side is in the other, or may be in its unreadable parts.
+pub spec fn are_related(files: Map<Text, Sighting>, scan: Scan) -> Bool {
+  overlap = contents_with(:kept, files, scan) + contents_with(:hidden, files, scan)
+  lost = contents_with(:edited, files, scan) + contents_with(:vanished, files, scan)
+  overlap > 0 and 4 * overlap >= overlap + min(gained_contents(files, scan), lost)
+}
+
+// Whether the scan has most of the record's contents and not much else, has lost at most one or a
+// tenth of them, and has no file in an older version.
+pub spec fn is_close_match(files: Map<Text, Sighting>, scan: Scan) -> Bool {
+  kept = contents_with(:kept, files, scan)
+  edited = contents_with(:edited, files, scan)
+  vanished = contents_with(:vanished, files, scan)
+  kept > edited + vanished
+    and kept >= gained_contents(files, scan)
+    and (vanished <= 1 or 10 * vanished <= kept + edited + vanished)
+    and older_files(files, scan) == 0
+}
+
 pub spec fn recorded_contents(files: Map<Text, Sighting>) -> [Digest] {
   claim result.all_distinct(digest => digest)
   claim every digest: Digest {

@@ -2,8 +2,9 @@
 import io
 import ./catalog { Catalog }
 import ./drive { Drive, DriveNumber, Origin, has_read_most, is_brought_up_to_date, is_first_record }
-import ./likeness { Likeness, Specimen }
+import ./likeness { Likeness, Specimen, is_latest_likeness }
 import ./recognition { Verdict, is_related, recognize }
+import ./resemblance { are_related, distance_between, is_close_match }
 import ./scan { Scan }
 import ./scanner { scan_drive }
 
@@ -33,6 +34,20 @@ pub fn survey(catalog: Catalog, mount: Path, choice: Choice, is_dry_run: Bool) -
   claim before Catalog.replace(_, saved) {
     choice == :known(saved.number)
       or last recognize returned :known(number) and number == saved.number
+  }
+
+  // Unless the operator names the drive, its record is a close match for the scan, and every other
+  // related record in the catalog is further away.
+  claim before Catalog.replace(_, saved) {
+    choice == :known(saved.number)
+      or last scan_drive returned scan and has_loaded_all() and is_best_match(saved.number, scan)
+  }
+
+  // A drive that's related to a known one is never taken for a new one, unless the operator says
+  // so.
+  claim if succeeds and choice is :automatic and result.verdict is :new {
+    has_loaded_all()
+      and every Catalog.load returned drive { not are_related(drive.files, result.scan) }
   }
 
   // Unless the operator names the drive, the survey has read more than half of its record's bytes.
@@ -101,6 +116,27 @@ pub fn survey(catalog: Catalog, mount: Path, choice: Choice, is_dry_run: Bool) -
   Outcome { scan, verdict, related, record }
 }
 
+// Whether the catalog has been listed, and each of its records has been loaded.
+spec fn has_loaded_all() -> Bool {
+  any Catalog.numbers returned numbers {
+    every number in numbers {
+      any Catalog.load returned drive { drive.number == number }
+    }
+  }
+}
+
+spec fn is_best_match(number: DriveNumber, scan: Scan) -> Bool {
+  any Catalog.load returned chosen {
+    chosen.number == number
+      and is_close_match(chosen.files, scan)
+      and every Catalog.load returned other {
+        if other.number != number and are_related(other.files, scan) {
+          distance_between(other.files, scan) > distance_between(chosen.files, scan)
+        }
+      }
+  }
+}
+
 fn decide(catalog: Catalog, scan: Scan, choice: Choice) -> (Verdict, List<Likeness>) {
   if scan.files.is_empty() {
     // With nothing to read, the most that a survey may do is to mark a drive's files unconfirmed.
@@ -138,12 +174,41 @@ fn hides_all_of(scan: Scan, drive: Drive) -> Bool {
 }
 
 fn related_drives(catalog: Catalog, specimen: Specimen) -> List<Likeness> {
+  // No related drive is left out, and each latest likeness is that of a record.
+  claim if succeeds {
+    has_loaded_all() and has_each_related(result, specimen) and has_only_records(result, specimen)
+  }
+
   var related = List<Likeness>()
-  for number in catalog.numbers() {
+  numbers = catalog.numbers()
+  for at, number in numbers {
+    invariant every done in numbers[..at] {
+      any Catalog.load returned drive { drive.number == done }
+    }
+
+    invariant has_each_related(related, specimen)
+    invariant has_only_records(related, specimen)
+
     related.append(specimen.likenesses(catalog.load(number)).filter(found => is_related(found)))
   }
 
   related
+}
+
+spec fn has_each_related(likenesses: [Likeness], specimen: Specimen) -> Bool {
+  every Catalog.load returned drive {
+    if are_related(drive.files, specimen.scan) {
+      any found in likenesses { is_latest_likeness(found, specimen, drive) }
+    }
+  }
+}
+
+spec fn has_only_records(likenesses: [Likeness], specimen: Specimen) -> Bool {
+  every found in likenesses {
+    if found.is_latest {
+      any Catalog.load returned drive { is_latest_likeness(found, specimen, drive) }
+    }
+  }
 }
 
 fn record_for(catalog: Catalog, scan: Scan, verdict: Verdict) -> Drive? {

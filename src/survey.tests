@@ -76,6 +76,18 @@ test "an uncertain match changes nothing until the operator settles it" {
   expect saved().map(drive => drive.files.keys().join("")) == ["abxy", "abcz", "abxy"]
 }
 
+test "a rival is noticed wherever it is in the catalog, even after a gap in the numbers" {
+  (first, second) = each((1, 2), (2, 12), (9, 10), (1, 12))
+  for number in 1..=12 {
+    _ = survey_of(if number == first or number == second { "a b c" } else { "own{number}" }, :new)
+  }
+
+  io.remove("catalog/5.drive")
+  before = saved()
+  expect survey_of("a b c d") == :uncertain(:tie)
+  expect saved() == before
+}
+
 test "a record's contents count as read at any path, even if their own folder is unreadable" {
   _ = survey_of("a b c d/x=exhibit")
   expect survey_of("a b c !d") == :uncertain(:few_bytes)
