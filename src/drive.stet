@@ -94,6 +94,24 @@ pub fn Drive.is_mostly_read_by(self, scan: Scan) -> Bool {
   2 * read_bytes > all_bytes
 }
 
+proof fn a_whole_read_is_enough(drive: Drive, scan: Scan) {
+  about has_read_most
+
+  require every _, sighting in drive.files { has_read(scan, sighting.file.digest) }
+  require any _, sighting in drive.files {
+    every _, other in drive.files {
+      other.file.digest != sighting.file.digest or other.file.size > 0
+    }
+  }
+
+  claim has_read_most(scan, drive)
+
+  contents = distinct_contents(drive.files.values())
+  prove every file in contents { has_read(scan, file.digest) }
+  prove bytes_read(scan, contents) == contents.sum(file => file.size)
+  prove any file in contents { file.size > 0 }
+}
+
 // Whether the scan read more than half of the record's bytes, confirmed or not, at any paths.
 pub spec fn has_read_most(scan: Scan, drive: Drive) -> Bool {
   contents = distinct_contents(drive.files.values())
@@ -109,6 +127,14 @@ spec fn has_read(scan: Scan, digest: Digest) -> Bool {
 }
 
 spec fn distinct_contents(sightings: [Sighting]) -> [File] {
+  claim every file in result {
+    any sighting in sightings { sighting.file == file }
+  }
+
+  claim every sighting in sightings {
+    any file in result { file.digest == sighting.file.digest }
+  }
+
   last = sightings.last() else return []
   earlier = sightings[..sightings.size - 1]
   is_copy = any sighting in earlier { sighting.file.digest == last.file.digest }

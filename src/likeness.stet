@@ -8,8 +8,8 @@ import bitset { BitSet }
 import ./counting { keys_are_distinct, same_count, set_count }
 import ./drive { Drive, DriveNumber, Sighting }
 import ./resemblance {
-  contents_with, distance_between, empty_digest, fate_of, gained_contents, is_in_view, is_older,
-  older_files, recorded_contents, scanned_contents, was_read,
+  is_unchanged, contents_with, distance_between, empty_digest, fate_of, gained_contents, is_in_view,
+  is_older, older_files, recorded_contents, scanned_contents, was_read,
 }
 import ./scan { Digest, Scan }
 
@@ -59,6 +59,33 @@ pub spec fn is_latest_likeness(likeness: Likeness, specimen: Specimen, drive: Dr
   likeness.is_latest
     and likeness.drive == drive.number
     and has_true_counts(likeness, drive.files, specimen.scan)
+    and has_true_numbers(likeness, drive.files, specimen)
+}
+
+// Whether the likeness has every path and all the contents of the specimen, and nothing else.
+pub spec fn Specimen.is_all_in(self, likeness: Likeness) -> Bool {
+  (every _, number in @paths { likeness.paths.has(number) })
+    and every _, number in @contents { likeness.shared.has(number) }
+}
+
+pub spec fn Specimen.has_all_of(self, likeness: Likeness) -> Bool {
+  every n: Int {
+    (if likeness.paths.has(n) {
+      any _, number in @paths { number == n }
+    })
+      and if likeness.shared.has(n) {
+        any _, number in @contents { number == n }
+      }
+  }
+}
+
+proof fn numbers_are_the_specimens(likeness: Likeness, specimen: Specimen, drive: Drive) {
+  about is_latest_likeness
+
+  require is_latest_likeness(likeness, specimen, drive)
+
+  claim specimen.has_all_of(likeness)
+  claim if is_unchanged(drive.files, specimen.scan) { specimen.is_all_in(likeness) }
 }
 
 // Whether the likeness has the true counts for these files and this scan.
@@ -70,6 +97,24 @@ pub spec fn has_true_counts(likeness: Likeness, files: Map<Text, Sighting>, scan
     and likeness.gained == gained_contents(files, scan)
     and likeness.older == older_files(files, scan)
     and likeness.distance == distance_between(files, scan)
+}
+
+// Whether the likeness has the numbers of just the paths and the contents that both sides have.
+spec fn has_true_numbers(
+  likeness: Likeness,
+  files: Map<Text, Sighting>,
+  specimen: Specimen,
+) -> Bool {
+  (every number: Int {
+    likeness.paths.has(number) == any path, _ in files {
+      not specimen.scan.hides(path) and specimen.paths.get(path) == number
+    }
+  })
+    and every number: Int {
+      likeness.shared.has(number) == any digest, own in specimen.contents {
+        own == number and is_in_view(digest, files, specimen.scan)
+      }
+    }
 }
 
 // Compares with the drive's latest state, and with its nearest earlier one if that's nearer still.
@@ -91,6 +136,7 @@ fn Specimen.compare(self, drive: Drive, survey: Size, files: Map<Text, Sighting>
   claim result.drive == drive.number and result.survey == survey
   claim result.is_latest == (survey == drive.history.size - 1)
   claim has_true_counts(result, files, @scan)
+  claim has_true_numbers(result, files, self)
 
   var shared = BitSet.new(), edited = Set<Digest>(), lost = Set<Digest>(), hidden = Set<Digest>()
   var paths = BitSet.new(), visible_paths = 0, shared_paths = 0, kept = 0, older = 0
@@ -101,6 +147,16 @@ fn Specimen.compare(self, drive: Drive, survey: Size, files: Map<Text, Sighting>
       == files.keys()[..at].count(path => not @scan.hides(path) and @scan.files.has(path))
     invariant older == entries[..at].count(entry => is_older(entry.key, entry.value, @scan))
     invariant kept == @contents.entry_list().count(entry => shared.has(entry.value))
+    invariant every number: Int {
+      paths.has(number) == any entry in entries[..at] {
+        not @scan.hides(entry.key) and @paths.get(entry.key) == number
+      }
+    }
+
+    invariant every number: Int {
+      if shared.has(number) { 0 <= number < @contents.size }
+    }
+
     invariant @has_sorted(entries[..at], shared, lost, edited, hidden)
 
     path = files.key_at(at)

@@ -41,11 +41,24 @@ pub fn recognize(specimen: Specimen, likenesses: [Likeness]) -> Verdict {
       and not specimen.contents.is_empty()
       and every other in likenesses { not is_related(other) })
 
+  // A drive that matches fully is recognized, if it's the only one at no distance.
+  claim every number: DriveNumber {
+    if not specimen.contents.is_empty() and is_only_full_match(number, specimen, likenesses) {
+      result == :known(number)
+    }
+  }
+
   if specimen.scan.files.is_empty() { return :empty }
   if specimen.contents.is_empty() { return :uncertain(:no_contents) }
 
   related = likenesses.filter(likeness => is_related(likeness))
   best = related.min_by(likeness => (likeness.distance, not likeness.is_latest)) else return :new
+  prove every other in related {
+    if specimen.is_all_in(best) and specimen.has_all_of(other) { not points_to_rival(best, other) }
+  } by {
+    nothing_is_beyond(specimen, best, other)
+  }
+
   if not is_mostly_same(best) { return :uncertain(:partial) }
   if related.any(other => is_tie(best, other)) { return :uncertain(:tie) }
   if related.any(other => points_to_rival(best, other)) { return :uncertain(:mixed) }
@@ -58,6 +71,28 @@ pub fn recognize(specimen: Specimen, likenesses: [Likeness]) -> Verdict {
   if has_lost_many(best) { return :uncertain(:many_vanished) }
   if best.older > 0 { return :uncertain(:older_files) }
   :known(best.drive)
+}
+
+pub spec fn is_only_full_match(
+  number: DriveNumber,
+  specimen: Specimen,
+  likenesses: [Likeness],
+) -> Bool {
+  (any own in likenesses { own.is_latest and own.distance == 0 })
+    and (every other in likenesses {
+      if other.is_latest { specimen.has_all_of(other) }
+    })
+    and every own in likenesses {
+      if own.is_latest and own.distance == 0 {
+        own.drive == number and is_full_match(own, specimen)
+      }
+    }
+}
+
+spec fn is_full_match(own: Likeness, specimen: Specimen) -> Bool {
+  own.kept > 0
+    and own.gained + own.edited + own.vanished + own.older == 0
+    and specimen.is_all_in(own)
 }
 
 spec fn is_safe_to_continue(likeness: Likeness) -> Bool {
@@ -97,4 +132,17 @@ fn points_to_rival(best: Likeness, rival: Likeness) -> Bool {
   rival.is_latest
     and is_mostly_same(rival)
     and not (best.shared.has_all(rival.shared) and best.paths.has_all(rival.paths))
+}
+
+proof fn nothing_is_beyond(specimen: Specimen, best: Likeness, other: Likeness) {
+  require specimen.is_all_in(best), specimen.has_all_of(other)
+  claim best.shared.has_all(other.shared) and best.paths.has_all(other.paths)
+
+  prove every n: Int {
+    if other.shared.has(n) { best.shared.has(n) }
+  }
+
+  prove every n: Int {
+    if other.paths.has(n) { best.paths.has(n) }
+  }
 }

@@ -77,6 +77,77 @@ pub spec fn is_close_match(files: Map<Text, Sighting>, scan: Scan) -> Bool {
     and older_files(files, scan) == 0
 }
 
+// Whether the scan read everything, and found just the record's files, each with the same contents.
+pub spec fn is_unchanged(files: Map<Text, Sighting>, scan: Scan) -> Bool {
+  scan.unreadable.is_empty()
+    and every path: Text { files.get(path)?.file.digest == scan.files.get(path)?.digest }
+}
+
+// Whether some file isn't empty. A proof doesn't know that sizes go with digests, so this says
+// both.
+pub spec fn has_bytes(files: Map<Text, Sighting>) -> Bool {
+  any _, sighting in files {
+    sighting.file.digest != empty_digest and every _, other in files {
+      other.file.digest != sighting.file.digest or other.file.size > 0
+    }
+  }
+}
+
+// Whether the two have the same paths and the same distinct contents, whichever path has which.
+pub spec fn are_twins(files: Map<Text, Sighting>, scan: Scan) -> Bool {
+  (every path: Text { files.has(path) == scan.files.has(path) }) and every digest: Digest {
+    recorded_contents(files).has(digest) == scanned_contents(scan).has(digest)
+  }
+}
+
+pub proof fn only_twins_have_no_distance(files: Map<Text, Sighting>, scan: Scan) {
+  about are_twins
+
+  require scan.unreadable.is_empty(), distance_between(files, scan) == 0
+
+  claim are_twins(files, scan)
+}
+
+pub proof fn an_unchanged_drive_matches_fully(files: Map<Text, Sighting>, scan: Scan) {
+  about is_unchanged
+
+  require is_unchanged(files, scan)
+
+  claim distance_between(files, scan) == 0 and older_files(files, scan) == 0
+  claim gained_contents(files, scan) == 0
+  claim contents_with(:edited, files, scan) == 0 and contents_with(:vanished, files, scan) == 0
+  claim every _, file in scan.files { is_in_view(file.digest, files, scan) }
+  claim every _, sighting in files { was_read(sighting.file.digest, scan) }
+  claim if has_bytes(files) {
+    contents_with(:kept, files, scan) > 0
+      and are_related(files, scan)
+      and any _, file in scan.files { file.digest != empty_digest }
+  }
+
+  prove every path: Text {
+    not scan.hides(path) and files.has(path) == scan.files.has(path)
+  }
+
+  prove every path, file in scan.files {
+    files.get(path)?.file.digest == file.digest and is_in_view(file.digest, files, scan)
+  }
+
+  prove every path, sighting in files {
+    scan.files.get(path)?.digest == sighting.file.digest and was_read(sighting.file.digest, scan)
+  }
+
+  prove every digest in recorded_contents(files) { fate_of(digest, files, scan) == :kept }
+  prove every digest in scanned_contents(scan) {
+    is_in_view(digest, files, scan) and recorded_contents(files).has(digest)
+  }
+
+  prove every entry in files.entry_list() { not is_older(entry.key, entry.value, scan) }
+  prove files.keys().count(path => not scan.hides(path) and not scan.files.has(path)) == 0
+  prove scan.files.keys().count(path => scan.hides(path) or not files.has(path)) == 0
+  prove contents_with(:kept, files, scan) == recorded_contents(files).size
+  prove if has_bytes(files) { recorded_contents(files).size > 0 }
+}
+
 pub spec fn recorded_contents(files: Map<Text, Sighting>) -> [Digest] {
   claim result.all_distinct(digest => digest)
   claim every digest: Digest {

@@ -3,8 +3,10 @@ import io
 import ./catalog { Catalog }
 import ./drive { Drive, DriveNumber, Origin, has_read_most, is_brought_up_to_date, is_first_record }
 import ./likeness { Likeness, Specimen, is_latest_likeness }
-import ./recognition { Verdict, is_related, recognize }
-import ./resemblance { are_related, distance_between, is_close_match }
+import ./recognition { Verdict, is_only_full_match, is_related, recognize }
+import ./resemblance {
+  are_twins, has_bytes, is_unchanged, are_related, distance_between, is_close_match,
+}
 import ./scan { Scan }
 import ./scanner { scan_drive }
 
@@ -43,11 +45,24 @@ pub fn survey(catalog: Catalog, mount: Path, choice: Choice, is_dry_run: Bool) -
       or last scan_drive returned scan and has_loaded_all() and is_best_match(saved.number, scan)
   }
 
+  // The claims below speak of the records that were loaded, and those are all that the catalog has.
+  claim if succeeds {
+    last scan_drive returned scan and identical(scan, result.scan)
+  }
+
+  claim if succeeds and choice is :automatic { result.scan.files.is_empty() or has_loaded_all() }
+
+  // A drive that comes back unchanged and readable is recognized, unless it has a twin or no bytes.
+  claim if succeeds and choice is :automatic {
+    every number: DriveNumber {
+      if has_come_back(number, result.scan) { result.verdict == :known(number) }
+    }
+  }
+
   // A drive that's related to a known one is never taken for a new one, unless the operator says
   // so.
   claim if succeeds and choice is :automatic and result.verdict is :new {
-    has_loaded_all()
-      and every Catalog.load returned drive { not are_related(drive.files, result.scan) }
+    every Catalog.load returned drive { not are_related(drive.files, result.scan) }
   }
 
   // Unless the operator names the drive, the survey has read more than half of its record's bytes.
@@ -125,6 +140,19 @@ spec fn has_loaded_all() -> Bool {
   }
 }
 
+// Whether the catalog lists this drive, its record has just what was scanned, and no other is a
+// twin.
+spec fn has_come_back(number: DriveNumber, scan: Scan) -> Bool {
+  (any Catalog.load returned drive { drive.number == number })
+    and every Catalog.load returned drive {
+      if drive.number == number {
+        is_unchanged(drive.files, scan) and has_bytes(drive.files)
+      } else {
+        not are_twins(drive.files, scan)
+      }
+    }
+}
+
 spec fn is_best_match(number: DriveNumber, scan: Scan) -> Bool {
   any Catalog.load returned chosen {
     chosen.number == number
@@ -138,6 +166,12 @@ spec fn is_best_match(number: DriveNumber, scan: Scan) -> Bool {
 }
 
 fn decide(catalog: Catalog, scan: Scan, choice: Choice) -> (Verdict, List<Likeness>) {
+  claim if succeeds and choice is :automatic {
+    every number: DriveNumber {
+      if has_come_back(number, scan) { result.0 == :known(number) }
+    }
+  }
+
   if scan.files.is_empty() {
     // With nothing to read, the most that a survey may do is to mark a drive's files unconfirmed.
     if choice is :known(number) and hides_all_of(scan, catalog.load(number)) {
@@ -157,6 +191,27 @@ fn decide(catalog: Catalog, scan: Scan, choice: Choice) -> (Verdict, List<Likene
     :automatic => {
       specimen = Specimen(scan)
       related = related_drives(catalog, specimen)
+      prove every Catalog.load returned drive {
+        if is_unchanged(drive.files, scan) and has_bytes(drive.files) {
+          not specimen.contents.is_empty()
+            and any own in related { own.is_latest and own.distance == 0 }
+        }
+      }
+
+      prove every other in related {
+        if other.is_latest { specimen.has_all_of(other) }
+      }
+
+      prove every number: DriveNumber {
+        if has_come_back(number, scan) { scan.unreadable.is_empty() }
+      }
+
+      prove every number: DriveNumber {
+        if has_come_back(number, scan) {
+          not specimen.contents.is_empty() and is_only_full_match(number, specimen, related)
+        }
+      }
+
       verdict = recognize(specimen, related)
 
       // Recognition counts files, so a maker's small ones can outvote the only one that matters.

@@ -190,6 +190,19 @@ test "each drive that comes back unchanged and readable is recognized" (surveys:
   }
 }
 
+test "an unchanged drive is recognized once a folder that it had before can be read again" {
+  _ = survey_of("a d/x d/y d/z")
+  expect survey_of("a !d", :known(1)) == :known(1)
+  expect survey_of("a d/x d/y d/z") == :known(1)
+}
+
+// See the open question in NOTES.md.
+test "a folder that has never been read counts as added, so a large one leaves a doubt" {
+  _ = survey_of("a b !d")
+  expect survey_of("a b d/x d/y", is_dry_run: true) == :known(1)
+  expect survey_of("a b d/x d/y d/z") == :uncertain(:partial)
+}
+
 test "a drive whose only folder is unreadable can be named, and then loses nothing" {
   _ = survey_of("d/a d/b")
   expect survey_of("!d") == :empty
