@@ -1,4 +1,14 @@
-// Lemmas about counting, for the other modules' proofs.
+// Definitions and lemmas about counting, for the other modules' claims and proofs.
+
+pub spec fn distinct<T: Exact + Equal>(xs: [T]) -> [T] {
+  claim result.all_distinct(x => x)
+  claim every x in xs { result.has(x) }
+  claim every x in result { xs.has(x) }
+
+  last = xs.last() else return []
+  earlier = distinct(xs[..xs.size - 1])
+  if earlier.has(last) { earlier } else { earlier + [last] }
+}
 
 // Two lists without repeats have equal counts, if their tests pick out the same items.
 pub proof fn same_count<T: Exact>(xs: [T], f: fn(T) -> Bool, ys: [T], g: fn(T) -> Bool) {

@@ -1,6 +1,7 @@
 // What it means for a scan to be like a record's files, as slow and plain definitions for claims.
 // They share no code with likeness.stet, which is proved to count the same.
 import sha256
+import ./counting { distinct }
 import ./drive { Sighting }
 import ./scan { Digest, Scan }
 
@@ -148,6 +149,7 @@ pub proof fn an_unchanged_drive_matches_fully(files: Map<Text, Sighting>, scan: 
   prove if has_bytes(files) { recorded_contents(files).size > 0 }
 }
 
+// Copies count once, and empty files don't count.
 pub spec fn recorded_contents(files: Map<Text, Sighting>) -> [Digest] {
   claim result.all_distinct(digest => digest)
   claim every digest: Digest {
@@ -155,7 +157,9 @@ pub spec fn recorded_contents(files: Map<Text, Sighting>) -> [Digest] {
       == (digest != empty_digest and any _, sighting in files { sighting.file.digest == digest })
   }
 
-  distinct_contents(files.values().map(sighting => sighting.file.digest))
+  distinct(
+    files.values().map(sighting => sighting.file.digest).filter(digest => digest != empty_digest)
+  )
 }
 
 pub spec fn scanned_contents(scan: Scan) -> [Digest] {
@@ -164,17 +168,5 @@ pub spec fn scanned_contents(scan: Scan) -> [Digest] {
     result.has(digest) == (digest != empty_digest and was_read(digest, scan))
   }
 
-  distinct_contents(scan.files.values().map(file => file.digest))
-}
-
-// Copies count once, and empty files don't count.
-spec fn distinct_contents(digests: [Digest]) -> [Digest] {
-  claim result.all_distinct(digest => digest)
-  claim every digest: Digest {
-    result.has(digest) == (digest != empty_digest and digests.has(digest))
-  }
-
-  last = digests.last() else return []
-  earlier = distinct_contents(digests[..digests.size - 1])
-  if last == empty_digest or earlier.has(last) { earlier } else { earlier + [last] }
+  distinct(scan.files.values().map(file => file.digest).filter(digest => digest != empty_digest))
 }
