@@ -72,7 +72,10 @@ fn Request.matches(self, path: Str, sighting: Sighting) -> List<Size> {
   found
 }
 
-fn digest_in(line: Str) -> List<u8>? { codec.from_hex(try line.strip_prefix("sha256:")) }
+fn digest_in(line: Str) -> List<u8>? {
+  hex = try line.strip_prefix("sha256:")
+  if hex.size == 64 { codec.from_hex(hex) } else { none }
+}
 
 // A Mac writes an accent as a character of its own, and most keyboards don't.
 fn normalized(path: Str) -> Text {

@@ -25,6 +25,13 @@ test "a digest matches contents under any name" {
   expect places("sha256:{each(hex, hex.upper_ascii())}") == "1:a 2:copy"
 }
 
+test "a line that lacks a whole digest is a file's name" {
+  name = "sha256:{each("", "cafe", "ab".repeat(31), "ab".repeat(33), "xy".repeat(32))}"
+  var request = Request.new([name])
+  request.search(drive_of(1, ["blobs/{name}"]))
+  expect request.wanted[0].leads.map(lead => copy lead.path) == ["blobs/{name}"]
+}
+
 test "an accent matches however it's encoded" {
   expect look_up(each("caf\u{e9}", "cafe\u{301}")).leads.size == 2
 }
