@@ -41,6 +41,14 @@ test "a file that's gone has no leads, but its last sighting is known" {
   expect wanted.leads == [] and wanted.former?.drive == 2 and wanted.former?.sighting.time == day(2)
 }
 
+test "the last sighting of a file that's gone is the latest, whichever drive is searched first" {
+  drives = [drive_of(1, ["a old", "a"]), drive_of(2, ["a old", "a old", "a"])]
+  first = each(0, 1)
+  var request = Request.new(["old"])
+  for at in [first, 1 - first] { request.search(drives[at]) }
+  expect request.wanted[0].former?.drive == 2
+}
+
 test "every line is wanted once, apart from blank ones" {
   request = Request.new(["b", "", "/a", " ", "b", "./a"])
   expect request.wanted.map(wanted => copy wanted.line) == ["b", "/a", "./a"]
