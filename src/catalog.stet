@@ -46,12 +46,26 @@ pub fn Catalog.numbers(self) -> List<DriveNumber> {
 
 pub fn Catalog.next_number(self) -> DriveNumber { Int(@numbers().last() else return 1) + 1 }
 
-// Only one drive is in memory at a time. Fails if there are none, since an answer from an empty
-// catalog would pass off a mistyped folder as a cupboard that doesn't have the files.
-pub fn Catalog.each_drive(self, visit: fn(Drive)) {
+// Fails if there are none, since an answer from an empty catalog would pass off a mistyped folder
+// as a cupboard that doesn't have the files.
+pub fn Catalog.numbers_to_search(self) -> List<DriveNumber> {
   numbers = @numbers()
   if numbers.is_empty() { fail Problem.no_drives }
-  for number in numbers { visit(@load(number)) }
+  numbers
+}
+
+// Only one drive is in memory at a time.
+pub fn Catalog.each_drive(self, visit: fn(Drive)) {
+  for number in @numbers_to_search() { visit(@load(number)) }
+}
+
+// Whether the catalog has been listed, and each of its records has been loaded.
+pub spec fn has_loaded_all() -> Bool {
+  any Catalog.numbers returned numbers {
+    every number in numbers {
+      any Catalog.load returned drive { drive.number == number }
+    }
+  }
 }
 
 pub fn Catalog.load(self, number: DriveNumber) -> Drive {

@@ -317,6 +317,77 @@ test "a plan points out a name that matches different files" with scenarios {
   })
 }
 
+// Each line of this list asks for one path, and no other line asks for that path.
+table Document | line: Str   | path: Str {
+  short        | "a"         | "a"
+  nested       | "b"         | "old/2019/b"
+  partial      | "docs/c"    | "x/docs/c"
+  whole        | "/docs/d"   | "docs/d"
+  spaced       | "two words" | "two words"
+  accented     | "caf\u{e9}" | "cafe\u{301}"
+}
+
+// The rows of a printed plan, as the heading above each and its first two cells.
+fn printed_rows(output: Str) -> List<(Text, List<Text>)> {
+  var heading = "", rows = List<(Text, List<Text>)>()
+  for line in output.lines() {
+    if line.starts_with("  ") {
+      cells =
+        line.split_text("  ").map(cell => copy cell.trim()).filter(cell => not cell.is_empty())
+      rows.push((heading, cells.first_items(2)))
+    } else {
+      heading = line
+    }
+  }
+
+  rows
+}
+
+test "a printed plan has each wanted file once, on the fewest drives" (drives: [[Bool; 6]; 4])
+    with scenarios {
+  holders =
+    Document.all.map(document => [1, 2, 3, 4].filter(number => drives[number - 1][Int(document)]))
+  found = holders.filter(numbers => not numbers.is_empty())
+  var fewest = 4
+  for bits in 0..16 {
+    taken = [1, 2, 3, 4].filter(number => ((bits >> (number - 1)) & 1) == 1)
+    if found.all(numbers => numbers.any(number => taken.has(number))) {
+      fewest = min(fewest, taken.size)
+    }
+  }
+
+  with_cupboard(() => {
+    for at, has in drives {
+      write_file("drive{at}/own", "{at}")
+      for document in Document.all {
+        if has[Int(document)] { write_file("drive{at}/{document.path}", document.path) }
+      }
+
+      expect run_command("survey drive{at} --new").exit_code == 0
+    }
+
+    result = run_command("plan", input: Document.all.map(document => document.line).join("\n"))
+    expect result.exit_code == if found.size == 6 { 0 } else { 1 }
+    expect result.stdout.starts_with(
+      "Fetch {fewest.with_noun("drive", "drives")} for {found.size} of 6 wanted files.\n\n"
+    )
+
+    rows = printed_rows(result.stdout)
+    expect rows.size == 6
+    expect Set.of(rows.map(row => copy row.0)).count(heading => heading.starts_with("Drive"))
+      == fewest
+    for at, document in Document.all {
+      if holders[at].is_empty() {
+        expect rows.has(("Not found:", [document.line]))
+      } else {
+        expect holders[at].any(
+          number => rows.has(("Drive {number}:", [document.line, "/{document.path}"]))
+        )
+      }
+    }
+  })
+}
+
 test "a drive that's removed or swapped during its survey changes nothing" with scenarios {
   with_cupboard(() => {
     _ = run_command("survey red")

@@ -1,11 +1,11 @@
 // Answers a list of wanted files from the catalog, as a list of drives to fetch.
 import unicode
-import ./catalog { Catalog }
+import ./catalog { Catalog, has_loaded_all }
 import ./display
 import ./drive { DriveNumber }
 import ./plan { Pick, Plan, plan }
 import ./scan { Digest }
-import ./wanted { Lead, Request, Wanted }
+import ./wanted { Lead, Request, Wanted, asks_for, is_lead_on }
 
 // A name such as index.html can match thousands of files.
 const most_alternatives_shown = 5
@@ -18,16 +18,81 @@ pub type Report {
 }
 
 pub fn Report.new(catalog: Catalog, lines: [Text]) -> Report {
+  // The plan is made for just these lines, from every match in every record of the catalog.
+  claim before plan(request) {
+    has_loaded_all() and has_each_line(request, lines) and has_every_lead(request)
+  }
+
+  claim if succeeds { last plan returned made and identical(made, result.plan) }
+
+  // So each line is assigned to a drive whose record has such a file, or no record has one.
+  claim if succeeds {
+    every line in lines {
+      line.is_blank()
+        or result.plan.not_found.has(line)
+        or any pick in result.plan.picks { pick.line == line }
+    }
+  }
+
+  claim if succeeds {
+    every pick in result.plan.picks {
+      any Catalog.load returned drive { is_lead_on(drive, pick.line, pick.lead) }
+    }
+  }
+
+  claim if succeeds {
+    has_loaded_all()
+      and every Catalog.load returned drive {
+        every line in result.plan.not_found {
+          every path, sighting in drive.files { not asks_for(line, path, sighting.file.digest) }
+        }
+      }
+  }
+
   var request = Request.new(lines)
   var drive_names = Map<DriveNumber, Text>(), partly_unread = List<DriveNumber>()
-  catalog.each_drive(drive => {
+  numbers = catalog.numbers_to_search()
+  for at, number in numbers {
+    invariant every done in numbers[..at] {
+      any Catalog.load returned drive { drive.number == done }
+    }
+
+    invariant has_each_line(request.wanted, lines) and has_every_lead(request.wanted)
+
+    drive = catalog.load(number)
     request.search(drive)
     drive_names[drive.number] = display.drive_name(drive.number, drive.label)
     if not drive.latest().unreadable.is_empty() { partly_unread.push(drive.number) }
-  })
+  }
+
+  prove every Catalog.load returned drive {
+    every each in request.wanted {
+      every path, sighting in drive.files {
+        if asks_for(each.line, path, sighting.file.digest) {
+          each.leads.has(Lead { drive: drive.number, path, sighting })
+        }
+      }
+    }
+  }
 
   wanted = Map.of(request.wanted, each => (copy each.line, copy each))
   Report { plan: plan(request.wanted), wanted, drive_names, partly_unread }
+}
+
+spec fn has_each_line(request: [Wanted], lines: [Text]) -> Bool {
+  (every line in lines {
+    line.is_blank() or any wanted in request { wanted.line == line }
+  }) and every wanted in request { lines.has(wanted.line) }
+}
+
+// Whether the leads are just those that the records loaded so far have.
+spec fn has_every_lead(request: [Wanted]) -> Bool {
+  every wanted in request {
+    every lead: Lead {
+      wanted.leads.has(lead)
+        == any Catalog.load returned drive { is_lead_on(drive, wanted.line, lead) }
+    }
+  }
 }
 
 pub fn Report.has_found_all(self) -> Bool { @plan.not_found.is_empty() }

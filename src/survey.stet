@@ -1,6 +1,6 @@
 // Surveys the drive that's plugged in: scans it, decides which drive it is, and saves the result.
 import io
-import ./catalog { Catalog }
+import ./catalog { Catalog, has_loaded_all }
 import ./drive { Drive, DriveNumber, Origin, has_read_most, is_brought_up_to_date, is_first_record }
 import ./likeness { Likeness, Specimen, is_latest_likeness }
 import ./recognition { Verdict, is_only_full_match, is_related, recognize }
@@ -129,15 +129,6 @@ pub fn survey(catalog: Catalog, mount: Path, choice: Choice, is_dry_run: Bool) -
   }
 
   Outcome { scan, verdict, related, record }
-}
-
-// Whether the catalog has been listed, and each of its records has been loaded.
-spec fn has_loaded_all() -> Bool {
-  any Catalog.numbers returned numbers {
-    every number in numbers {
-      any Catalog.load returned drive { drive.number == number }
-    }
-  }
 }
 
 // Whether the catalog lists this drive, its record has just what was scanned, and no other is a
