@@ -7,8 +7,9 @@ import ./scan { Digest }
 
 // As in "2027-01-09 07:02 UTC (3 days ago)". The clock is read here, after the record was, so that
 // a survey that another run has just saved doesn't seem to be in the future.
-pub fn when(moment: Moment) -> Text {
-  now = Clock.now()
+pub fn when(moment: Moment) -> Text { when_as_of(moment, Clock.now()) }
+
+pub fn when_as_of(moment: Moment, now: Moment) -> Text {
   clock = time.time_of_day(moment)
   "{time.date(moment)} {clock.hour.zero_pad(2)}:{clock.minute.zero_pad(2)} UTC ({age(now - moment)})"
 }

@@ -97,6 +97,14 @@ fn run_survey(catalog: Catalog, mount: Path, options: SurveyOptions) -> Status {
 }
 
 fn run_plan(catalog: Catalog, wanted: cli.FileOrDash?) -> Status {
+  // The report is printed whole, and the exit code is only 0 if every file was found.
+  claim if succeeds {
+    last Report.new returned report
+      and last io.write_stdout(printed) returned _
+      and printed == report.text()
+      and (result is :done) == report.has_found_all()
+  }
+
   var lines = List<Text>()
   io.reader_or_stdin(wanted?.path()).each_line(line => lines.push(system.decode_file_name(line)))
 

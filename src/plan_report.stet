@@ -1,9 +1,10 @@
 // Answers a list of wanted files from the catalog, as a list of drives to fetch.
 import unicode
 import ./catalog { Catalog, has_loaded_all }
+import ./counting { keys_are_distinct }
 import ./display
 import ./drive { DriveNumber }
-import ./plan { Pick, Plan, plan }
+import ./plan { Pick, Plan, drives_of, plan }
 import ./scan { Digest }
 import ./wanted { Lead, Request, Wanted, asks_for, is_lead_on }
 
@@ -15,6 +16,7 @@ pub type Report {
   wanted: Map<Text, Wanted>,
   drive_names: Map<DriveNumber, Text>,
   partly_unread: List<DriveNumber>,
+  now: Moment,  // after the records were read, so that no sighting seems to be in the future
 }
 
 pub fn Report.new(catalog: Catalog, lines: [Text]) -> Report {
@@ -76,7 +78,7 @@ pub fn Report.new(catalog: Catalog, lines: [Text]) -> Report {
   }
 
   wanted = Map.of(request.wanted, each => (copy each.line, copy each))
-  Report { plan: plan(request.wanted), wanted, drive_names, partly_unread }
+  Report { plan: plan(request.wanted), wanted, drive_names, partly_unread, now: Clock.now() }
 }
 
 spec fn has_each_line(request: [Wanted], lines: [Text]) -> Bool {
@@ -98,30 +100,75 @@ spec fn has_every_lead(request: [Wanted]) -> Bool {
 pub fn Report.has_found_all(self) -> Bool { @plan.not_found.is_empty() }
 
 pub fn Report.text(self) -> Text {
-  trips = @plan.picks.group_by(pick => pick.lead.drive)
-  var text =
-    "Fetch {trips.size.with_noun("drive", "drives")} for {@plan.picks.size.with_commas()} of "
-      + "{@wanted.size.with_noun("wanted file", "wanted files")}.\n"
-  if not @plan.is_fewest {
-    text.add("Fewer may do: there were too many choices to try them all.\n")
+  // The report opens with the number of drives, and says so if that may not be the fewest.
+  claim result.starts_with(@summary(@trips().size))
+
+  // It has the table of each drive to fetch, and that of the files that weren't found.
+  claim every trip in @trips() { result.contains(trip.text()) }
+  claim @plan.not_found.is_empty() or result.contains(@not_found().text())
+
+  trips = @trips()
+  var text = @summary(trips.size)
+  for at, trip in trips {
+    invariant text.starts_with(@summary(trips.size))
+    invariant every done in trips[..at] { text.contains(done.text()) }
+
+    text.add(trip.text())
   }
 
-  for drive in trips.keys().sorted() {
-    text.add("\nDrive {@drive_names[drive]}:\n")
-    text.add(indented_table(trips[drive].map(pick => pick_row(pick))))
+  var rest = ""
+  for pick in @plan.picks { rest.add(@alternatives(pick)) }
+  if not @has_found_all() { rest.add(@not_found().text() + @unread_parts()) }
+  text + rest
+}
+
+fn Report.summary(self, drive_count: Size) -> Text {
+  claim result.starts_with("Fetch {drive_count.with_noun("drive", "drives")} for ")
+  claim @plan.is_fewest or result.ends_with(fewer_may_do)
+
+  "Fetch {drive_count.with_noun("drive", "drives")} for {@plan.picks.size.with_commas()} of "
+    + "{@wanted.size.with_noun("wanted file", "wanted files")}.\n"
+    + if @plan.is_fewest { "" } else { fewer_may_do }
+}
+
+const fewer_may_do = "Fewer may do: there were too many choices to try them all.\n"
+
+data Table { heading: Text, rows: List<List<Text>> }
+
+fn Table.text(self) -> Text { "\n{@heading}:\n{indented_table(@rows)}" }
+
+// A table for each drive to fetch.
+fn Report.trips(self) -> List<Table> {
+  claim result.size == drives_of(@plan.picks).size
+  claim every pick in @plan.picks {
+    any trip in result {
+      trip.heading == @heading(pick.lead.drive) and trip.rows.has(@pick_row(pick))
+    }
   }
 
-  for pick in @plan.picks { text.add(@alternatives(pick)) }
-  if not @has_found_all() { text.add(@not_found()) }
-  text
+  by_drive = @plan.picks.group_by(pick => pick.lead.drive)
+  proof keys_are_distinct(by_drive)
+  proof pigeonhole(by_drive.keys(), drive => drive, drives_of(@plan.picks))
+  proof pigeonhole(drives_of(@plan.picks), drive => drive, by_drive.keys())
+  by_drive.keys().sorted().map(drive => Table {
+    heading: @heading(drive),
+    rows: by_drive[drive].map(pick => @pick_row(pick)),
+  })
 }
 
-fn pick_row(pick: Pick) -> List<Text> {
-  [display.safe(pick.line), "/{display.safe(pick.lead.path)}", seen(pick.lead)]
+fn Report.heading(self, drive: DriveNumber) -> Text { "Drive {@drive_names[drive]}" }
+
+fn Report.pick_row(self, pick: Pick) -> List<Text> {
+  claim result.size == 3
+    and result[0] == display.safe(pick.line)
+    and result[1] == "/{display.safe(pick.lead.path)}"
+  claim pick.lead.sighting.is_confirmed or result[2].ends_with("UNCONFIRMED")
+
+  [display.safe(pick.line), "/{display.safe(pick.lead.path)}", @seen(pick.lead)]
 }
 
-fn seen(lead: Lead) -> Text {
-  "seen {display.when(lead.sighting.time)}{if lead.sighting.is_confirmed { "" } else { ", UNCONFIRMED" }}"
+fn Report.seen(self, lead: Lead) -> Text {
+  "seen {display.when_as_of(lead.sighting.time, @now)}{if lead.sighting.is_confirmed { "" } else { ", UNCONFIRMED" }}"
 }
 
 // A name doesn't say which of several different files is meant, so the others mustn't go unnoticed.
@@ -131,7 +178,7 @@ fn Report.alternatives(self, pick: Pick) -> Text {
     digest = lead.sighting.file.digest
     if digests.add(digest) and rows.size < most_alternatives_shown {
       place = "/{display.safe(lead.path)}"
-      rows.push(["drive {@drive_names[lead.drive]}", place, seen(lead), display.digest(digest)])
+      rows.push(["drive {@drive_names[lead.drive]}", place, @seen(lead), display.digest(digest)])
     }
   }
 
@@ -142,19 +189,26 @@ fn Report.alternatives(self, pick: Pick) -> Text {
     + if left_out > 0 { "  and {left_out} more, which the find command lists\n" } else { "" }
 }
 
-fn Report.not_found(self) -> Text {
+fn Report.not_found(self) -> Table {
+  claim result.heading == "Not found" and result.rows.size == @plan.not_found.size
+  claim every at, line in @plan.not_found { result.rows[at].first() == display.safe(line) }
+
   var rows = List<List<Text>>()
   for line in @plan.not_found {
     var row: List<Text> = [display.safe(line)]
     if @wanted[line].former is some(lead) {
-      last_seen = display.when(lead.sighting.time)
+      last_seen = display.when_as_of(lead.sighting.time, @now)
       row.push("gone from drive {@drive_names[lead.drive]}, last seen {last_seen}")
     }
 
     rows.push(row)
   }
 
-  var text = "\nNot found:\n{indented_table(rows)}"
+  Table { heading: "Not found", rows }
+}
+
+fn Report.unread_parts(self) -> Text {
+  var text = ""
   for drive in @partly_unread {
     text.add("Part of drive {@drive_names[drive]} couldn't be read, and may hold more files.\n")
   }
