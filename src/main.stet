@@ -86,6 +86,16 @@ fn default_catalog_folder() -> Path {
 }
 
 fn run_survey(catalog: Catalog, mount: Path, options: SurveyOptions) -> Status {
+  // A drive is only named, and so its record only replaced without a match, by --as.
+  claim before survey(_, _, choice, is_dry_run) {
+    choice == options.choice() and is_dry_run == options.dry_run
+  }
+
+  claim if succeeds {
+    last survey returned outcome
+      and (result is :not_recorded) == (outcome.verdict is :empty | :uncertain(_))
+  }
+
   outcome = survey(catalog, mount, options.choice(), options.dry_run)
   Console.print(survey_report(outcome))
   if options.dry_run {
@@ -114,6 +124,9 @@ fn run_plan(catalog: Catalog, wanted: cli.FileOrDash?) -> Status {
 }
 
 fn SurveyOptions.choice(self) -> Choice {
+  claim every number: DriveNumber { (result == :known(number)) == (@known == number) }
+  claim (result is :automatic) == (@known is none and @clone_of is none and not @new)
+
   if @known is some(number) { return :known(number) }
   if @clone_of is some(number) { return :clone_of(number) }
   if @new { :new } else { :automatic }

@@ -79,6 +79,51 @@ test "says why a survey wasn't recorded" with scenarios {
   })
 }
 
+test "--clone-of records a clone, and a doubt shows the earlier state that's alike" with scenarios {
+  with_cupboard(() => {
+    _ = run_command("survey red")
+    write_drive("red", "e f g")
+    _ = run_command("survey red")
+    before = read_file_bytes("data/drives/1.drive")
+
+    write_drive("copy", "a b docs/c docs/d e")
+    expect_output("survey copy", 3, """
+      Not recorded: the match is uncertain, because it has files from two different versions of a known drive.
+        Drive 1 as of its survey 1: 4 in common, 0 different, 0 missing, 0 unreadable, 1 only here
+        Drive 1: 5 in common, 0 different, 2 missing, 0 unreadable, 0 only here
+      Say which drive it is, with --as DRIVE, --clone-of DRIVE or --new.
+      Read 5 files, 15 B.
+      """)
+    expect run_command("survey copy --clone-of 1").exit_code == 0
+    expect_output("history 2", 0, """
+      Drive 2, a clone of drive 1 as of its survey 1
+      Survey 1, 2027-03-01 09:00 UTC (just now): read 5 files
+      """)
+    expect read_file_bytes("data/drives/1.drive") == before
+  })
+}
+
+test "a damaged record stops a plan, which would otherwise call its files not found"
+    with scenarios {
+  with_cupboard(() => {
+    _ = run_command("survey red")
+    _ = run_command("survey blue")
+    write_file("data/drives/2.drive", "junk")
+
+    result = run_command(each("plan", "find p", "list", "label 2 blue"), input: "a\np\n")
+    expect result.exit_code == 2 and result.stdout == ""
+    expect result.stderr.contains("2.drive") and result.stderr.contains("is damaged")
+  })
+}
+
+test "without XDG_DATA_HOME, the catalog is under the home folder" with scenarios {
+  scenarios.run(main, autostart: false, settings: ["HOME=home"], () => {
+    write_drive("red", "a")
+    expect_output("survey red", 0, "New drive 1.\nRead 1 file, 1 B.")
+    expect read_file_bytes("home/.local/share/drives/1.drive") is not none
+  })
+}
+
 // A drive with 12 bytes of its maker's files, and these others.
 fn write_makers_drive(folder: Str, others: [(Str, Str)]) {
   write_file("{folder}/Maker/start.exe", "exe\n")

@@ -32,6 +32,15 @@ pub fn survey(catalog: Catalog, mount: Path, choice: Choice, is_dry_run: Bool) -
     last scan_drive returned scan and (scan.files.size > 0 or scan.unreadable.size > 0)
   }
 
+  // A survey that could read no file only replaces a record whose files are all out of its sight.
+  claim before Catalog.replace(_, saved) {
+    last scan_drive returned scan
+      and (scan.files.size > 0
+        or any Catalog.load returned was {
+          was.number == saved.number and every path, _ in was.files { scan.hides(path) }
+        })
+  }
+
   // Only the record that was recognized, or that the operator named, is ever replaced.
   claim before Catalog.replace(_, saved) {
     choice == :known(saved.number)
@@ -157,6 +166,11 @@ spec fn is_best_match(number: DriveNumber, scan: Scan) -> Bool {
 }
 
 fn decide(catalog: Catalog, scan: Scan, choice: Choice) -> (Verdict, List<Likeness>) {
+  claim if succeeds and result.0 is :known(number) {
+    choice == :known(number)
+      or choice is :automatic and has_loaded_all() and is_best_match(number, scan)
+  }
+
   claim if succeeds and choice is :automatic {
     every number: DriveNumber {
       if has_come_back(number, scan) { result.0 == :known(number) }
@@ -258,6 +272,11 @@ spec fn has_only_records(likenesses: [Likeness], specimen: Specimen) -> Bool {
 }
 
 fn record_for(catalog: Catalog, scan: Scan, verdict: Verdict) -> Drive? {
+  claim before Catalog.load(_, number) { verdict == :known(number) }
+  claim if succeeds and verdict is :known(_) {
+    last Catalog.load returned was and result is some(now) and is_brought_up_to_date(was, scan, now)
+  }
+
   match verdict {
     :empty | :uncertain(_) => none
     :new => Drive.new(catalog.next_number(), none, scan)
