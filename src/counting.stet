@@ -38,10 +38,3 @@ pub proof fn set_count<T: Key + Copy>(set: Set<T>, f: fn(T) -> Bool, ys: [T], g:
 pub proof fn keys_are_distinct<K: Key + Copy, V: Any>(map: Map<K, V>) {
   claim map.keys().all_distinct(key => key)
 }
-
-// A test that passes more items than another has a higher count.
-pub proof fn count_grows<T: Exact>(xs: [T], f: fn(T) -> Bool, g: fn(T) -> Bool) {
-  require every x in xs { g(x) or not f(x) }
-  require any x in xs { g(x) and not f(x) }
-  claim xs.count(g) > xs.count(f)
-}

@@ -6,7 +6,6 @@
 part proofs/cover
 
 import graph { UnionFind }
-import ./counting { count_grows }
 
 // In rising order, without repeats.
 pub type Need = List<Size> where it.size > 0
@@ -41,7 +40,6 @@ pub fn fewest_drives(needs: [Need], steps: Int = default_steps) -> Cover {
     }
 
     search.extend(group, List.filled_by(group.size, index => index))
-    prove if not search.was_cut_short { is_least(search.best.size, group) }
     prove if cover.is_fewest and not search.was_cut_short {
       spends_at_least(cover.drives.size + search.best.size, groups[..at + 1], needs)
     } by {
@@ -181,6 +179,8 @@ fn Search.extend(edit self, needs: [Need], open: [Size]) {
   claim meets_every(@best, needs) and @best.size <= (old @best).size
   claim @chosen == old @chosen and @is_ruled_out == old @is_ruled_out
   claim @was_cut_short or not old @was_cut_short
+
+  // Unless the search was cut short, no way to go on from the chosen drives beats the best.
   claim @was_cut_short or takes_at_least(@best.size - @chosen.size, needs, open, @is_ruled_out)
 
   if open.is_empty() {
@@ -200,11 +200,11 @@ fn Search.extend(edit self, needs: [Need], open: [Size]) {
   for at, drive in candidates {
     invariant meets_every(@best, needs) and @best.size <= (old @best).size
     invariant @chosen == old @chosen and (@was_cut_short or not old @was_cut_short)
-    invariant @is_ruled_out.size == at_first.size
     invariant every other, is_out in @is_ruled_out {
       is_out == (at_first[other] or candidates[..at].has(other))
     }
 
+    // No way to finish that has one of the candidates tried so far beats the best.
     invariant @was_cut_short or every rest: List<Size> {
       if would_finish(rest, needs, open, at_first) and meets(rest, candidates[..at]) {
         @chosen.size + rest.size >= @best.size
@@ -230,7 +230,6 @@ fn Search.extend(edit self, needs: [Need], open: [Size]) {
   }
 
   for at, drive in candidates {
-    invariant @is_ruled_out.size == at_first.size
     invariant every other, is_out in @is_ruled_out {
       is_out == (at_first[other] or candidates.has(other) and not candidates[..at].has(other))
     }
@@ -245,7 +244,7 @@ fn Search.lower_bound(self, needs: [Need], open: [Size]) -> Int {
 
   var is_taken = List.filled(@is_ruled_out.size, false), count = 0
   for index in open {
-    invariant is_taken.size == @is_ruled_out.size
+    // Any way to finish has a different taken drive for each need that's been counted.
     invariant every rest: List<Size> {
       if would_finish(rest, needs, open, @is_ruled_out) {
         rest.count(drive => is_set(is_taken, drive)) >= count
@@ -256,21 +255,11 @@ fn Search.lower_bound(self, needs: [Need], open: [Size]) -> Int {
     count += 1
     spec before = is_taken
     for at, drive in needs[index] {
-      invariant is_taken.size == before.size
-      invariant every other in needs[index][..at] { other < before.size }
       invariant every other, taken in is_taken {
         taken == (before[other] or needs[index][..at].has(other) and not @is_ruled_out[other])
       }
 
       is_taken[drive] = not @is_ruled_out[drive]
-    }
-
-    prove every rest: List<Size> {
-      if would_finish(rest, needs, open, @is_ruled_out) {
-        rest.count(drive => is_set(is_taken, drive)) >= count
-      }
-    } by {
-      count_grows(rest, drive => is_set(before, drive), drive => is_set(is_taken, drive))
     }
   }
 
@@ -280,6 +269,8 @@ fn Search.lower_bound(self, needs: [Need], open: [Size]) -> Int {
 // Returns the drives that are left for the need that has the fewest, with the most useful first.
 fn Search.candidates(self, needs: [Need], open: [Size]) -> List<Size> {
   claim every drive in result { not is_set(@is_ruled_out, drive) }
+
+  // There's no way to finish without one of them.
   claim every rest: List<Size> {
     if would_finish(rest, needs, open, @is_ruled_out) { meets(rest, result) }
   }

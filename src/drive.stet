@@ -108,8 +108,6 @@ proof fn a_whole_read_is_enough(drive: Drive, scan: Scan) {
 
   contents = distinct_contents(drive.files.values())
   prove every file in contents { has_read(scan, file.digest) }
-  prove bytes_read(scan, contents) == contents.sum(file => file.size)
-  prove any file in contents { file.size > 0 }
 }
 
 // Whether the scan read more than half of the record's bytes, confirmed or not, at any paths.

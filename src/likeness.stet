@@ -62,12 +62,13 @@ pub spec fn is_latest_likeness(likeness: Likeness, specimen: Specimen, drive: Dr
     and has_true_numbers(likeness, drive.files, specimen)
 }
 
-// Whether the likeness has every path and all the contents of the specimen, and nothing else.
+// Whether the likeness has every path and all the contents of the specimen.
 pub spec fn Specimen.is_all_in(self, likeness: Likeness) -> Bool {
   (every _, number in @paths { likeness.paths.has(number) })
     and every _, number in @contents { likeness.shared.has(number) }
 }
 
+// Whether the likeness has no number that isn't the specimen's.
 pub spec fn Specimen.has_all_of(self, likeness: Likeness) -> Bool {
   every n: Int {
     (if likeness.paths.has(n) {

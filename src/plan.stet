@@ -1,6 +1,6 @@
 // Assigns each wanted file to a drive, using as few drives as possible.
 import ./counting { distinct }
-import ./cover { Need, fewest_drives, meets, meets_every }
+import ./cover { Need, fewest_drives, meets_every }
 import ./drive { DriveNumber }
 import ./wanted { Lead, Wanted }
 
@@ -39,11 +39,12 @@ pub fn plan(request: [Wanted]) -> Plan {
   }
 
   // A plan that says it has the fewest drives has the fewest.
-  claim if result.is_fewest { is_at_most_fewest(drives_of(result.picks).size, request) }
+  claim if result.is_fewest { takes_at_least(drives_of(result.picks).size, request) }
 
   (proposed, is_fewest) = propose_drives(request)
   var picks = List<Pick>(), not_found = List<Text>()
   for wanted in request {
+    // No pick adds a drive to the proposal, so the plan is no larger than that.
     invariant every pick in picks { proposed.has(pick.lead.drive) }
 
     if best_lead(wanted.leads, proposed) is some(lead) {
@@ -62,7 +63,7 @@ pub spec fn drives_of(picks: [Pick]) -> [DriveNumber] {
 }
 
 // Whether no fewer drives than this have all the files that were found.
-pub spec fn is_at_most_fewest(count: Int, request: [Wanted]) -> Bool {
+pub spec fn takes_at_least(count: Int, request: [Wanted]) -> Bool {
   every drives: List<DriveNumber> {
     if would_do(drives, request) { drives.size >= count }
   }
@@ -102,7 +103,7 @@ fn usable(leads: [Lead]) -> List<Lead> {
 
 fn propose_drives(request: [Wanted]) -> (Set<DriveNumber>, Bool) {
   claim would_do(result.0.keys(), request)
-  claim if result.1 { is_at_most_fewest(result.0.size, request) }
+  claim if result.1 { takes_at_least(result.0.size, request) }
 
   drives = freshest_first(request)
   var ranks = Map<DriveNumber, Size>()

@@ -1,7 +1,6 @@
 // Answers a list of wanted files from the catalog, as a list of drives to fetch.
 import unicode
 import ./catalog { Catalog, has_loaded_all }
-import ./counting { keys_are_distinct }
 import ./display
 import ./drive { DriveNumber }
 import ./plan { Pick, Plan, drives_of, plan }
@@ -110,7 +109,6 @@ pub fn Report.text(self) -> Text {
   trips = @trips()
   var text = @summary(trips.size)
   for at, trip in trips {
-    invariant text.starts_with(@summary(trips.size))
     invariant every done in trips[..at] { text.contains(done.text()) }
 
     text.add(trip.text())
@@ -147,7 +145,6 @@ fn Report.trips(self) -> List<Table> {
   }
 
   by_drive = @plan.picks.group_by(pick => pick.lead.drive)
-  proof keys_are_distinct(by_drive)
   proof pigeonhole(by_drive.keys(), drive => drive, drives_of(@plan.picks))
   proof pigeonhole(drives_of(@plan.picks), drive => drive, by_drive.keys())
   by_drive.keys().sorted().map(drive => Table {

@@ -73,6 +73,7 @@ pub fn recognize(specimen: Specimen, likenesses: [Likeness]) -> Verdict {
   :known(best.drive)
 }
 
+// Whether just this drive's latest state is at no distance, and nothing about it differs.
 pub spec fn is_only_full_match(
   number: DriveNumber,
   specimen: Specimen,
@@ -137,12 +138,4 @@ fn points_to_rival(best: Likeness, rival: Likeness) -> Bool {
 proof fn nothing_is_beyond(specimen: Specimen, best: Likeness, other: Likeness) {
   require specimen.is_all_in(best), specimen.has_all_of(other)
   claim best.shared.has_all(other.shared) and best.paths.has_all(other.paths)
-
-  prove every n: Int {
-    if other.shared.has(n) { best.shared.has(n) }
-  }
-
-  prove every n: Int {
-    if other.paths.has(n) { best.paths.has(n) }
-  }
 }

@@ -125,10 +125,6 @@ pub proof fn an_unchanged_drive_matches_fully(files: Map<Text, Sighting>, scan: 
       and any _, file in scan.files { file.digest != empty_digest }
   }
 
-  prove every path: Text {
-    not scan.hides(path) and files.has(path) == scan.files.has(path)
-  }
-
   prove every path, file in scan.files {
     files.get(path)?.file.digest == file.digest and is_in_view(file.digest, files, scan)
   }

@@ -153,6 +153,7 @@ spec fn has_come_back(number: DriveNumber, scan: Scan) -> Bool {
     }
 }
 
+// Whether this drive's record is a close match, and nearer than every other related one.
 spec fn is_best_match(number: DriveNumber, scan: Scan) -> Bool {
   any Catalog.load returned chosen {
     chosen.number == number
@@ -196,6 +197,8 @@ fn decide(catalog: Catalog, scan: Scan, choice: Choice) -> (Verdict, List<Likene
     :automatic => {
       specimen = Specimen(scan)
       related = related_drives(catalog, specimen)
+
+      // An unchanged drive is at no distance, and without a twin no other drive is.
       prove every Catalog.load returned drive {
         if is_unchanged(drive.files, scan) and has_bytes(drive.files) {
           not specimen.contents.is_empty()
@@ -246,6 +249,7 @@ fn related_drives(catalog: Catalog, specimen: Specimen) -> List<Likeness> {
       any Catalog.load returned drive { drive.number == done }
     }
 
+    // The likenesses so far are those of the related records so far, with none missing or made up.
     invariant has_each_related(related, specimen)
     invariant has_only_records(related, specimen)
 

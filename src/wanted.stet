@@ -118,7 +118,6 @@ pub fn Request.search(edit self, drive: Drive) {
   }
 
   for path, sighting in drive.files {
-    invariant @wanted.map(wanted => wanted.line) == (old @wanted).map(wanted => wanted.line)
     invariant every index, wanted in @wanted {
       every lead: Lead {
         wanted.leads.has(lead)

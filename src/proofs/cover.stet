@@ -86,17 +86,5 @@ proof fn groups_add_up(before: Int, count: Int, groups: [List<Need>], at: Size, 
   } by {
     own = other.filter(drive => is_used(drive, groups[at]))
     prove meets_every(own, groups[at])
-    prove own.size >= count
-    prove every drive in other {
-      not (is_used_by_any(drive, groups[..at]) and is_used(drive, groups[at]))
-    }
-
-    prove every drive in other {
-      is_used_by_any(drive, groups[..at + 1])
-        == (is_used_by_any(drive, groups[..at]) or is_used(drive, groups[at]))
-    }
-
-    prove other.count(drive => is_used_by_any(drive, groups[..at + 1]))
-      == other.count(drive => is_used_by_any(drive, groups[..at])) + own.size
   }
 }

@@ -102,8 +102,6 @@ proof fn paths_add_up(files: Map<Text, Sighting>, scan: Scan) {
   claim scan.files.size - both
     == scan.files.keys().count(path => scan.hides(path) or not files.has(path))
 
-  keys_are_distinct(files)
-  keys_are_distinct(scan.files)
   same_count(
     files.keys(),
     path => not scan.hides(path) and scan.files.has(path),
