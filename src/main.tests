@@ -454,6 +454,27 @@ test "a drive that's removed or swapped during its survey changes nothing" with 
   })
 }
 
+test "a folder that's listed but then can't be found keeps its files, unconfirmed" with scenarios {
+  with_cupboard(() => {
+    _ = run_command("survey red")
+
+    set_disk_fault(:stalled("red/b"))
+    process = start_command("survey red --as 1")
+    wait(1s)
+    main_host().run_function(() => io.rename("red/docs", "elsewhere"))
+    set_disk_fault(:ok)
+
+    expect process.wait_for_exit(1m) == 1
+    expect process.stdout() == """
+      Known drive 1: no changes.
+      Read 2 files, 2 B.
+      Couldn't read docs: no such file or folder
+      Unconfirmed: 2 files, kept as last seen.
+
+      """
+  })
+}
+
 test "mistakes exit with 2" with scenarios {
   with_cupboard(() => {
     for (command, message) in [

@@ -58,6 +58,8 @@ test "each kind of doubt makes the match uncertain" {
   expect verdict("a b c=a", ["a b c=a", "a b c=b"]) == :uncertain(:tie)
   expect verdict("a b !d", ["a b d/x", "a b d/y"]) == :uncertain(:tie)
   expect verdict("a b c x y z", ["a b c x", "a b c y z"]) == :uncertain(:mixed)
+  expect verdict("a b c x=p y=q z=r", ["a b c x=p y=q z=0", "a b c x=0 y=0 z=r"])
+    == :uncertain(:mixed)
   expect verdict("a b c d x", ["a b c d > a b c d x y z"]) == :uncertain(:mixed)
   expect verdict("a b c d=2 f", ["a b c > a b c d e"]) == :uncertain(:mixed)
   expect verdict("a b c d e x y", ["a b c d e f g"]) == :uncertain(:many_vanished)

@@ -1,7 +1,8 @@
 import codec
 import file_details
 import io
-import system { FakeDisk }
+import sha256
+import system { FakeDisk, FileTime }
 
 fn disk_with_drive() -> FakeDisk {
   var disk = FakeDisk.new()
@@ -18,6 +19,32 @@ test "reads each file's size and SHA-256" {
   expect scan.files["docs/b"].size == 3
   expect codec.hex(scan.files["docs/b"].digest)
     == "ba7816bf8f01cfea414140de5dae2223b00361a396177a9cb410ff61f20015ad"
+}
+
+test "a large file is read to its end" {
+  var contents = List.filled(1_100_001, u8(0))
+  contents[contents.size - 1] = 1
+  Fs.files["usb/a"] = contents
+
+  file = scan_drive("usb").files["a"]
+  expect file.size == contents.size and file.digest == sha256.sha256(contents)
+}
+
+test "keeps the time that a file was modified, even before 1970" {
+  seconds = each(-86_400, 1_500_000_000)
+  modified = FileTime { seconds, subsecond_nanos: 0 }
+  file_details.set_times("usb/a", modified, FileTime { seconds: 7, subsecond_nanos: 0 })
+  expect scan_drive("usb").files["a"].modified == seconds
+}
+
+test "a file that has changed by the end of its reading is unreadable" {
+  // The first look at the open file gives its size before another program added to it.
+  before = io.stat("usb/a") else panic("the drive has this file")
+  Fs.files["usb/a"] = copy "abcdef".bytes
+  file = io.open("usb/a")
+  Disk.stat_file.answer_next(:ok(before))
+
+  expect read_file(file) fails io.Error { reason: :changed, .. }
 }
 
 test "links are counted, and not followed" {
