@@ -1,10 +1,10 @@
 # Notes
 
 ## Open questions about the spec
-- Does rule 9 cover a drive with a folder that no earlier survey could read? The drive hasn't changed,
-  but its record lacks those files, so they count as added. If they outnumber the rest, the match is
-  uncertain and needs `--as`. Not counting them would let any drive of the same make continue that
-  record, so the program asks.
+- Does rule 9 cover a drive with a folder that no earlier survey could read? The drive hasn't
+  changed, but its record lacks those files, so they count as added. If they outnumber the rest, the
+  match is uncertain and needs `--as`. Not counting them would make it easier for another drive of
+  the same make to continue that record, so the program asks.
 
 ## Rules that must always hold
 1. An empty folder never overwrites a known drive's record.
