@@ -42,6 +42,16 @@ test "a drive and its clone get separate histories" {
   expect saved().map(drive => drive.history.size) == [2, 2]
 }
 
+test "a drive that grew and was then mostly cleared isn't recorded as its own clone" {
+  _ = survey_of("a b c d")
+  _ = survey_of("a b c d e f g h")
+  _ = survey_of("a b c d e f g h i j k l m n o p")
+  before = saved()
+
+  expect survey_of("a b c d e") == :uncertain(:mixed)
+  expect saved() == before
+}
+
 test "a known drive keeps its label, origin, history and unconfirmed files" {
   _ = survey_of("a b c")
   _ = survey_of("a b c exhibit notes d/x gone", :clone_of(1))
