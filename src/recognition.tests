@@ -87,3 +87,60 @@ test "an unchanged drive is never taken for a new one, a clone or another drive"
   found = verdict_on(scan_from(later.last() else first), drives)
   expect found is :known(1) | :empty | :uncertain(:tie) | :uncertain(:no_contents)
 }
+
+// What a drive has in one of its eight places. It also has three files that never change.
+type Slot = absent | original | edited | moved
+type Slots = [Slot; 8]
+type Place = Int where 0 <= it < 8
+type LaterSlots = List<Slots> where 1 <= it.size <= 4
+
+fn words_of(slots: Slots) -> Text {
+  var words = "x y z"
+  for at, slot in slots {
+    match slot {
+      :absent => {}
+      :original => words.add(" {at}")
+      :edited => words.add(" {at}=edited{at}")
+      :moved => words.add(" moved/{at}={at}")
+    }
+  }
+
+  words
+}
+
+fn paths_and_contents(words: Str) -> Set<Text> {
+  var found = Set<Text>()
+  for word in words.words() {
+    (path, contents) = word.cut('=')
+    found.add("path {path}")
+    found.add("contents {contents else path}")
+  }
+
+  found
+}
+
+test "a clone has nothing that its drive only gained afterward" (
+  first: Slots,
+  later: LaterSlots,
+  place: Place,
+  slot: Slot,
+) {
+  states = ([first] + later).map(slots => words_of(slots))
+  var present = copy first
+  present[place] = slot
+
+  found = verdict(words_of(present), [states.join(" > ")])
+  if found is :clone(origin) {
+    beyond =
+      paths_and_contents(words_of(present)).difference(paths_and_contents(states[origin.survey]))
+    for state in states[origin.survey + 1..] {
+      expect not paths_and_contents(state).has_any(beyond)
+    }
+  }
+}
+
+test "an earlier state with a file of its own is always a clone" (first: Slots, later: LaterSlots) {
+  states = ([first] + later).map(slots => words_of(slots))
+  found = verdict("{states[0]} own", ["{states.join(" > ")} newest"])
+  expect found is :clone(origin) and states[origin.survey] == states[0]
+}
