@@ -31,6 +31,8 @@
 - A match is uncertain if more than one file and more than a tenth of the record have vanished, if a
   file has gone back to a version with an older date, if two drives match equally, or if the drive
   has a file that only a rival match has. So identical clones always need `--as`.
+- A drive that's most like an earlier state is uncertain, and not a clone, if it has any path or
+  contents that a later survey added, even one that's since been removed.
 - The rule on bytes is the last check, so a clone or another doubt is reported in its own words.
 - The first of two clones to be seen continues the record, without a question, if it passes as that
   drive. The second gets a record of its own. So a label that was given before the split may belong

@@ -6,7 +6,7 @@ part proofs/likeness
 
 import bitset { BitSet }
 import ./counting { keys_are_distinct, same_count, set_count }
-import ./drive { Drive, DriveNumber, Sighting }
+import ./drive { Drive, DriveNumber, Sighting, Survey }
 import ./resemblance {
   is_unchanged, contents_with, distance_between, empty_digest, fate_of, gained_contents, is_in_view,
   is_older, older_files, recorded_contents, scanned_contents, was_read,
@@ -52,6 +52,9 @@ pub data Likeness {
   vanished: Size,  // the others that only the record has, and that the scan could have seen
   hidden: Size,    // contents that the record only has in places that the scan couldn't read
   older: Size,     // files that differ from the record's, and were modified before them
+
+  // Whether the scan has a path or contents that the drive only gained after that survey.
+  has_later_additions: Bool,
 }
 
 // Whether the likeness compares the specimen with this drive as it was last seen.
@@ -208,7 +211,20 @@ fn Specimen.compare(self, drive: Drive, survey: Size, files: Map<Text, Sighting>
     paths,
     shared,
     older,
+    has_later_additions: @has_later_additions(files, drive.history[survey + 1..]),
   }
+}
+
+// Whether the scan has a path or contents that `files` lacks, and that one of these surveys added.
+fn Specimen.has_later_additions(self, files: Map<Text, Sighting>, later: [Survey]) -> Bool {
+  if later.is_empty() { return false }
+
+  had = Set.of(files.map((_, sighting) => sighting.file.digest))
+  later.any(survey => survey.changes.any(change => {
+    digest = change.now else return false
+    (@paths.has(change.path) and not files.has(change.path))
+      or (@contents.has(digest) and not had.has(digest))
+  }))
 }
 
 // Contents that the record also has in view aren't counted as hidden.

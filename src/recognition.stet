@@ -63,8 +63,10 @@ pub fn recognize(specimen: Specimen, likenesses: [Likeness]) -> Verdict {
   if related.any(other => is_tie(best, other)) { return :uncertain(:tie) }
   if related.any(other => points_to_rival(best, other)) { return :uncertain(:mixed) }
 
-  // The drive has moved on since that survey and this one hasn't followed, so there are two.
   if not best.is_latest {
+    if best.has_later_additions { return :uncertain(:mixed) }
+
+    // The drive has moved on since that survey and this one hasn't followed, so there are two.
     return :clone(Origin { drive: best.drive, survey: best.survey })
   }
 
