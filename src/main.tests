@@ -304,6 +304,21 @@ test "finds files offline, and says how sure each sighting is" with scenarios {
   })
 }
 
+test "finds a file by its whole path, with a backslash, or as a Mac spells it" with scenarios {
+  with_cupboard(() => {
+    (path, typed) = each(
+      ("board/minutes.pdf", "/board/minutes.pdf"),
+      (`board\minutes.pdf`, `board\minutes.pdf`),
+      ("\u{30cf}\u{309a}\u{30f3}.txt", "\u{30d1}\u{30f3}.txt"),
+    )
+
+    write_drive("red", path)
+    _ = run_command("survey red")
+    expect run_command("plan", input: typed).exit_code == 0
+    expect run_command("find '{typed}'").stdout.ends_with("  {path}\n")
+  })
+}
+
 test "plans the trips, with each sighting's age and what wasn't found" with scenarios {
   with_cupboard(() => {
     write_drive("red", "f g")
