@@ -51,7 +51,8 @@
   error, and not a "not found".
 - A sighting is dated from the start of its survey, and is shown in UTC.
 - A wanted name has no wildcards, and its case and spaces matter. Blank lines and repeats are ignored.
-  `find` ignores case and accents, and matches any part of a path.
+- `find` ignores case and accents, and matches any part of a path, including the slash that a whole
+  path starts with. Only `*` and `?` are special. A ß counts as ss, so one `?` doesn't match it.
 - For a name that matches different contents, a plan fetches one and lists the others.
 - A confirmed copy is worth an extra trip, so a plan takes another drive to get one.
 - Among drives that are equally useful, a plan leans toward the most recently seen.

@@ -6,6 +6,7 @@ import unicode
 import ./catalog { Catalog }
 import ./display
 import ./drive { Drive, Sighting }
+import ./wanted { normalized }
 
 pub data FindOptions {
   former: Bool,   // include files and versions that later surveys found gone
@@ -16,7 +17,7 @@ FindOptions is cli.Cli
 
 // Returns a table of the files whose paths contain `pattern`, or none if there are no such files.
 pub fn find(catalog: Catalog, pattern: Str, options: FindOptions) -> Text? {
-  folded = text_search.fold(pattern)
+  wildcard = wildcard_for(pattern)
   var rows: List<List<Text>> = [["Drive", "Last seen", "State", "Size", "Path"]]
   if options.digests { rows[0].push("Digest") }
 
@@ -24,12 +25,12 @@ pub fn find(catalog: Catalog, pattern: Str, options: FindOptions) -> Text? {
     var found = List<List<Text>>()
     for path, sighting in drive.files {
       state = if sighting.is_confirmed { "confirmed" } else { "unconfirmed" }
-      if is_match(folded, path) { found.push(row(drive, path, sighting, state, options)) }
+      if is_match(wildcard, path) { found.push(row(drive, path, sighting, state, options)) }
     }
 
     if options.former {
       drive.each_former((path, sighting) => {
-        if is_match(folded, path) { found.push(row(drive, path, sighting, "gone", options)) }
+        if is_match(wildcard, path) { found.push(row(drive, path, sighting, "gone", options)) }
       })
     }
 
@@ -42,9 +43,16 @@ pub fn find(catalog: Catalog, pattern: Str, options: FindOptions) -> Text? {
 
 const path_column = 4
 
-fn is_match(folded_pattern: Str, path: Str) -> Bool {
-  glob.find_wildcard(folded_pattern, text_search.fold(path)) is not none
+// Only * and ? are special, whereas glob would take a backslash for an escape.
+fn wildcard_for(pattern: Str) -> Text { folded(pattern).replace(`\`, `\\`) }
+
+// A whole path starts with a slash, as it does in a plan.
+fn is_match(wildcard: Str, path: Str) -> Bool {
+  glob.find_wildcard(wildcard, folded("/{path}")) is not none
 }
+
+// Folding alone would leave a Mac's spelling of some scripts, such as Korean, unlike a keyboard's.
+fn folded(text: Str) -> Text { text_search.fold(normalized(text)) }
 
 fn row(
   drive: Drive,
@@ -66,6 +74,6 @@ fn row(
 }
 
 test "a pattern matches any part of a path, whatever its case and accents" {
-  expect is_match(text_search.fold(each("", "RESUME", "cv/r", "cv*.p?f")), "2019/CV/Résumé.pdf")
-  expect not is_match(text_search.fold(each("2020", "pdf*cv")), "2019/CV/Résumé.pdf")
+  expect is_match(wildcard_for(each("", "RESUME", "cv/r", "cv*.p?f")), "2019/CV/Résumé.pdf")
+  expect not is_match(wildcard_for(each("2020", "pdf*cv")), "2019/CV/Résumé.pdf")
 }

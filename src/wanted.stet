@@ -211,7 +211,7 @@ fn digest_in(line: Str) -> List<u8>? {
 }
 
 // A Mac writes an accent as a character of its own, and most keyboards don't.
-fn normalized(path: Str) -> Text {
+pub fn normalized(path: Str) -> Text {
   claim result == unicode.nfc_spec(path)
 
   if path.is_ascii() { path } else { unicode.nfc(path) }
