@@ -81,3 +81,12 @@ expect_text 'Fetch 2 drives for 3 of 4 wanted files.'
 expect_text 'Drive 2:'
 expect_text 'Drive 3:'
 expect_text '  absent'
+
+# Output that's lost is an error, and mustn't pass for an answer.
+for command in 'survey red' 'survey red --dry-run' 'survey empty' 'find absent' 'find docs' \
+    'plan wanted' list 'history 1'; do
+  code=0
+  "$PROGRAM" $command > /dev/full 2> out || code=$?
+  [ "$code" = 2 ] || { echo "$command > /dev/full: exit code $code"; exit 1; }
+  expect_text 'the disk is full'
+done
