@@ -46,6 +46,7 @@
   surveyed as part of it.
 - A survey isn't recorded if the folder has been removed or swapped by the time it ends, and is
   refused if the catalog is inside the folder.
+- A survey is saved before its report is printed, so it stays recorded if that output is lost.
 - Surveys and labels wait for each other. Searches and dry runs never wait.
 - A damaged record stops each command that needs it, including recognition. An empty catalog is an
   error, and not a "not found".

@@ -65,7 +65,7 @@ fn run(options: Options) -> Status {
     :plan(wanted) => return run_plan(catalog, wanted)
     :find(pattern, find_options) => {
       table = find(catalog, pattern, find_options) else {
-        Console.print("No file matches.")
+        io.write_stdout("No file matches.\n")
         return :incomplete
       }
 
@@ -97,9 +97,9 @@ fn run_survey(catalog: Catalog, mount: Path, options: SurveyOptions) -> Status {
   }
 
   outcome = survey(catalog, mount, options.choice(), options.dry_run)
-  Console.print(survey_report(outcome))
+  io.write_stdout("{survey_report(outcome)}\n")
   if options.dry_run {
-    Console.print("This was a dry run, so the catalog is unchanged.")
+    io.write_stdout("This was a dry run, so the catalog is unchanged.\n")
   }
 
   if outcome.record is none { return :not_recorded }
