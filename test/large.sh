@@ -53,3 +53,20 @@ seq 3000 | sed 's/^/item/' | "$PROGRAM" plan > out
 expect_text 'for 3,000 of 3,000 wanted files.'
 expect_text 'Fewer may do'
 [ "$(grep -c '^  item' out)" = 3000 ]
+
+# A backup that kept copying itself has left folders 3,000 deep, far past Linux's longest path.
+export XDG_DATA_HOME="$PWD/nested"
+trap 'rm -rf deep' EXIT
+chain=$(printf 'n/%.0s' $(seq 1000))
+mkdir deep
+seq -f 'deep/doc%g' 1000 | make_files
+for _ in 1 2 3; do
+  mkdir -p "outer/$chain"
+  mv deep "outer/$chain"
+  mv outer deep
+done
+
+timeout 30 "$PROGRAM" survey deep > out || { echo "the deep survey ended with $?"; exit 1; }
+expect_text 'Read 1,000 files'
+echo "/${chain}deep/${chain}deep/${chain}deep/doc1000" | "$PROGRAM" plan > out
+expect_text 'Fetch 1 drive for 1 of 1 wanted file.'
