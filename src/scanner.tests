@@ -76,3 +76,31 @@ test "whichever call fails, no file is taken to be gone" {
   scan = scan_drive("usb") catch _ { return }
   for path in ["a", "docs/b", "docs/old/c"] { expect scan.files.has(path) != scan.hides(path) }
 }
+
+// The names of a chain of folders, each inside the last. Most such paths are too long for Linux.
+type NameSize = Int where 100 <= it <= 255
+type Levels = List<NameSize> where 30 <= it.size <= 60
+
+test "however deep a file is, it's found at its whole path for a few calls" (
+  levels: Levels,
+  is_last_denied: Bool,
+) {
+  var folder = "tree", expected = Set.of(scan_drive("usb").files.keys())
+  for name_size in levels {
+    for name in ["a", "z"] {
+      Fs.files["usb/{folder}/{name}"] = copy "abc".bytes
+      expected.add("{folder}/{name}")
+    }
+
+    folder.add("/{"n".repeat(name_size)}")
+  }
+
+  Fs.files["usb/{folder}/last"] = copy "abc".bytes
+  if is_last_denied { Fs.denied.push("usb/{folder}") } else { expected.add("{folder}/last") }
+
+  calls_before = Disk.open.calls.size
+  scan = scan_drive("usb")
+  expect Set.of(scan.files.keys()) == expected
+  expect scan.unreadable.keys() == if is_last_denied { [folder] } else { [] }
+  expect Disk.open.calls.size - calls_before <= 3 * expected.size
+}
