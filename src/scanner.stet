@@ -20,13 +20,7 @@ pub fn scan_drive(mount: Path) -> Scan {
   var scan = Scan { time: Clock.now() }
   top = io.Folder.open_to_read(mount)
   identity = file_details.metadata_of(top)
-
-  // This doesn't use the library's walks, which leave out a listed name that turns out to be
-  // missing. A damaged drive can say that of a folder that's still there.
-  var pending = top.list_names().reversed()
-  while pending.pop() is some(path) {
-    visit(top, path, edit scan, edit pending) catch e { scan.unreadable[path] = "{e.reason}" }
-  }
+  scan_below(top, "", edit scan)
 
   // A drive that was pulled out midway may have listed its remaining folders as empty.
   now = file_details.metadata(mount, follow: true) else fail Unplugged {}
@@ -34,12 +28,30 @@ pub fn scan_drive(mount: Path) -> Scan {
   scan
 }
 
-fn visit(top: io.Folder, path: Str, edit scan: Scan, edit pending: List<Text>) {
-  metadata = file_details.metadata_in(top, path) else fail top.error(path, :missing)
-  match metadata.kind {
-    :file => scan.files[path] = read_file(top.open(path))
-    :folder => for name in top.list_names(path).reversed() { pending.push("{path}/{name}") }
-    else => scan.skipped += 1
+// Linux takes no path of 4,096 bytes or more, and the library gets around that slowly, by opening
+// each folder on the way. So a folder that's this far down becomes the base for those below it.
+const max_bytes_below_base = 2048
+
+// `prefix` is the path of `base` from the top of the drive, with a slash after it, or is empty.
+//
+// This doesn't use the library's walks, which leave out a listed name that turns out to be missing.
+// A damaged drive can say that of a folder that's still there.
+fn scan_below(base: io.Folder, prefix: Str, edit scan: Scan) {
+  var pending = base.list_names().reversed()
+  while pending.pop() is some(path) {
+    whole = "{prefix}{path}"
+    {
+      metadata = file_details.metadata_in(base, path) else fail base.error(path, :missing)
+      match metadata.kind {
+        :file => scan.files[whole] = read_file(base.open(path))
+        :folder if path.size > max_bytes_below_base =>
+          scan_below(base.subfolder(path), "{whole}/", edit scan)
+        :folder => for name in base.list_names(path).reversed() { pending.push("{path}/{name}") }
+        else => scan.skipped += 1
+      }
+    } catch e {
+      scan.unreadable[whole] = "{e.reason}"
+    }
   }
 }
 
