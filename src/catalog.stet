@@ -21,6 +21,9 @@ Problem is Shown {
 
 // Makes the folder if it's missing, and keeps other writers out until the result is dropped.
 pub fn Catalog.lock(self) -> io.Lock {
+  // A survey's claim about what it writes lets this function off, so it needs its own.
+  claim never uses files except [io.make_folders, io.lock]
+
   io.make_folders(@folder)
   io.lock("{@folder}/")
 }
@@ -112,11 +115,16 @@ pub fn Catalog.replace(self, drive: Drive) {
 }
 
 pub fn Catalog.set_label(self, number: DriveNumber, label: Str) {
+  // It saves this drive's record with the new label, and changes nothing else.
+  claim never uses files except [Catalog.lock, Catalog.load, Catalog.replace]
+  claim if succeeds { Catalog.replace returned _ }
   claim before Catalog.replace(_, saved) {
     last Catalog.load returned was
       and identical(saved.files, was.files)
       and identical(saved.history, was.history)
-      and saved.number == was.number
+      and saved.origin == was.origin
+      and saved.number == number
+      and saved.label == label
   }
 
   claim before Catalog.load(_, _) { Catalog.lock returned _ }
