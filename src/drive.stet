@@ -166,6 +166,7 @@ pub spec fn is_brought_up_to_date(was: Drive, scan: Scan, now: Drive) -> Bool {
     and confirms_what_was_read(scan, now)
     and keeps_what_was_hidden(was, scan, now)
     and adds_to_history(was, scan, now)
+    and are_true_changes(now.latest().changes, was.files, now.files)
 }
 
 // What was read is confirmed, and nothing else is.
@@ -192,6 +193,22 @@ spec fn adds_to_history(was: Drive, scan: Scan, now: Drive) -> Bool {
     and every path, last in was.files {
       now.files.get(path)?.file.digest == last.file.digest
         or any change in now.latest().changes { change.path == path and change.was == last }
+    }
+}
+
+// No addition is left out, and nothing is listed that didn't happen.
+spec fn are_true_changes(
+  changes: [Change],
+  before: Map<Text, Sighting>,
+  after: Map<Text, Sighting>,
+) -> Bool {
+  (every path, _ in after {
+    before.has(path) or any change in changes { change.path == path }
+  })
+    and every change in changes {
+      change.was == before.get(change.path)
+        and change.now == after.get(change.path)?.file.digest
+        and change.now != change.was?.file.digest
     }
 }
 
@@ -226,6 +243,8 @@ fn changes_between(before: Map<Text, Sighting>, after: Map<Text, Sighting>) -> L
     after.get(path)?.file.digest == was.file.digest
       or any change in result { change.path == path and change.was == was }
   }
+
+  claim are_true_changes(result, before, after)
 
   var changes = List<Change>()
   for path, was in before {
