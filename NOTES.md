@@ -5,6 +5,25 @@
   changed, but its record lacks those files, so they count as added. If they outnumber the rest, the
   match is uncertain and needs `--as`. Not counting them would make it easier for another drive of
   the same make to continue that record, so the program asks.
+- Should rule 8 weigh the plugged-in drive's bytes too? A record with 1 MB of the maker's files and a
+  0.5 MB exhibit is continued, unasked, by another drive of that make with a 50 MB exhibit, and the
+  first exhibit is then "gone". Weighing both would stop that, but a drive that has doubled in size
+  would need `--as`.
+- Should a file that only another related drive has always raise a doubt? Today it only does if that
+  drive is a close match too. So a clone that grew and was then mostly cleared continues its
+  original's record. Always asking would also catch each file that's copied between such drives.
+- Should a drive whose latest changes were all undone be uncertain? It's recorded as a clone, even
+  if one empty lock file came and went, and the old record stays. It can't be told from an untouched
+  clone, so each of those would then need `--clone-of`.
+- Should the same paths with other contents raise a doubt? A drive whose only file was edited is
+  recorded as new, and the old record stays. Asking would also catch cameras that reuse names.
+- Should `--as` be able to mark a wiped drive's files unconfirmed? Under rule 1 they stay confirmed,
+  and plans keep asking for that drive. Yet with one empty file in the folder, `--as` marks all of
+  them gone.
+- Should `find` warn, as `plan` does, that part of a drive couldn't be read? It just says "No file
+  matches.", even of a name that a survey listed as unreadable.
+- Should hard links be read once? Each name is read in full, so a drive of 50 linked snapshots takes
+  50 times as long. Reading once means trusting each file system's inode numbers.
 
 ## Rules that must always hold
 1. An empty folder never overwrites a known drive's record.
