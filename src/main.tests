@@ -304,6 +304,26 @@ test "finds files offline, and says how sure each sighting is" with scenarios {
   })
 }
 
+test "a search says that part of a drive couldn't be read" with scenarios {
+  with_cupboard(() => {
+    write_drive("usb", "a.txt secret.pdf Board/minutes.pdf")
+    for path in ["usb/secret.pdf", "usb/Board"] { deny(path) }
+    expect run_command("survey usb").exit_code == 1
+
+    warning = "Part of drive 1 couldn't be read, and may hold more files."
+    expect_output("find secret", 1, "No file matches.\n{warning}\n  /secret.pdf: access is denied")
+    expect_output("find minutes", 1, "No file matches.\n{warning}")
+
+    _ = run_command("label 1 'top shelf'")
+    expect_output("find a", 0, """
+      Drive          Last seen                        State      Size  Path
+      1 (top shelf)  2027-03-01 09:00 UTC (just now)  confirmed   5 B  a.txt
+      Part of drive 1 (top shelf) couldn't be read, and may hold more files.
+        /Board: access is denied
+      """)
+  })
+}
+
 test "finds a file by its whole path, with a backslash, or as a Mac spells it" with scenarios {
   with_cupboard(() => {
     (path, typed) = each(
