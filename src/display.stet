@@ -36,6 +36,11 @@ pub fn drive_name(number: DriveNumber, label: Str) -> Text {
   if label.is_empty() { "{number}" } else { "{number} ({safe(label)})" }
 }
 
+// `name` is the drive's, as `drive_name` gives it.
+pub fn unread_warning(name: Str) -> Text {
+  "Part of drive {name} couldn't be read, and may hold more files.\n"
+}
+
 // Other people named these files, so a name mustn't be able to start a line or move the cursor.
 pub fn safe(name: Str) -> Text { printf.replace_control_chars(name) }
 

@@ -41,6 +41,14 @@ pub fn find(catalog: Catalog, pattern: Str, options: FindOptions) -> Text? {
   if rows.size == 1 { none } else { unicode.format_table(rows, [:left, :left, :left, :right]) }
 }
 
+// Whether `text` warns of each record loaded so far whose latest survey had anything unreadable.
+pub spec fn names_each_partly_unread(text: Str) -> Bool {
+  every Catalog.load returned drive {
+    drive.latest().unreadable.is_empty()
+      or text.contains(display.unread_warning(display.drive_name(drive.number, drive.label)))
+  }
+}
+
 const path_column = 4
 
 // Only * and ? are special, whereas glob would take a backslash for an escape.

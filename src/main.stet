@@ -3,9 +3,9 @@ import cli
 import io
 import settings
 import system
-import ./catalog { Catalog }
+import ./catalog { Catalog, has_loaded_all }
 import ./drive { DriveNumber }
-import ./find { FindOptions, find }
+import ./find { FindOptions, find, names_each_partly_unread }
 import ./listings
 import ./plan_report { Report }
 import ./survey { Choice, survey }
@@ -63,14 +63,7 @@ fn run(options: Options) -> Status {
   match options.command {
     :survey(folder, survey_options) => return run_survey(catalog, folder.path(), survey_options)
     :plan(wanted) => return run_plan(catalog, wanted)
-    :find(pattern, find_options) => {
-      table = find(catalog, pattern, find_options) else {
-        io.write_stdout("No file matches.\n")
-        return :incomplete
-      }
-
-      io.write_stdout(table)
-    }
+    :find(pattern, find_options) => return run_find(catalog, pattern, find_options)
     :list => io.write_stdout(listings.list_drives(catalog))
     :history(number) => io.write_stdout(listings.history(catalog.load(number)))
     :label(number, text) => catalog.set_label(number, text)
@@ -121,6 +114,23 @@ fn run_plan(catalog: Catalog, wanted: cli.FileOrDash?) -> Status {
   report = Report.new(catalog, lines)
   io.write_stdout(report.text())
   if report.has_found_all() { :done } else { :incomplete }
+}
+
+fn run_find(catalog: Catalog, pattern: Str, options: FindOptions) -> Status {
+  // A search names every drive whose latest survey couldn't read all of it.
+  claim if succeeds {
+    has_loaded_all()
+      and last io.write_stdout(printed) returned _
+      and names_each_partly_unread(printed)
+  }
+
+  table = find(catalog, pattern, options) else {
+    io.write_stdout("No file matches.\n")
+    return :incomplete
+  }
+
+  io.write_stdout(table)
+  :done
 }
 
 fn SurveyOptions.choice(self) -> Choice {

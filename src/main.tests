@@ -324,6 +324,63 @@ test "a search says that part of a drive couldn't be read" with scenarios {
   })
 }
 
+// A scan meets these in this order, which isn't that of their paths.
+table Part | path: Str | shown: Str {
+  nested   | "x/y"     | "/x/y"
+  sibling  | "x.Y"     | "/x.Y"
+  odd      | "z\nz"    | "/z\u{fffd}z"
+}
+
+data Unread { earlier: List<Part>, latest: List<Part>, has_label: Bool }
+type Cupboard = List<Unread> where 1 <= it.size <= 3
+
+test "a search ends with just what each drive's latest survey couldn't read" (drives: Cupboard)
+    with scenarios {
+  with_cupboard(() => {
+    for at, drive in drives {
+      write_drive("drive{at}", "own")
+      for part in Part.all { write_file("drive{at}/{part.path}", "part") }
+      for (parts, option) in [(drive.earlier, "--new"), (drive.latest, "--as {at + 1}")] {
+        denied = parts.map(part => "drive{at}/{part.path}")
+        main_host().edit_disk(disk => disk.denied = denied)
+        expect run_command("survey drive{at} {option}").exit_code == min(parts.size, 1)
+      }
+
+      if drive.has_label { _ = run_command("label {at + 1} shelf") }
+    }
+
+    searches: List<(Text, List<Part>)> = [
+      ("absent", []),
+      ("own", []),
+      ("/x?y", [:sibling, :nested]),
+      ("z --former --digests", [:odd]),
+      ("'*'", [:sibling, :nested, :odd]),
+    ]
+
+    for (arguments, matched) in searches {
+      var warnings = ""
+      for at, drive in drives {
+        if drive.latest.is_empty() { continue }
+        label = if drive.has_label { " (shelf)" } else { "" }
+        warnings.add("Part of drive {at + 1}{label} couldn't be read, and may hold more files.\n")
+        for part in matched {
+          if drive.latest.has(part) { warnings.add("  {part.shown}: access is denied\n") }
+        }
+      }
+
+      result = run_command("find {arguments}")
+      expect result.stdout.ends_with(warnings)
+
+      answer = result.stdout.trim_suffix(warnings)
+      has_row = answer != "No file matches.\n"
+      expect result.exit_code == if has_row { 0 } else { 1 }
+      if has_row {
+        expect answer.lines()[1..].all(line => line.contains(" UTC (just now)  "))
+      }
+    }
+  })
+}
+
 test "finds a file by its whole path, with a backslash, or as a Mac spells it" with scenarios {
   with_cupboard(() => {
     (path, typed) = each(

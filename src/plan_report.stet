@@ -206,9 +206,7 @@ fn Report.not_found(self) -> Table {
 
 fn Report.unread_parts(self) -> Text {
   var text = ""
-  for drive in @partly_unread {
-    text.add("Part of drive {@drive_names[drive]} couldn't be read, and may hold more files.\n")
-  }
+  for drive in @partly_unread { text.add(display.unread_warning(@drive_names[drive])) }
 
   text
 }
