@@ -20,8 +20,6 @@
 - Should `--as` be able to mark a wiped drive's files unconfirmed? Under rule 1 they stay confirmed,
   and plans keep asking for that drive. Yet with one empty file in the folder, `--as` marks all of
   them gone.
-- Should `find` warn, as `plan` does, that part of a drive couldn't be read? It just says "No file
-  matches.", even of a name that a survey listed as unreadable.
 - Should hard links be read once? Each name is read in full, so a drive of 50 linked snapshots takes
   50 times as long. Reading once means trusting each file system's inode numbers.
 
@@ -38,6 +36,7 @@
    than half of that record's bytes.
 9. A drive that comes back unchanged and fully readable is recognized, unless another has the same
    paths and the same distinct contents, or its files are all empty.
+10. A search with `find` names every drive whose latest survey couldn't read all of it.
 
 ## Other rules
 - Drives are compared by their distinct contents. A moved file still counts, copies count once, and
@@ -73,6 +72,7 @@
 - A wanted name has no wildcards, and its case and spaces matter. Blank lines and repeats are ignored.
 - `find` ignores case and accents, and matches any part of a path, including the slash that a whole
   path starts with. Only `*` and `?` are special. A ß counts as ss, so one `?` doesn't match it.
+- A plan only warns that part of a drive couldn't be read if a wanted file wasn't found.
 - For a name that matches different contents, a plan fetches one and lists the others.
 - A confirmed copy is worth an extra trip, so a plan takes another drive to get one.
 - Among drives that are equally useful, a plan leans toward the most recently seen.

@@ -3,7 +3,7 @@ import cli
 import glob
 import text_search
 import unicode
-import ./catalog { Catalog }
+import ./catalog { Catalog, has_loaded_all }
 import ./display
 import ./drive { Drive, Sighting }
 import ./wanted { normalized }
@@ -15,13 +15,25 @@ pub data FindOptions {
 
 FindOptions is cli.Cli
 
-// Returns a table of the files whose paths contain `pattern`, or none if there are no such files.
-pub fn find(catalog: Catalog, pattern: Str, options: FindOptions) -> Text? {
+pub data Findings { text: Text, has_match: Bool }
+
+// Lists the files whose paths contain `pattern`, and then the drives that may hold more.
+pub fn find(catalog: Catalog, pattern: Str, options: FindOptions) -> Findings {
+  claim if succeeds { has_loaded_all() and names_each_partly_unread(result.text) }
+
   wildcard = wildcard_for(pattern)
-  var rows: List<List<Text>> = [["Drive", "Last seen", "State", "Size", "Path"]]
+  var rows: List<List<Text>> = [["Drive", "Last seen", "State", "Size", "Path"]], warnings = ""
   if options.digests { rows[0].push("Digest") }
 
-  catalog.each_drive(drive => {
+  numbers = catalog.numbers_to_search()
+  for at, number in numbers {
+    invariant every done in numbers[..at] {
+      any Catalog.load returned drive { drive.number == done }
+    }
+
+    invariant names_each_partly_unread(warnings)
+
+    drive = catalog.load(number)
     var found = List<List<Text>>()
     for path, sighting in drive.files {
       state = if sighting.is_confirmed { "confirmed" } else { "unconfirmed" }
@@ -36,9 +48,17 @@ pub fn find(catalog: Catalog, pattern: Str, options: FindOptions) -> Text? {
 
     found.sort_by(cells => cells[path_column][..])
     rows.append(found)
-  })
+    warnings.add(unread_parts(drive, wildcard))
+  }
 
-  if rows.size == 1 { none } else { unicode.format_table(rows, [:left, :left, :left, :right]) }
+  has_match = rows.size > 1
+  answer = if has_match {
+    unicode.format_table(rows, [:left, :left, :left, :right])
+  } else {
+    "No file matches.\n"
+  }
+
+  Findings { text: answer + warnings, has_match }
 }
 
 // Whether `text` warns of each record loaded so far whose latest survey had anything unreadable.
@@ -47,6 +67,16 @@ pub spec fn names_each_partly_unread(text: Str) -> Bool {
     drive.latest().unreadable.is_empty()
       or text.contains(display.unread_warning(display.drive_name(drive.number, drive.label)))
   }
+}
+
+// Warns even if no unreadable path matches, since any name may be in an unreadable folder.
+fn unread_parts(drive: Drive, wildcard: Str) -> Text {
+  unreadable = drive.latest().unreadable
+  if unreadable.is_empty() { return "" }
+
+  matched = unreadable.keys().filter(path => is_match(wildcard, path)).sorted()
+  display.unread_warning(display.drive_name(drive.number, drive.label))
+    + matched.map(path => "  /{display.safe(path)}: {unreadable[path]}\n").join("")
 }
 
 const path_column = 4

@@ -30,7 +30,7 @@ fn is_found(pattern: Str, path: Str) -> Bool {
   scan = Scan { time: day(0), files: Map.of_pairs([(copy path, file_of("x"))]) }
   io.make_folders("catalog")
   catalog.replace(Drive.new(1, none, scan))
-  find(catalog, pattern, FindOptions { former: false, digests: false }) is not none
+  find(catalog, pattern, FindOptions { former: false, digests: false }).has_match
 }
 
 test "a file is found by any part of its path, however each of them is spelled" (

@@ -124,13 +124,9 @@ fn run_find(catalog: Catalog, pattern: Str, options: FindOptions) -> Status {
       and names_each_partly_unread(printed)
   }
 
-  table = find(catalog, pattern, options) else {
-    io.write_stdout("No file matches.\n")
-    return :incomplete
-  }
-
-  io.write_stdout(table)
-  :done
+  findings = find(catalog, pattern, options)
+  io.write_stdout(findings.text)
+  if findings.has_match { :done } else { :incomplete }
 }
 
 fn SurveyOptions.choice(self) -> Choice {

@@ -290,16 +290,20 @@ test "finds files offline, and says how sure each sighting is" with scenarios {
     deny("red/docs")
     _ = run_command("survey red --as 1")
 
+    warning = "Part of drive 1 couldn't be read, and may hold more files."
     expect_output("find docs", 0, """
       Drive  Last seen                          State        Size  Path
       1      2027-03-01 09:00 UTC (2 days ago)  unconfirmed   6 B  docs/c
       1      2027-03-01 09:00 UTC (2 days ago)  unconfirmed   6 B  docs/d
       2      2027-03-01 09:00 UTC (2 days ago)  confirmed     6 B  Docs/e
+      {warning}
+        /docs: access is denied
       """)
-    expect_output("find a", 1, "No file matches.")
+    expect_output("find a", 1, "No file matches.\n{warning}")
     expect_output("find a --former --digests", 0, """
       Drive  Last seen                          State  Size  Path  Digest
       1      2027-03-01 09:00 UTC (2 days ago)  gone    1 B  a     sha256:{digest_of_a}
+      {warning}
       """)
   })
 }
