@@ -458,6 +458,34 @@ test "a plan points out a name that matches different files" with scenarios {
   })
 }
 
+test "one long entry doesn't pad the other rows of any table" with scenarios {
+  with_cupboard(() => {
+    long = "{"n".repeat(200)}/".repeat(15) + "z"
+    write_file("usb/{long}", "a")
+    write_file("usb/a", "a")
+    _ = run_command("survey usb")
+
+    seen = "2027-03-01 09:00 UTC (just now)"
+    plan = run_command("plan", input: "a\n/{long}\n").stdout
+    expect plan.lines()[3..] == ["  a  /a  seen {seen}", "  /{long}  /{long}  seen {seen}"]
+
+    expect run_command("find '*' --digests").stdout.lines()[..3] == [
+      "Drive  Last seen                        State      Size  Path  Digest",
+      "1      {seen}  confirmed   1 B  a     sha256:{digest_of_a}",
+      "1      {seen}  confirmed   1 B  {long}  sha256:{digest_of_a}",
+    ]
+
+    label = "x".repeat(77)
+    _ = run_command("survey blue")
+    _ = run_command("label 1 {label}")
+    expect_output("list", 0, """
+      Drive  Files  Unconfirmed  Last surveyed                    Clone of
+      1 ({label})      2            0  {seen}
+      2          4            0  {seen}
+      """)
+  })
+}
+
 // Each line of this list asks for one path, and no other line asks for that path.
 table Document | line: Str   | path: Str {
   short        | "a"         | "a"

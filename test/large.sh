@@ -24,6 +24,22 @@ expect_text 'Known drive 1: 1000 added, 0 edited, 1000 removed.'
 seq 100000 | sed 's/^/doc/' | "$PROGRAM" plan > out
 expect_text 'Fetch 1 drive for 100,000 of 100,000 wanted files.'
 
+# One path of 3,000 characters is printed whole, and its row is the only long one.
+expect_one_long_row() {
+  expect_text "$long"
+  count=$(awk 'length > 200' out | wc -l)
+  [ "$count" = 1 ] || { echo "$1 printed $count long rows"; exit 1; }
+}
+
+long=$(printf '%099d/' $(seq 30))long
+mkdir -p "big/${long%/*}"
+echo long > "big/$long"
+"$PROGRAM" survey big > out
+{ seq 20000 | sed 's/^/doc/'; echo long; } | "$PROGRAM" plan > out
+expect_one_long_row plan
+"$PROGRAM" find '' --digests > out
+expect_one_long_row find
+
 # One exhibit outweighs all of those files, so a drive with another in its place is uncertain.
 truncate -s 5M big/exhibit.img
 "$PROGRAM" survey big > out
