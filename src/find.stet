@@ -2,10 +2,10 @@
 import cli
 import glob
 import text_search
-import unicode
 import ./catalog { Catalog, has_loaded_all }
 import ./display
 import ./drive { Drive, Sighting }
+import ./layout
 import ./wanted { normalized }
 
 pub data FindOptions {
@@ -53,7 +53,7 @@ pub fn find(catalog: Catalog, pattern: Str, options: FindOptions) -> Findings {
 
   has_match = rows.size > 1
   answer = if has_match {
-    unicode.format_table(rows, [:left, :left, :left, :right])
+    layout.format_table(rows, [:left, :left, :left, :right])
   } else {
     "No file matches.\n"
   }

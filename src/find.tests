@@ -1,5 +1,6 @@
 import io
 import system { FakeDisk }
+import unicode
 import ./samples { day, file_of }
 import ./scan { Scan }
 

@@ -1,8 +1,8 @@
 // The reports on what the catalog holds.
-import unicode
 import ./catalog { Catalog }
 import ./display
 import ./drive { Change, Drive }
+import ./layout
 import ./survey_report { change_summary }
 
 pub fn list_drives(catalog: Catalog) -> Text {
@@ -15,7 +15,7 @@ pub fn list_drives(catalog: Catalog) -> Text {
     if drive.origin is some(origin) { "{origin.drive}" } else { "" },
   ]))
 
-  unicode.format_table(rows, [:left, :right, :right])
+  layout.format_table(rows, [:left, :right, :right])
 }
 
 pub fn history(drive: Drive) -> Text {

@@ -1,8 +1,8 @@
 // Answers a list of wanted files from the catalog, as a list of drives to fetch.
-import unicode
 import ./catalog { Catalog, has_loaded_all }
 import ./display
 import ./drive { DriveNumber }
+import ./layout
 import ./plan { Pick, Plan, drives_of, plan }
 import ./scan { Digest }
 import ./wanted { Lead, Request, Wanted, asks_for, is_lead_on }
@@ -212,5 +212,5 @@ fn Report.unread_parts(self) -> Text {
 }
 
 fn indented_table(rows: [List<Text>]) -> Text {
-  unicode.format_table(rows, []).lines().map(line => "  {line}\n").join("")
+  layout.format_table(rows, []).lines().map(line => "  {line}\n").join("")
 }
