@@ -37,6 +37,7 @@
 9. A drive that comes back unchanged and fully readable is recognized, unless another has the same
    paths and the same distinct contents, or its files are all empty.
 10. A search with `find` names every drive whose latest survey couldn't read all of it.
+11. No table shortens a path or a wanted line.
 
 ## Other rules
 - Drives are compared by their distinct contents. A moved file still counts, copies count once, and
@@ -73,6 +74,8 @@
 - `find` ignores case and accents, and matches any part of a path, including the slash that a whole
   path starts with. Only `*` and `?` are special. A ß counts as ss, so one `?` doesn't match it.
 - A plan only warns that part of a drive couldn't be read if a wanted file wasn't found.
+- An entry's width in a table is what it takes in a terminal, so a Korean syllable counts as two and
+  a combining accent as none. The entries after a wide one keep their usual padding.
 - For a name that matches different contents, a plan fetches one and lists the others.
 - A confirmed copy is worth an extra trip, so a plan takes another drive to get one.
 - Among drives that are equally useful, a plan leans toward the most recently seen.
