@@ -5,7 +5,7 @@ import unicode { Align }
 const max_column_width = 80
 
 // Columns past the end of `alignments` are aligned left. The entries have to be safe to print.
-pub fn format_table(rows: [List<Text>], alignments: [Align]) -> Text {
+pub fn format_table(rows: [List<Text>], alignments: [Align], indent: Str = "") -> Text {
   // No entry is shortened.
   claim every row in rows {
     every entry in row { result.contains(entry) }
@@ -13,7 +13,7 @@ pub fn format_table(rows: [List<Text>], alignments: [Align]) -> Text {
 
   widths = column_widths(rows)
   var text = ""
-  for row in rows { text.add(format_row(row, widths, alignments)) }
+  for row in rows { text.add(indent + format_row(row, widths, alignments)) }
   text
 }
 

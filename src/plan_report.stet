@@ -133,7 +133,13 @@ const fewer_may_do = "Fewer may do: there were too many choices to try them all.
 
 data Table { heading: Text, rows: List<List<Text>> }
 
-fn Table.text(self) -> Text { "\n{@heading}:\n{indented_table(@rows)}" }
+fn Table.text(self) -> Text {
+  claim every row in @rows {
+    every entry in row { result.contains(entry) }
+  }
+
+  "\n{@heading}:\n{indented_table(@rows)}"
+}
 
 // A table for each drive to fetch.
 fn Report.trips(self) -> List<Table> {
@@ -211,6 +217,4 @@ fn Report.unread_parts(self) -> Text {
   text
 }
 
-fn indented_table(rows: [List<Text>]) -> Text {
-  layout.format_table(rows, []).lines().map(line => "  {line}\n").join("")
-}
+fn indented_table(rows: [List<Text>]) -> Text { layout.format_table(rows, [], indent: "  ") }
