@@ -104,3 +104,14 @@ test "however deep a file is, it's found at its whole path for a few calls" (
   expect scan.unreadable.keys() == if is_last_denied { [folder] } else { [] }
   expect Disk.open.calls.size - calls_before <= 3 * expected.size
 }
+
+// The bytes that have been read from files so far.
+fn bytes_read() -> Int {
+  Disk.read_at_yielding.calls.sum(call => if call.result is :ok(count) { count } else { 0 })
+}
+
+test "a file with 50 names is read once" {
+  for number in 1..50 { file_details.make_hard_link("usb/a", "usb/a{number}") }
+  expect scan_drive("usb").files.size == 52
+  expect bytes_read() == 3 * "abc".size
+}

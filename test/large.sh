@@ -86,3 +86,14 @@ timeout 30 "$PROGRAM" survey deep > out || { echo "the deep survey ended with $?
 expect_text 'Read 1,000 files'
 echo "/${chain}deep/${chain}deep/${chain}deep/doc1000" | "$PROGRAM" plan > out
 expect_text 'Fetch 1 drive for 1 of 1 wanted file.'
+
+# 1,000 snapshots share one file of 200 MB, which would take minutes to read for each name.
+export XDG_DATA_HOME="$PWD/linked"
+seq -f 'backup/%g' 1000 | xargs mkdir -p
+truncate -s 200M disk.img
+for number in $(seq 1000); do ln disk.img "backup/$number/"; done
+
+timeout 30 "$PROGRAM" survey backup > out || { echo "the linked survey ended with $?"; exit 1; }
+expect_text 'Read 1,000 files, 209.7 GB.'
+"$PROGRAM" find disk.img --digests > out
+[ "$(grep -c "sha256:$(sha256sum < disk.img | cut -c 1-64)" out)" = 1000 ]
