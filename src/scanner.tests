@@ -115,3 +115,102 @@ test "a file with 50 names is read once" {
   expect scan_drive("usb").files.size == 52
   expect bytes_read() == 3 * "abc".size
 }
+
+// Two of these differ only in their contents, and all have the same time.
+table Original | contents: Str {
+  first        | "one"
+  second       | "two"
+  longer       | "three"
+}
+
+table Place | folder: Str | depth: Size {
+  top       | ""          | 0
+  snapshot  | "monday/"   | 0
+  deep      | "deep/"     | 12  // Far enough down to be scanned from another base.
+}
+
+data Name { original: Original, place: Place, is_denied: Bool }
+type Names = List<Name> where it.size <= 12
+
+test "linked files are recorded as copies would be, and each is read once" (names: Names) {
+  for top in ["linked", "copied"] { io.make_folders("./{top}") }
+  for original in Original.all { Fs.files[original.name] = copy original.contents.bytes }
+
+  here = io.Folder.open_to_edit(".")
+  for at, name in names {
+    folder = name.place.folder + "{"n".repeat(200)}/".repeat(name.place.depth)
+    here.make_folders("linked/{folder}".trim_suffix("/"))
+    file_details.make_hard_link_in(here, name.original.name, "linked/{folder}{at}")
+    Fs.files["copied/{folder}{at}"] = copy name.original.contents.bytes
+    if name.is_denied {
+      Fs.denied.extend(["linked/{folder}{at}", "copied/{folder}{at}"])
+    }
+  }
+
+  linked = scan_drive("linked")
+  readable = Original.all.filter(
+    original => names.any(name => name.original == original and not name.is_denied)
+  )
+  expect bytes_read() == readable.sum(original => original.contents.size)
+  expect linked.files.size == names.count(name => not name.is_denied)
+  expect linked == Scan { ..scan_drive("copied"), time: linked.time }
+}
+
+test "whichever call fails, it costs at most one name of a linked file" {
+  for name in ["a2", "a3"] { file_details.make_hard_link("usb/a", "usb/{name}") }
+  Fs.failing_calls = [each(0..60)]
+  scan = scan_drive("usb") catch _ { return }
+  expect scan.unreadable.size <= 1
+  for path in ["a", "a2", "a3"] { expect scan.files.has(path) != scan.hides(path) }
+  for _, file in scan.files {
+    expect file.digest == sha256.sha256("abc") and file.size == 3
+  }
+}
+
+test "after a read that fails, the next name is read afresh" {
+  for name in ["a2", "a3"] { file_details.make_hard_link("usb/a", "usb/{name}") }
+  Disk.read_at_yielding.answer_next(:failed(:other))
+
+  scan = scan_drive("usb")
+  expect scan.unreadable.keys() == ["a"]
+  expect scan.files.keys() == ["a2", "a3", "docs/b", "docs/old/c"]
+  expect bytes_read() == 3 * "abc".size
+}
+
+type Difference = none_at_all | device | inode | size | seconds | nanoseconds | one_link
+
+test "a reading is reused only for the same linked file, with the same size and time" {
+  // The file system reports docs/b as another name for a, but for one difference.
+  Fs.files["usb/docs/b"] = copy "xyz".bytes
+  var first = file_details.metadata_of(io.open("usb/a"))
+  first.links = 2
+  var second = copy first
+  difference = each(Difference.all)
+  match difference {
+    :none_at_all => {}
+    :device => second.device += 1
+    :inode => second.inode += 1000
+    :size => second.size += 1
+    :seconds => second.modified.seconds += 1
+    :nanoseconds => second.modified.subsecond_nanos += 1
+    :one_link => {
+      first.links = 1
+      second.links = 1
+    }
+  }
+
+  top = file_details.metadata_of(io.Folder.open_to_read("usb"))
+  for metadata in [top, first, second] { FileInfo.stat_of.answer_next(:ok(metadata)) }
+  expect scan_drive("usb").files["docs/b"].digest
+    == sha256.sha256(if difference is :none_at_all { "abc" } else { "xyz" })
+}
+
+test "a later survey reads a linked file again, even if its size and time are the same" {
+  file_details.make_hard_link("usb/a", "usb/a2")
+  before = file_details.metadata_of(io.open("usb/a"))
+  _ = scan_drive("usb")
+
+  io.open_to_write("usb/a").write_at(0, "xyz")
+  file_details.set_times("usb/a", before.modified, before.accessed)
+  expect scan_drive("usb").files[each("a", "a2")].digest == sha256.sha256("xyz")
+}
