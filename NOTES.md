@@ -20,8 +20,6 @@
 - Should `--as` be able to mark a wiped drive's files unconfirmed? Under rule 1 they stay confirmed,
   and plans keep asking for that drive. Yet with one empty file in the folder, `--as` marks all of
   them gone.
-- Should hard links be read once? Each name is read in full, so a drive of 50 linked snapshots takes
-  50 times as long. Reading once means trusting each file system's inode numbers.
 
 ## Rules that must always hold
 1. An empty folder never overwrites a known drive's record.
@@ -38,6 +36,7 @@
    paths and the same distinct contents, or its files are all empty.
 10. A search with `find` names every drive whose latest survey couldn't read all of it.
 11. No table shortens a path or a wanted line.
+12. A survey records linked files just as it would record separate copies of them.
 
 ## Other rules
 - Drives are compared by their distinct contents. A moved file still counts, copies count once, and

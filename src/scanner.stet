@@ -2,6 +2,8 @@
 import file_details
 import io
 import sha256 { Sha256 }
+import system { FileTime }
+import unix { Metadata }
 import ./scan { File, Scan }
 
 // The folder stopped being the drive that the scan began with.
@@ -13,14 +15,20 @@ Unplugged is Shown {
   }
 }
 
+// Names that agree on all of this are taken to have the same contents.
+data LinkKey { device: Int, inode: Int, size: Int, modified: FileTime }
+
+// The files with several links that this scan has read.
+type LinkedFiles = Map<LinkKey, File>
+
 // Fails if the top folder can't be listed. Anything below it that can't be read is noted instead.
 pub fn scan_drive(mount: Path) -> Scan {
   claim never uses files except [files.read]
 
-  var scan = Scan { time: Clock.now() }
+  var scan = Scan { time: Clock.now() }, linked = LinkedFiles()
   top = io.Folder.open_to_read(mount)
   identity = file_details.metadata_of(top)
-  scan_below(top, "", edit scan)
+  scan_below(top, "", edit scan, edit linked)
 
   // A drive that was pulled out midway may have listed its remaining folders as empty.
   now = file_details.metadata(mount, follow: true) else fail Unplugged {}
@@ -36,16 +44,16 @@ const max_bytes_below_base = 2048
 //
 // This doesn't use the library's walks, which leave out a listed name that turns out to be missing.
 // A damaged drive can say that of a folder that's still there.
-fn scan_below(base: io.Folder, prefix: Str, edit scan: Scan) {
+fn scan_below(base: io.Folder, prefix: Str, edit scan: Scan, edit linked: LinkedFiles) {
   var pending = base.list_names().reversed()
   while pending.pop() is some(path) {
     whole = "{prefix}{path}"
     {
       metadata = file_details.metadata_in(base, path) else fail base.error(path, :missing)
       match metadata.kind {
-        :file => scan.files[whole] = read_file(base.open(path))
+        :file => scan.files[whole] = read_file(base.open(path), edit linked)
         :folder if path.size > max_bytes_below_base =>
-          scan_below(base.subfolder(path), "{whole}/", edit scan)
+          scan_below(base.subfolder(path), "{whole}/", edit scan, edit linked)
         :folder => for name in base.list_names(path).reversed() { pending.push("{path}/{name}") }
         else => scan.skipped += 1
       }
@@ -55,11 +63,29 @@ fn scan_below(base: io.Folder, prefix: Str, edit scan: Scan) {
   }
 }
 
-fn read_file(file: io.File) -> File {
-  file.fail_if_changed(() => {
-    modified = file_details.metadata_of(file).modified.seconds
+// Each name is opened, even if it needn't be read, so one that's denied is unreadable as a copy
+// would be.
+fn read_file(file: io.File, edit linked: LinkedFiles) -> File {
+  // A read that failed, or during which the file changed, is never kept for another name.
+  claim if fails { identical(linked, old linked) }
+
+  (key, found) = file.fail_if_changed(() => {
+    metadata = file_details.metadata_of(file)
+    key = link_key(metadata)
+    if key is some(known) and linked.get(known) is some(earlier) { return (key, earlier) }
+
     var hash = Sha256.new()
     file.read_with(chunk => hash.add(chunk))
-    File { digest: hash.digest(), size: hash.size(), modified }
+    (key, File { digest: hash.digest(), size: hash.size(), modified: metadata.modified.seconds })
   })
+
+  if key is some(shared_key) { linked[shared_key] = found }
+  found
+}
+
+fn link_key(metadata: Metadata) -> LinkKey? {
+  if metadata.links <= 1 { return none }
+
+  Metadata { device, inode, size, modified, .. } = metadata
+  LinkKey { device, inode, size, modified }
 }

@@ -44,7 +44,8 @@ test "a file that has changed by the end of its reading is unreadable" {
   file = io.open("usb/a")
   Disk.stat_file.answer_next(:ok(before))
 
-  expect read_file(file) fails io.Error { reason: :changed, .. }
+  var linked = LinkedFiles()
+  expect read_file(file, edit linked) fails io.Error { reason: :changed, .. }
 }
 
 test "links are counted, and not followed" {
@@ -177,6 +178,36 @@ test "after a read that fails, the next name is read afresh" {
   expect bytes_read() == 3 * "abc".size
 }
 
+// A file system that gives other metadata for some open files, chosen by their real inodes.
+type Reporting { by_inode: Map<Int, Metadata> }
+
+Reporting is FileInfo {
+  fn stat_of(self, file: system.OpenFile) -> FileInfo.stat_of {
+    answer = FileInfo.stat_of(file)
+    if answer is :ok(real) and @by_inode.get(real.inode) is some(other) {
+      :ok(other)
+    } else {
+      answer
+    }
+  }
+
+  forward stat,
+    id_of,
+    open_parent,
+    read_folder,
+    read_names,
+    read_link_in,
+    disk_space,
+    get_attribute,
+    read_attributes,
+    check_access,
+    has_writer_in,
+    real_path_of,
+    take_cause,
+    forget_causes,
+    are_new_files_private
+}
+
 type Difference = none_at_all | device | inode | size | seconds | nanoseconds | one_link
 
 test "a reading is reused only for the same linked file, with the same size and time" {
@@ -199,9 +230,10 @@ test "a reading is reused only for the same linked file, with the same size and 
     }
   }
 
-  top = file_details.metadata_of(io.Folder.open_to_read("usb"))
-  for metadata in [top, first, second] { FileInfo.stat_of.answer_next(:ok(metadata)) }
-  expect scan_drive("usb").files["docs/b"].digest
+  inode_of_b = file_details.metadata_of(io.open("usb/docs/b")).inode
+  by_inode = Map.of_pairs([(first.inode, first), (inode_of_b, second)])
+  scan = with FileInfo = Reporting { by_inode } { scan_drive("usb") }
+  expect scan.files["docs/b"].digest
     == sha256.sha256(if difference is :none_at_all { "abc" } else { "xyz" })
 }
 
