@@ -1,25 +1,7 @@
 # Notes
 
 ## Open questions about the spec
-- Does rule 9 cover a drive with a folder that no earlier survey could read? The drive hasn't
-  changed, but its record lacks those files, so they count as added. If they outnumber the rest, the
-  match is uncertain and needs `--as`. Not counting them would make it easier for another drive of
-  the same make to continue that record, so the program asks.
-- Should rule 8 weigh the plugged-in drive's bytes too? A record with 1 MB of the maker's files and a
-  0.5 MB exhibit is continued, unasked, by another drive of that make with a 50 MB exhibit, and the
-  first exhibit is then "gone". Weighing both would stop that, but a drive that has doubled in size
-  would need `--as`.
-- Should a file that only another related drive has always raise a doubt? Today it only does if that
-  drive is a close match too. So a clone that grew and was then mostly cleared continues its
-  original's record. Always asking would also catch each file that's copied between such drives.
-- Should a drive whose latest changes were all undone be uncertain? It's recorded as a clone, even
-  if one empty lock file came and went, and the old record stays. It can't be told from an untouched
-  clone, so each of those would then need `--clone-of`.
-- Should the same paths with other contents raise a doubt? A drive whose only file was edited is
-  recorded as new, and the old record stays. Asking would also catch cameras that reuse names.
-- Should `--as` be able to mark a wiped drive's files unconfirmed? Under rule 1 they stay confirmed,
-  and plans keep asking for that drive. Yet with one empty file in the folder, `--as` marks all of
-  them gone.
+None.
 
 ## Rules that must always hold
 1. An empty folder never overwrites a known drive's record.
@@ -33,7 +15,8 @@
 8. Unless the operator names the drive, its record is never changed by a survey that read no more
    than half of that record's bytes.
 9. A drive that comes back unchanged and fully readable is recognized, unless another has the same
-   paths and the same distinct contents, or its files are all empty.
+   paths and the same distinct contents, its files are all empty, or it has a folder that no earlier
+   survey could read.
 10. A search with `find` names every drive whose latest survey couldn't read all of it.
 11. No table shortens a path or a wanted line.
 12. A survey records linked files just as it would record separate copies of them.
@@ -54,12 +37,11 @@
 - The rule on bytes is the last check, so a clone or another doubt is reported in its own words.
 - The first of two clones to be seen continues the record, without a question, if it passes as that
   drive. The second gets a record of its own. So a label that was given before the split may belong
-  to either, and the survey says so. A drive whose latest changes were all undone is taken for a
-  clone.
+  to either, and the survey says so.
 - A drive whose files are all empty is uncertain.
 - If no file can be read, `--as` is accepted only when all of that drive's files are in the
-  unreadable parts. So a wiped drive keeps its record. To forget a drive, delete its file, such as
-  3.drive, from the catalog's folder. A new drive gets the number after the highest one left.
+  unreadable parts.
+- A new drive gets the number after the highest one that's in the catalog.
 - A file that changes while it's read counts as unreadable. Disks mounted inside the folder are
   surveyed as part of it.
 - A survey isn't recorded if the folder has been removed or swapped by the time it ends, and is

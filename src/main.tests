@@ -214,6 +214,55 @@ test "half of a record's bytes isn't enough, one more is, and --as needs none" w
   })
 }
 
+test "a drive whose latest change was undone is taken for a clone, unless --as names it"
+    with scenarios {
+  with_cupboard(() => {
+    minutes = "{"archive-of-the-board/".repeat(5)}minutes.pdf"
+    files: List<(Text, Text)> = [
+      ("a.txt", "aaaa"),
+      ("monday/b.txt", "bbbb"),
+      ("tuesday/b.txt", "cccc"),
+      (minutes, "dddd"),
+    ]
+    for (path, contents) in files { write_file("usb/{path}", contents) }
+    expect_output("survey usb", 0, "New drive 1.\nRead 4 files, 16 B.")
+    expect_output("find secret", 1, "No file matches.")
+    expect run_command("plan", input: "secret.pdf\n/old/{minutes}\n") == CommandResult {
+      exit_code: 1,
+      stdout: "Fetch 0 drives for 0 of 2 wanted files.\n\nNot found:\n  secret.pdf\n  /old/{minutes}\n",
+    }
+
+    write_file("usb/a.lock", "")
+    expect_output(
+      "survey usb",
+      0,
+      "Known drive 1: 1 added, 0 edited, 0 removed.\nRead 5 files, 16 B.",
+    )
+
+    remove_file("usb/a.lock")
+    expect_output("survey usb --dry-run", 0, """
+      New drive 2: a clone of drive 1 as of its survey 1.
+      Either may be the one that was surveyed first, so check how the two are marked.
+      Read 4 files, 16 B.
+      This was a dry run, so the catalog is unchanged.
+      """)
+    expect_output(
+      "survey usb --as 1",
+      0,
+      "Known drive 1: 0 added, 0 edited, 1 removed.\nRead 4 files, 16 B.",
+    )
+  })
+}
+
+test "a drive whose only file was edited is taken for new" with scenarios {
+  with_cupboard(() => {
+    write_file("usb/vault.hc", "first")
+    expect_output("survey usb", 0, "New drive 1.\nRead 1 file, 5 B.")
+    write_file("usb/vault.hc", "later")
+    expect_output("survey usb", 0, "New drive 2.\nRead 1 file, 5 B.")
+  })
+}
+
 test "reports a newly unreadable folder" with scenarios {
   with_cupboard(() => {
     _ = run_command("survey red")
