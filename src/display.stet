@@ -42,7 +42,16 @@ pub fn unread_warning(name: Str) -> Text {
 }
 
 // Other people named these files, so a name mustn't be able to start a line or move the cursor.
-pub fn safe(name: Str) -> Text { printf.replace_control_chars(name) }
+pub fn safe(name: Str) -> Text {
+  // No character is dropped, and only those that are unsafe to print are replaced.
+  spec before = name.chars.remaining()
+  claim result.chars.remaining().size == before.size
+  claim every at, char in result.chars.remaining() {
+    char == before[at] or before[at].is_unsafe_to_print()
+  }
+
+  printf.replace_control_chars(name)
+}
 
 test "an age is rounded down to its largest unit" {
   expect [age(59s), age(1m), age(59m), age(1h), age(23h), age(47h)]
