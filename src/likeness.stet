@@ -161,6 +161,7 @@ fn Specimen.compare(self, drive: Drive, survey: Size, files: Map<Text, Sighting>
       if shared.has(number) { 0 <= number < @contents.size }
     }
 
+    // The four sets hold just the contents of the files that have been compared so far.
     invariant @has_sorted(entries[..at], shared, lost, edited, hidden)
 
     path = files.key_at(at)
