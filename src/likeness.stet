@@ -149,6 +149,8 @@ fn Specimen.compare(self, drive: Drive, survey: Size, files: Map<Text, Sighting>
     invariant visible_paths == files.keys()[..at].count(path => not @scan.hides(path))
     invariant shared_paths
       == files.keys()[..at].count(path => not @scan.hides(path) and @scan.files.has(path))
+
+    // `older` counts the files so far that the drive has in an older version than the record.
     invariant older == entries[..at].count(entry => is_older(entry.key, entry.value, @scan))
     invariant kept == @contents.entry_list().count(entry => shared.has(entry.value))
     invariant every number: Int {
