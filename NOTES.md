@@ -9,7 +9,8 @@ None.
 3. Files beneath a newly unreadable folder keep their last sighting, and are marked unconfirmed when
    the survey is recorded.
 4. Each drive keeps a history of its own, and no survey erases what an earlier one saw.
-5. Every wanted file is assigned to a drive that it was seen on, or is listed as not found.
+5. A plan assigns every wanted file to a drive that it was seen on, or lists it as not found. With
+   `--collected`, it may list it as already collected instead.
 6. A plan that says it has the fewest drives has the fewest.
 7. A survey never writes to the drive, and one that's cut short leaves the catalog as it was.
 8. Unless the operator names the drive, its record is never changed by a survey that read no more
@@ -20,6 +21,12 @@ None.
 10. A search with `find` names every drive whose latest survey couldn't read all of it.
 11. No table shortens a path or a wanted line.
 12. A survey records linked files just as it would record separate copies of them.
+13. Collecting never gives a copy its name unless it's whole and has the catalog's digest, even if the
+    run is killed. Running it again finishes the job.
+14. Collecting never writes to the drive or changes the catalog. It never replaces or removes a file in
+    the delivery, except SHA256SUMS and its own unfinished work.
+15. Collecting accounts for every wanted file once, and only calls it collected if its copy is intact.
+16. Collecting follows no symbolic link below the drive's folder or the delivery.
 
 ## Other rules
 - Drives are compared by their distinct contents. A moved file still counts, copies count once, and
@@ -54,9 +61,20 @@ None.
 - A wanted name has no wildcards, and its case and spaces matter. Blank lines and repeats are ignored.
 - `find` ignores case and accents, and matches any part of a path, including the slash that a whole
   path starts with. Only `*` and `?` are special. A ß counts as ss, so one `?` doesn't match it.
-- A plan only warns that part of a drive couldn't be read if a wanted file wasn't found.
+- `plan` and `collect` only warn that part of a drive couldn't be read if a wanted file wasn't found.
 - An entry's width in a table is what it takes in a terminal, so a Korean syllable counts as two and
   a combining accent as none. The entries after a wide one keep their usual padding.
 - For a name that matches different contents, a plan fetches one and lists the others.
 - A confirmed copy is worth an extra trip, so a plan takes another drive to get one.
 - Among drives that are equally useful, a plan leans toward the most recently seen.
+- In collecting, "in order of path" goes by the bytes of the whole path, so drive-10 is before drive-2
+  in SHA256SUMS.
+- A copy gets the modification time that the file has on the drive now, and a new file's permissions.
+- A copy that can't be read isn't intact. It's in the way of a new copy, and so is a file or a link
+  where one of that copy's folders belongs.
+- A file whose size isn't the recorded one is called changed without being read.
+- SHA256SUMS isn't made until there's a line for it. Lines that name no file are kept, at the top. If
+  it's a link or can't be read, `collect` stops with 2 before it copies anything.
+- `collect` is refused if the catalog is inside the delivery's folder for that drive, where a copy
+  could become a record.
+- Runs of `collect` into one delivery wait for each other. `plan --collected` never waits.
