@@ -4,6 +4,19 @@ import unicode { Align }
 // A wider entry doesn't count toward its column's width, or it would pad every other row.
 const max_column_width = 80
 
+// One section of a report.
+pub data Table { heading: Text, rows: List<List<Text>> }
+
+pub fn Table.text(self) -> Text {
+  claim every row in @rows {
+    every entry in row { result.contains(entry) }
+  }
+
+  "\n{@heading}:\n{indented_table(@rows)}"
+}
+
+pub fn indented_table(rows: [List<Text>]) -> Text { format_table(rows, [], indent: "  ") }
+
 // Columns past the end of `alignments` are aligned left. The entries have to be safe to print.
 pub fn format_table(rows: [List<Text>], alignments: [Align], indent: Str = "") -> Text {
   // No entry is shortened.

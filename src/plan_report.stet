@@ -2,21 +2,16 @@
 import ./catalog { Catalog, has_loaded_all }
 import ./display
 import ./drive { DriveNumber }
-import ./layout
+import ./layout { Table, indented_table }
+import ./lookup { Cupboard, has_each_line, has_every_lead, look_up }
 import ./plan { Pick, Plan, drives_of, plan }
 import ./scan { Digest }
-import ./wanted { Lead, Request, Wanted, asks_for, is_lead_on }
+import ./wanted { Lead, Wanted, asks_for, is_lead_on }
 
 // A name such as index.html can match thousands of files.
 const most_alternatives_shown = 5
 
-pub type Report {
-  plan: Plan,
-  wanted: Map<Text, Wanted>,
-  drive_names: Map<DriveNumber, Text>,
-  partly_unread: List<DriveNumber>,
-  now: Moment,  // after the records were read, so that no sighting seems to be in the future
-}
+pub type Report { plan: Plan, wanted: Map<Text, Wanted>, cupboard: Cupboard }
 
 pub fn Report.new(catalog: Catalog, lines: [Text]) -> Report {
   // The plan is made for just these lines, from every match in every record of the catalog.
@@ -50,50 +45,9 @@ pub fn Report.new(catalog: Catalog, lines: [Text]) -> Report {
       }
   }
 
-  var request = Request.new(lines)
-  var drive_names = Map<DriveNumber, Text>(), partly_unread = List<DriveNumber>()
-  numbers = catalog.numbers_to_search()
-  for at, number in numbers {
-    invariant every done in numbers[..at] {
-      any Catalog.load returned drive { drive.number == done }
-    }
-
-    invariant has_each_line(request.wanted, lines) and has_every_lead(request.wanted)
-
-    drive = catalog.load(number)
-    request.search(drive)
-    drive_names[drive.number] = display.drive_name(drive.number, drive.label)
-    if not drive.latest().unreadable.is_empty() { partly_unread.push(drive.number) }
-  }
-
-  prove every Catalog.load returned drive {
-    every each in request.wanted {
-      every path, sighting in drive.files {
-        if asks_for(each.line, path, sighting.file.digest) {
-          each.leads.has(Lead { drive: drive.number, path, sighting })
-        }
-      }
-    }
-  }
-
-  wanted = Map.of(request.wanted, each => (copy each.line, copy each))
-  Report { plan: plan(request.wanted), wanted, drive_names, partly_unread, now: Clock.now() }
-}
-
-spec fn has_each_line(request: [Wanted], lines: [Text]) -> Bool {
-  (every line in lines {
-    line.is_blank() or any wanted in request { wanted.line == line }
-  }) and every wanted in request { lines.has(wanted.line) }
-}
-
-// Whether the leads are just those that the records loaded so far have.
-spec fn has_every_lead(request: [Wanted]) -> Bool {
-  every wanted in request {
-    every lead: Lead {
-      wanted.leads.has(lead)
-        == any Catalog.load returned drive { is_lead_on(drive, wanted.line, lead) }
-    }
-  }
+  lookup = look_up(catalog, lines)
+  wanted = Map.of(lookup.wanted, each => (copy each.line, copy each))
+  Report { plan: plan(lookup.wanted), wanted, cupboard: lookup.cupboard }
 }
 
 pub fn Report.has_found_all(self) -> Bool { @plan.not_found.is_empty() }
@@ -116,7 +70,7 @@ pub fn Report.text(self) -> Text {
 
   var rest = ""
   for pick in @plan.picks { rest.add(@alternatives(pick)) }
-  if not @has_found_all() { rest.add(@not_found().text() + @unread_parts()) }
+  if not @has_found_all() { rest.add(@not_found().text() + @cupboard.unread_parts()) }
   text + rest
 }
 
@@ -130,16 +84,6 @@ fn Report.summary(self, drive_count: Size) -> Text {
 }
 
 const fewer_may_do = "Fewer may do: there were too many choices to try them all.\n"
-
-data Table { heading: Text, rows: List<List<Text>> }
-
-fn Table.text(self) -> Text {
-  claim every row in @rows {
-    every entry in row { result.contains(entry) }
-  }
-
-  "\n{@heading}:\n{indented_table(@rows)}"
-}
 
 // A table for each drive to fetch.
 fn Report.trips(self) -> List<Table> {
@@ -159,7 +103,7 @@ fn Report.trips(self) -> List<Table> {
   })
 }
 
-fn Report.heading(self, drive: DriveNumber) -> Text { "Drive {@drive_names[drive]}" }
+fn Report.heading(self, drive: DriveNumber) -> Text { "Drive {@cupboard.drive_names[drive]}" }
 
 fn Report.pick_row(self, pick: Pick) -> List<Text> {
   claim result.size == 3
@@ -171,7 +115,7 @@ fn Report.pick_row(self, pick: Pick) -> List<Text> {
 }
 
 fn Report.seen(self, lead: Lead) -> Text {
-  "seen {display.when_as_of(lead.sighting.time, @now)}{if lead.sighting.is_confirmed { "" } else { ", UNCONFIRMED" }}"
+  "seen {display.when_as_of(lead.sighting.time, @cupboard.now)}{if lead.sighting.is_confirmed { "" } else { ", UNCONFIRMED" }}"
 }
 
 // A name doesn't say which of several different files is meant, so the others mustn't go unnoticed.
@@ -181,7 +125,12 @@ fn Report.alternatives(self, pick: Pick) -> Text {
     digest = lead.sighting.file.digest
     if digests.add(digest) and rows.size < most_alternatives_shown {
       place = "/{display.safe(lead.path)}"
-      rows.push(["drive {@drive_names[lead.drive]}", place, @seen(lead), display.digest(digest)])
+      rows.push([
+        "drive {@cupboard.drive_names[lead.drive]}",
+        place,
+        @seen(lead),
+        display.digest(digest),
+      ])
     }
   }
 
@@ -196,25 +145,8 @@ fn Report.not_found(self) -> Table {
   claim result.heading == "Not found" and result.rows.size == @plan.not_found.size
   claim every at, line in @plan.not_found { result.rows[at].first() == display.safe(line) }
 
-  var rows = List<List<Text>>()
-  for line in @plan.not_found {
-    var row: List<Text> = [display.safe(line)]
-    if @wanted[line].former is some(lead) {
-      last_seen = display.when_as_of(lead.sighting.time, @now)
-      row.push("gone from drive {@drive_names[lead.drive]}, last seen {last_seen}")
-    }
-
-    rows.push(row)
+  Table {
+    heading: "Not found",
+    rows: @plan.not_found.map(line => @cupboard.not_found_row(@wanted[line])),
   }
-
-  Table { heading: "Not found", rows }
 }
-
-fn Report.unread_parts(self) -> Text {
-  var text = ""
-  for drive in @partly_unread { text.add(display.unread_warning(@drive_names[drive])) }
-
-  text
-}
-
-fn indented_table(rows: [List<Text>]) -> Text { layout.format_table(rows, [], indent: "  ") }

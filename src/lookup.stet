@@ -1,0 +1,88 @@
+// Looks up a list of wanted files in every record of the catalog.
+import ./catalog { Catalog, has_loaded_all }
+import ./display
+import ./drive { DriveNumber }
+import ./wanted { Lead, Request, Wanted, asks_for, is_lead_on }
+
+pub data Lookup { wanted: List<Wanted>, cupboard: Cupboard }
+
+// What a report needs to know of the drives that were searched.
+pub data Cupboard {
+  drive_names: Map<DriveNumber, Text>,
+  partly_unread: List<DriveNumber>,
+  now: Moment,  // after the records were read, so that no sighting seems to be in the future
+}
+
+pub fn look_up(catalog: Catalog, lines: [Text]) -> Lookup {
+  // It has just these lines, once each, with every match in every record of the catalog.
+  claim if succeeds {
+    has_loaded_all()
+      and has_each_line(result.wanted, lines)
+      and result.wanted.all_distinct(wanted => wanted.line)
+      and has_every_lead(result.wanted)
+  }
+
+  var request = Request.new(lines)
+  var drive_names = Map<DriveNumber, Text>(), partly_unread = List<DriveNumber>()
+  numbers = catalog.numbers_to_search()
+  for at, number in numbers {
+    invariant every done in numbers[..at] {
+      any Catalog.load returned drive { drive.number == done }
+    }
+
+    invariant has_each_line(request.wanted, lines) and has_every_lead(request.wanted)
+
+    drive = catalog.load(number)
+    request.search(drive)
+    drive_names[drive.number] = display.drive_name(drive.number, drive.label)
+    if not drive.latest().unreadable.is_empty() { partly_unread.push(drive.number) }
+  }
+
+  prove every Catalog.load returned drive {
+    every each in request.wanted {
+      every path, sighting in drive.files {
+        if asks_for(each.line, path, sighting.file.digest) {
+          each.leads.has(Lead { drive: drive.number, path, sighting })
+        }
+      }
+    }
+  }
+
+  cupboard = Cupboard { drive_names, partly_unread, now: Clock.now() }
+  Lookup { wanted: request.wanted, cupboard }
+}
+
+pub spec fn has_each_line(request: [Wanted], lines: [Text]) -> Bool {
+  (every line in lines {
+    line.is_blank() or any wanted in request { wanted.line == line }
+  }) and every wanted in request { lines.has(wanted.line) }
+}
+
+// Whether the leads are just those that the records loaded so far have.
+pub spec fn has_every_lead(request: [Wanted]) -> Bool {
+  every wanted in request {
+    every lead: Lead {
+      wanted.leads.has(lead)
+        == any Catalog.load returned drive { is_lead_on(drive, wanted.line, lead) }
+    }
+  }
+}
+
+pub fn Cupboard.not_found_row(self, wanted: Wanted) -> List<Text> {
+  claim result.first() == display.safe(wanted.line)
+
+  var row: List<Text> = [display.safe(wanted.line)]
+  if wanted.former is some(lead) {
+    last_seen = display.when_as_of(lead.sighting.time, @now)
+    row.push("gone from drive {@drive_names[lead.drive]}, last seen {last_seen}")
+  }
+
+  row
+}
+
+pub fn Cupboard.unread_parts(self) -> Text {
+  var text = ""
+  for drive in @partly_unread { text.add(display.unread_warning(@drive_names[drive])) }
+
+  text
+}
