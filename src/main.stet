@@ -4,9 +4,12 @@ import io
 import settings
 import system
 import ./catalog { Catalog, has_loaded_all }
+import ./collect_report { already_collected_text }
+import ./delivery { already_collected }
 import ./drive { DriveNumber }
 import ./find { FindOptions, find, names_each_partly_unread }
 import ./listings
+import ./lookup { look_up }
 import ./plan_report { Report }
 import ./survey { Choice, survey }
 import ./survey_report { survey_report }
@@ -19,10 +22,11 @@ data Options {
 
 type Command =
   | survey(folder: cli.File, SurveyOptions)  // record the drive that's plugged in at FOLDER
-  | plan(wanted: cli.FileOrDash?)  // choose drives for the files that WANTED or stdin lists
-  | find(pattern: Text, FindOptions)  // search paths for PATTERN, which may have * and ?
-  | list  // list the known drives
-  | history(drive: DriveNumber)  // show what each survey of a drive found
+  // choose drives for the files that WANTED or stdin lists
+  | plan(wanted: cli.FileOrDash?, PlanOptions)
+  | find(pattern: Text, FindOptions)       // search paths for PATTERN, which may have * and ?
+  | list                                   // list the known drives
+  | history(drive: DriveNumber)            // show what each survey of a drive found
   | label(drive: DriveNumber, text: Text)  // note how to find a drive in the cupboard
 
 data SurveyOptions {
@@ -34,6 +38,10 @@ data SurveyOptions {
   where [known is not none, clone_of is not none, new].count(is_given => is_given) <= 1,
     "give only one of --as, --clone-of and --new"
 
+data PlanOptions {
+  collected: cli.File?,  // leave out the files that this delivery already has
+}
+
 Options is cli.Cli { catalog as "-c --catalog FOLDER", command as "COMMAND" }
 
 SurveyOptions is cli.Cli {
@@ -41,6 +49,8 @@ SurveyOptions is cli.Cli {
   clone_of as "--clone-of DRIVE"
   dry_run as "-n --dry-run"
 }
+
+PlanOptions is cli.Cli { collected as "--collected DELIVERY" }
 
 table Status   | exit_code: u8 {
   done         | 0
@@ -62,7 +72,11 @@ fn run(options: Options) -> Status {
   catalog = Catalog { folder: options.catalog?.path() else default_catalog_folder() }
   match options.command {
     :survey(folder, survey_options) => return run_survey(catalog, folder.path(), survey_options)
-    :plan(wanted) => return run_plan(catalog, wanted)
+    :plan(wanted, plan_options) => {
+      lines = read_lines(wanted?.path())
+      delivery = plan_options.collected else return run_plan(catalog, lines)
+      return run_remaining_plan(catalog, lines, delivery.path())
+    }
     :find(pattern, find_options) => return run_find(catalog, pattern, find_options)
     :list => io.write_stdout(listings.list_drives(catalog))
     :history(number) => io.write_stdout(listings.history(catalog.load(number)))
@@ -99,7 +113,14 @@ fn run_survey(catalog: Catalog, mount: Path, options: SurveyOptions) -> Status {
   if outcome.scan.unreadable.is_empty() { :done } else { :incomplete }
 }
 
-fn run_plan(catalog: Catalog, wanted: cli.FileOrDash?) -> Status {
+// Reads standard input if there's no path.
+fn read_lines(wanted: Path?) -> List<Text> {
+  var lines = List<Text>()
+  io.reader_or_stdin(wanted).each_line(line => lines.push(system.decode_file_name(line)))
+  lines
+}
+
+fn run_plan(catalog: Catalog, lines: [Text]) -> Status {
   // The report is printed whole, and the exit code is only 0 if every file was found.
   claim if succeeds {
     last Report.new returned report
@@ -108,12 +129,16 @@ fn run_plan(catalog: Catalog, wanted: cli.FileOrDash?) -> Status {
       and (result is :done) == report.has_found_all()
   }
 
-  var lines = List<Text>()
-  io.reader_or_stdin(wanted?.path()).each_line(line => lines.push(system.decode_file_name(line)))
-
   report = Report.new(catalog, lines)
   io.write_stdout(report.text())
   if report.has_found_all() { :done } else { :incomplete }
+}
+
+fn run_remaining_plan(catalog: Catalog, lines: [Text], delivery: Path) -> Status {
+  collected = already_collected(io.Folder.open_to_read(delivery), look_up(catalog, lines).wanted)
+  status = run_plan(catalog, lines.filter(line => not collected.has(line)))
+  io.write_stdout(already_collected_text(collected))
+  status
 }
 
 fn run_find(catalog: Catalog, pattern: Str, options: FindOptions) -> Status {

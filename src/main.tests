@@ -654,6 +654,7 @@ test "mistakes exit with 2" with scenarios {
       ("list", "the catalog has no drives yet"),
       ("plan", "the catalog has no drives yet"),
       ("plan absent", "no such file or folder"),
+      ("plan --collected absent", "no such file or folder"),
       ("survey absent", "no such file or folder"),
       ("survey red --as 9", "the catalog has no drive 9"),
       ("history 9", "the catalog has no drive 9"),
@@ -698,4 +699,27 @@ test "after a kill or a power cut, a survey is saved whole or not at all" with s
   with_one_surveyed(
     () => check_all_or_nothing(each("survey red", "survey blue"), reads: reads, except: [:error])
   )
+}
+
+test "a plan can leave out what's already collected" with scenarios {
+  with_cupboard(() => {
+    _ = run_command("survey red")
+    _ = run_command("survey blue")
+    write_drive("out/drive-1", "a docs/c")
+    write_file("out/drive-2/p", "edited")
+
+    write_file("wanted", "c\np\na\nc\n")
+    expect_output("plan wanted --collected out", 0, """
+      Fetch 1 drive for 1 of 1 wanted file.
+
+      Drive 2:
+        p  /p  seen 2027-03-01 09:00 UTC (just now)
+
+      Already collected:
+        c  drive-1/docs/c
+        a  drive-1/a
+      """)
+    expect run_command("plan --collected out", input: "b\np\nabsent\n")
+      == run_command("plan", input: "b\np\nabsent\n")
+  })
 }
