@@ -1,19 +1,79 @@
-// Says what has been collected.
+// Says what has been collected, and what hasn't.
+import ./collect { Collection, Entry, Outcome }
 import ./delivery { place_of }
 import ./display
 import ./layout { Table }
+import ./lookup { Cupboard }
 import ./wanted { Lead }
 
-// The table that follows a plan. It's left out if it's empty.
-pub fn already_collected_text(collected: Map<Text, Lead>) -> Text {
-  if collected.is_empty() { return "" }
+// The report's tables, in order.
+table Section       | heading: Str {
+  copied            | "Copied"
+  already_collected | "Already collected"
+  not_copied        | "Couldn't be copied"
+  on_other_drives   | "On other drives"
+  not_found         | "Not found"
+}
 
-  Table {
-    heading: "Already collected",
-    rows: collected.map((line, lead) => copy_row(line, lead)),
-  }.text()
+table section_for(outcome: Outcome) -> Section {
+  :copied(_)            => :copied
+  :already_collected(_) => :already_collected
+  :not_copied(_, _)     => :not_copied
+  :on_other_drives      => :on_other_drives
+  :not_found            => :not_found
+}
+
+pub fn collect_report(collection: Collection) -> Text {
+  Collection { entries, cupboard } = collection
+  var text = summary(entries)
+  for section in Section.all {
+    text.add(section_text(section, rows_of(section, collection)))
+  }
+
+  if entries.any(entry => entry.outcome is :not_found) { text.add(cupboard.unread_parts()) }
+  text
+}
+
+// The table that follows a plan.
+pub fn already_collected_text(collected: Map<Text, Lead>) -> Text {
+  section_text(:already_collected, collected.map((line, lead) => copy_row(line, lead)))
+}
+
+fn summary(entries: [Entry]) -> Text {
+  count = entries.count(entry => entry.intact_copy() is not none)
+  "Collected {count.with_commas()} of {entries.size.with_noun("wanted file", "wanted files")} so far.\n"
+}
+
+fn section_text(section: Section, take rows: List<List<Text>>) -> Text {
+  if rows.is_empty() { "" } else { Table { heading: section.heading, rows }.text() }
+}
+
+fn rows_of(section: Section, collection: Collection) -> List<List<Text>> {
+  collection.entries
+    .filter(entry => section_for(entry.outcome) == section)
+    .map(entry => row_for(entry, collection.cupboard))
+}
+
+fn row_for(entry: Entry, cupboard: Cupboard) -> List<Text> {
+  line = entry.wanted.line
+  match entry.outcome {
+    :copied(lead) | :already_collected(lead) => copy_row(line, lead)
+    :not_copied(lead, obstacle) => [
+      display.safe(line),
+      "/{display.safe(lead.path)}",
+      obstacle.reason,
+    ]
+    :on_other_drives => [display.safe(line), holders(entry.wanted.leads, cupboard)]
+    :not_found => cupboard.not_found_row(entry.wanted)
+  }
 }
 
 fn copy_row(line: Str, lead: Lead) -> List<Text> {
   [display.safe(line), display.safe(place_of(lead))]
+}
+
+// As in "drive 2 (blue), drive 5".
+fn holders(leads: [Lead], cupboard: Cupboard) -> Text {
+  numbers = Set.of(leads.map(lead => lead.drive)).keys().sorted()
+  numbers.map(number => "drive {cupboard.drive_names[number]}").join(", ")
 }

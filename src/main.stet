@@ -4,7 +4,8 @@ import io
 import settings
 import system
 import ./catalog { Catalog, has_loaded_all }
-import ./collect_report { already_collected_text }
+import ./collect { collect }
+import ./collect_report { already_collected_text, collect_report }
 import ./delivery { already_collected }
 import ./drive { DriveNumber }
 import ./find { FindOptions, find, names_each_partly_unread }
@@ -24,6 +25,8 @@ type Command =
   | survey(folder: cli.File, SurveyOptions)  // record the drive that's plugged in at FOLDER
   // choose drives for the files that WANTED or stdin lists
   | plan(wanted: cli.FileOrDash?, PlanOptions)
+  // copy the files that WANTED lists from DRIVE, which is plugged in at FOLDER
+  | collect(drive: DriveNumber, folder: cli.File, wanted: cli.FileOrDash, CollectOptions)
   | find(pattern: Text, FindOptions)       // search paths for PATTERN, which may have * and ?
   | list                                   // list the known drives
   | history(drive: DriveNumber)            // show what each survey of a drive found
@@ -42,6 +45,10 @@ data PlanOptions {
   collected: cli.File?,  // leave out the files that this delivery already has
 }
 
+data CollectOptions {
+  into: cli.File,  // the folder to copy into, which is created if need be
+}
+
 Options is cli.Cli { catalog as "-c --catalog FOLDER", command as "COMMAND" }
 
 SurveyOptions is cli.Cli {
@@ -51,6 +58,7 @@ SurveyOptions is cli.Cli {
 }
 
 PlanOptions is cli.Cli { collected as "--collected DELIVERY" }
+CollectOptions is cli.Cli { into as "--into DELIVERY" }
 
 table Status   | exit_code: u8 {
   done         | 0
@@ -59,8 +67,8 @@ table Status   | exit_code: u8 {
   not_recorded | 3
 }
 
-// Surveys and labels are the only ways to write, and their own claims say what they may change.
-claim never uses files except [files.read, survey, Catalog.set_label]
+// These are the only ways to write, and their own claims say what they may change.
+claim never uses files except [files.read, survey, Catalog.set_label, collect]
 
 fn main() -> u8 {
   options = cli.read<Options>("drives") catch e { return cli.report(e) }
@@ -76,6 +84,10 @@ fn run(options: Options) -> Status {
       lines = read_lines(wanted?.path())
       delivery = plan_options.collected else return run_plan(catalog, lines)
       return run_remaining_plan(catalog, lines, delivery.path())
+    }
+    :collect(number, folder, wanted, collect_options) => {
+      lines = read_lines(wanted.path())
+      return run_collect(catalog, number, folder.path(), lines, collect_options.into.path())
     }
     :find(pattern, find_options) => return run_find(catalog, pattern, find_options)
     :list => io.write_stdout(listings.list_drives(catalog))
@@ -139,6 +151,18 @@ fn run_remaining_plan(catalog: Catalog, lines: [Text], delivery: Path) -> Status
   status = run_plan(catalog, lines.filter(line => not collected.has(line)))
   io.write_stdout(already_collected_text(collected))
   status
+}
+
+fn run_collect(
+  catalog: Catalog,
+  number: DriveNumber,
+  mount: Path,
+  lines: [Text],
+  into: Path,
+) -> Status {
+  collection = collect(catalog, number, mount, lines, into)
+  io.write_stdout(collect_report(collection))
+  if collection.is_complete() { :done } else { :incomplete }
 }
 
 fn run_find(catalog: Catalog, pattern: Str, options: FindOptions) -> Status {

@@ -723,3 +723,166 @@ test "a plan can leave out what's already collected" with scenarios {
       == run_command("plan", input: "b\np\nabsent\n")
   })
 }
+
+fn expect_collected(arguments: Str, input: Str, exit_code: Int, text: Str) {
+  expect run_command("collect {arguments}", input: input)
+    == CommandResult { exit_code, stdout: "{text}\n" }
+}
+
+test "collects from one drive after another, and hands over nothing that has changed"
+    with scenarios {
+  scenarios.run(main, autostart: false, settings: ["XDG_DATA_HOME=data"], () => {
+    for (path, contents) in [
+      ("red/board/minutes.pdf", "minutes\n"),
+      ("red/notes.txt", "notes\n"),
+      ("red/monday/log.txt", "log\n"),
+      ("red/tuesday/log.txt", "log\n"),
+      ("red/2019/report.txt", "old report\n"),
+      ("red/2020/report.txt", "new report\n"),
+      ("blue/budget.xlsx", "budget\n"),
+      ("blue/copy/notes.txt", "notes\n"),
+      ("wanted.txt", "minutes.pdf\nnotes.txt\nlog.txt\nreport.txt\nbudget.xlsx\nabsent.txt\n"),
+    ] {
+      write_file(path, contents)
+    }
+
+    expect_output("survey red", 0, "New drive 1.\nRead 6 files, 44 B.")
+    expect_output("survey blue --new", 0, "New drive 2.\nRead 2 files, 13 B.")
+
+    write_file("red/notes.txt", "NOTES\n")
+    write_file("red/monday/log.txt", "bad\n")
+    write_file("red/2019/report.txt", "old report, edited\n")
+    expect_output("collect 1 red wanted.txt --into out", 1, """
+      Collected 2 of 6 wanted files so far.
+
+      Copied:
+        minutes.pdf  drive-1/board/minutes.pdf
+        log.txt      drive-1/tuesday/log.txt
+
+      Couldn't be copied:
+        notes.txt   /notes.txt        changed since it was seen
+        report.txt  /2019/report.txt  changed since it was seen
+
+      On other drives:
+        budget.xlsx  drive 2
+
+      Not found:
+        absent.txt
+      """)
+    expect_output("collect 2 blue wanted.txt --into out", 1, """
+      Collected 4 of 6 wanted files so far.
+
+      Copied:
+        notes.txt    drive-2/copy/notes.txt
+        budget.xlsx  drive-2/budget.xlsx
+
+      Already collected:
+        minutes.pdf  drive-1/board/minutes.pdf
+        log.txt      drive-1/tuesday/log.txt
+
+      On other drives:
+        report.txt  drive 1
+
+      Not found:
+        absent.txt
+      """)
+
+    minutes = "sha256:7078f4e21e0a27924c80403062ea50cbff7f171f8d579c622524db45f72b6ce3"
+    write_file("remaining", "budget.xlsx\nabsent.txt\n{minutes}\n")
+    expect_output("plan remaining --collected out", 1, """
+      Fetch 0 drives for 0 of 1 wanted file.
+
+      Not found:
+        absent.txt
+
+      Already collected:
+        {"budget.xlsx".pad_end(71)}  drive-2/budget.xlsx
+        {minutes}  drive-1/board/minutes.pdf
+      """)
+
+    write_file("out/drive-1/board/minutes.pdf", "MINUTES\n")
+    expect_collected("1 blue - --into out", "minutes.pdf\n/2020/report.txt\nnotes.txt\n", 1, """
+      Collected 1 of 3 wanted files so far.
+
+      Already collected:
+        notes.txt  drive-2/copy/notes.txt
+
+      Couldn't be copied:
+        minutes.pdf       /board/minutes.pdf  something else is in its place
+        /2020/report.txt  /2020/report.txt    missing
+      """)
+
+    repeats = "/2020/report.txt\n\n2020/report.txt\n/2020/report.txt\n"
+    expect_collected("1 red - --into second", repeats, 0, """
+      Collected 2 of 2 wanted files so far.
+
+      Copied:
+        /2020/report.txt  drive-1/2020/report.txt
+        2020/report.txt   drive-1/2020/report.txt
+      """)
+  })
+}
+
+test "collecting names the other drives, and has a plan's notes and warnings" with scenarios {
+  with_cupboard(() => {
+    for command in ["survey red", "survey blue", "survey blue --new", "label 2 blue"] {
+      _ = run_command(command)
+    }
+
+    remove_file("red/a")
+    deny("red/docs")
+    _ = run_command("survey red --as 1")
+
+    expect_collected("1 red - --into out", "a\nc\np\n", 1, """
+      Collected 0 of 3 wanted files so far.
+
+      Couldn't be copied:
+        c  /docs/c  couldn't be read
+
+      On other drives:
+        p  drive 2 (blue), drive 3
+
+      Not found:
+        a  gone from drive 1, last seen 2027-03-01 09:00 UTC (just now)
+      Part of drive 1 couldn't be read, and may hold more files.
+      """)
+    expect_collected("1 red - --into out", "b", 0, """
+      Collected 1 of 1 wanted file so far.
+
+      Copied:
+        b  drive-1/b
+      """)
+    expect_collected("1 red - --into out", "", 0, "Collected 0 of 0 wanted files so far.")
+  })
+}
+
+fn files_on_disk() -> Map<Text, List<u8>> {
+  var files = Map<Text, List<u8>>()
+  main_host().edit_disk(disk => { files = disk.files })
+  files
+}
+
+test "a collection that's refused exits with 2, and writes nothing" with scenarios {
+  with_cupboard(() => {
+    _ = run_command("survey red")
+    _ = run_command("survey red --catalog kept/drive-1/catalog")
+    before = files_on_disk()
+    for (arguments, message) in [
+      ("9 red - --into out", "the catalog has no drive 9"),
+      ("1 absent - --into out", "no such file or folder"),
+      ("1 red/a - --into out", "isn't a folder"),
+      ("1 red absent --into out", "no such file or folder"),
+      ("1 red -", "--into"),
+      ("1 red - --into red", "inside"),
+      ("1 red - --into red/out", "inside"),
+      ("1 red/docs - --into red", "inside"),
+      ("1 red - --into kept --catalog kept/drive-1/catalog", "the catalog can't be inside"),
+    ] {
+      result = run_command("collect {arguments}", input: "a\n")
+      expect result.exit_code == 2 and result.stdout == "" and result.stderr.contains(message)
+    }
+
+    expect files_on_disk() == before
+    main_host().edit_disk(disk => { expect not disk.is_folder(each("out", "red/out")) })
+  })
+}

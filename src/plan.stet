@@ -84,7 +84,7 @@ spec fn is_fair_choice(lead: Lead, leads: [Lead]) -> Bool {
 }
 
 // The proposal only ranks the leads, so a mistake in it could add a trip but can't lose a file.
-fn best_lead(leads: [Lead], proposed: Set<DriveNumber>) -> Lead? {
+pub fn best_lead(leads: [Lead], proposed: Set<DriveNumber>) -> Lead? {
   claim (result is none) == leads.is_empty()
   claim if result is some(lead) { is_fair_choice(lead, leads) }
   claim if has_a_copy(proposed.keys(), leads) { result is some(lead) and proposed.has(lead.drive) }
