@@ -110,6 +110,8 @@ test "whichever call fails, and then after a power cut, a copy is whole or absen
   Fs.failing_calls = []
   expect io.exists(place) or not is_copied
 
+  // The system may write out a name at any time, before the file's contents or after them.
+  io.sync_all(["out", "out/drive-2", "out/drive-2/docs"])
   Disk.restart(each(0..4))
   if io.exists(place) { expect io.read_text(place) == "abc" }
 }
