@@ -1,8 +1,9 @@
 // Collects the wanted files from the drive that's plugged in, and accounts for the others.
 import io
 import ./catalog { Catalog, Problem }
+import ./checksums { checksums_name, read_checksums, with_copies }
 import ./copier { Obstacle, remove_draft, try_copy }
-import ./delivery { already_collected, folder_for, in_order }
+import ./delivery { already_collected, folder_for, in_order, place_of }
 import ./drive { DriveNumber }
 import ./lookup { Cupboard, look_up }
 import ./plan { best_lead }
@@ -62,9 +63,17 @@ pub fn collect(
   }
 
   _lock = delivery.lock()
+  earlier = read_checksums(delivery)
   remove_draft(delivery)
 
   entries = collect_each(lookup.wanted, number, drive, delivery)
+  copies = entries.filter_map(entry => entry.intact_copy())
+  if not copies.is_empty() {
+    // This includes the already collected, since the run that named them may have been killed.
+    delivery.sync_all(folders_above(copies))
+    delivery.save(checksums_name, with_copies(earlier, copies))
+  }
+
   Collection { entries, cupboard: lookup.cupboard }
 }
 
@@ -118,4 +127,15 @@ fn copy_one_of(
   }
 
   :not_copied(candidates[0], tries[candidates[0]] else panic("every try met an obstacle"))
+}
+
+fn folders_above(copies: [Lead]) -> List<Text> {
+  var folders: Set<Text> = Set.of([""])
+  for lead in copies {
+    place = place_of(lead)
+    var path = place[..]
+    while path.cut_last('/') is (parent, some(_)) and folders.add(parent) { path = parent }
+  }
+
+  folders.keys()
 }

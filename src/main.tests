@@ -1,8 +1,12 @@
 // These tests run the real main on a simulated machine, where each drive is a folder.
+import codec
+import file_details
 import io
+import sha256
 import server/scenarios {
-  read_file_bytes, set_disk_fault, start_command, wait, CommandResult, check_all_or_nothing,
-  check_concurrent, main_host, move_clock, remove_file, run_command, write_file,
+  read_file, read_file_bytes, set_disk_fault, start_command, wait, CommandResult,
+  check_all_or_nothing, check_concurrent, main_host, move_clock, remove_file, run_command,
+  write_file,
 }
 
 const digest_of_a = "ca978112ca1bbdcafac231b39a23dc4da786eff8147c4e72b9807785afee48bb"
@@ -884,5 +888,41 @@ test "a collection that's refused exits with 2, and writes nothing" with scenari
 
     expect files_on_disk() == before
     main_host().edit_disk(disk => { expect not disk.is_folder(each("out", "red/out")) })
+  })
+}
+
+fn checksum_line(place: Str, contents: Str) -> Text {
+  "{codec.hex(sha256.sha256(contents))}  {place}\n"
+}
+
+test "SHA256SUMS gains the copied and the already collected, and keeps its other lines"
+    with scenarios {
+  with_cupboard(() => {
+    _ = run_command("survey red")
+    _ = run_command("survey blue")
+    _ = run_command("collect 1 red - --into out", input: "p\n")
+    expect read_file("out/SHA256SUMS") is none
+
+    _ = run_command("collect 2 blue - --into out", input: "q\n")
+    write_drive("out/drive-2", "p r")
+    write_file("red/b", "B")
+    _ = run_command("collect 1 red - --into out", input: "p\nc\nb\n/docs/c\n")
+    expect read_file("out/SHA256SUMS")
+      == checksum_line("drive-1/docs/c", "docs/c")
+        + checksum_line("drive-2/p", "p")
+        + checksum_line("drive-2/q", "q")
+  })
+}
+
+test "a link named SHA256SUMS isn't followed" with scenarios {
+  with_cupboard(() => {
+    _ = run_command("survey red")
+    write_file("out/letter", "Dear Sir")
+    main_host().run_function(() => file_details.make_symlink("letter", "out/SHA256SUMS"))
+    before = files_on_disk()
+
+    result = run_command("collect 1 red - --into out", input: "a\n")
+    expect result.exit_code == 2 and result.stderr.contains("symbolic link")
+    expect files_on_disk() == before
   })
 }
