@@ -926,3 +926,71 @@ test "a link named SHA256SUMS isn't followed" with scenarios {
     expect files_on_disk() == before
   })
 }
+
+// Both drives are surveyed, one of red's files has changed since, and one of blue's is collected.
+fn with_collection_begun(scene: fn()) {
+  with_cupboard(() => {
+    _ = run_command("survey red")
+    _ = run_command("survey blue")
+    write_file("red/b", "B")
+    expect run_command("collect 2 blue - --into out", input: "p\n").exit_code == 0
+    scene()
+  })
+}
+
+test "two collections into one delivery act as if one ran after the other" with scenarios {
+  with_collection_begun(() => {
+    write_file("wanted", "a\nb\nq\n")
+    check_concurrent(
+      "collect 1 red wanted --into out",
+      each("collect 1 red wanted --into out", "collect 2 blue wanted --into out"),
+    )
+  })
+}
+
+test "whatever stops a collection, each copy is whole, and running it again finishes the job"
+    with scenarios {
+  with_collection_begun(() => {
+    write_file("wanted", "a\nb\nc\np\n")
+    before = files_on_disk()
+    var finished = copy before
+    for path in ["a", "docs/c"] { finished["out/drive-1/{path}"] = copy path.bytes }
+    finished["out/SHA256SUMS"] = concat([
+      checksum_line("drive-1/a", "a"),
+      checksum_line("drive-1/docs/c", "docs/c"),
+      checksum_line("drive-2/p", "p"),
+    ])
+
+    simulate(() => { _ = run_command("collect 1 red wanted --into out") })
+
+    stopped = files_on_disk()
+    for path, contents in stopped {
+      if path.starts_with("out/.") or path == "out/SHA256SUMS" { continue }
+      expect finished.get(path) == contents
+    }
+
+    expect before.all((path, _) => stopped.has(path))
+
+    // It's as it was, or it lists just the copies that were made. A read error may have left one
+    // out.
+    made = [("drive-1/a", "a"), ("drive-1/docs/c", "docs/c"), ("drive-2/p", "p")]
+      .filter(((place, _)) => stopped.has("out/{place}"))
+      .map(((place, contents)) => checksum_line(place, contents))
+    expect stopped["out/SHA256SUMS"] == before["out/SHA256SUMS"]
+      or stopped["out/SHA256SUMS"] == made.join("").bytes
+
+    expect run_command("collect 1 red wanted --into out").stdout.starts_with("Collected 3 of 4")
+    scenarios.power_loss()
+    expect files_on_disk() == finished
+  })
+}
+
+test "a full disk stops a collection with 2" with scenarios {
+  with_collection_begun(() => {
+    before = files_on_disk()
+    main_host().edit_disk(disk => { disk.free_bytes = 0 })
+    result = run_command("collect 1 red - --into out", input: "a\n")
+    expect result.exit_code == 2 and result.stdout == "" and result.stderr.contains("full")
+    expect files_on_disk() == before
+  })
+}
