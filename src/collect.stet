@@ -3,7 +3,7 @@ import io
 import ./catalog { Catalog, Problem }
 import ./checksums { checksums_name, read_checksums, with_copies }
 import ./copier { Obstacle, remove_draft, try_copy }
-import ./delivery { already_collected, folder_for, in_order, place_of }
+import ./delivery { already_collected, folder_for, in_order }
 import ./drive { DriveNumber }
 import ./lookup { Cupboard, look_up }
 import ./plan { best_lead }
@@ -70,7 +70,7 @@ pub fn collect(
   copies = entries.filter_map(entry => entry.intact_copy())
   if not copies.is_empty() {
     // This includes the already collected, since the run that named them may have been killed.
-    delivery.sync_all(folders_above(copies))
+    for holder in Set.of(copies.map(lead => lead.drive)) { delivery.sync_tree(folder_for(holder)) }
     delivery.save(checksums_name, with_copies(earlier, copies))
   }
 
@@ -127,15 +127,4 @@ fn copy_one_of(
   }
 
   :not_copied(candidates[0], tries[candidates[0]] else panic("every try met an obstacle"))
-}
-
-fn folders_above(copies: [Lead]) -> List<Text> {
-  var folders: Set<Text> = Set.of([""])
-  for lead in copies {
-    place = place_of(lead)
-    var path = place[..]
-    while path.cut_last('/') is (parent, some(_)) and folders.add(parent) { path = parent }
-  }
-
-  folders.keys()
 }

@@ -2,6 +2,7 @@ import codec
 import file_details
 import sha256
 import system { FakeDisk }
+import ./delivery { place_of }
 import ./drive { Drive }
 import ./samples { drive_of, file_of }
 

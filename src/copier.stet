@@ -2,6 +2,7 @@
 // and only then given its name.
 import file_details
 import io
+import ./deep_paths { open_file, open_folder, open_or_make_folder }
 import ./delivery { digest_at, place_of }
 import ./wanted { Lead }
 
@@ -35,32 +36,36 @@ pub fn try_copy(drive: io.Folder, delivery: io.Folder, lead: Lead) -> Obstacle? 
 
 fn copy_file(drive: io.Folder, delivery: io.Folder, lead: Lead) {
   place = place_of(lead)
-  if is_taken(delivery, place) { fail Obstacle.place_taken }
+  (parent, some(name)) = place.cut_last('/') else panic("a copy goes in its drive's folder")
+  if is_taken(delivery, parent, name) { fail Obstacle.place_taken }
 
   write_draft(open_original(drive, lead.path), delivery, lead.sighting.file.size)
   if digest_at(delivery, draft) != lead.sighting.file.digest { fail Obstacle.changed }
 
-  delivery.make_folders(place.cut_last('/').0, durable: false)
-  delivery.rename_new(draft, place, durable: false) catch io.Error { reason: :exists, .. } {
+  folder = open_or_make_folder(delivery, parent)
+  delivery.rename_new(
+    draft,
+    name,
+    durable: false,
+    into: folder,
+  ) catch io.Error { reason: :exists, .. } {
     fail Obstacle.place_taken
   }
 }
 
 // Whether anything has this name, or a file or a link has the name of a folder above it.
-fn is_taken(delivery: io.Folder, place: Str) -> Bool {
-  {
-    // `exists` is false beneath a file too, and only opening it tells that from a free name.
-    if not delivery.exists(place) { _ = delivery.subfolder(place) }
-  } catch e {
-    if e.reason is :missing { return false }
-    if e.reason is not :not_folder | :link { fail e }
+fn is_taken(delivery: io.Folder, parent: Str, name: Str) -> Bool {
+  open_folder(delivery, parent).exists(name) catch e {
+    match e.reason {
+      :missing => false
+      :not_folder | :link => true
+      else => fail e
+    }
   }
-
-  true
 }
 
 fn open_original(drive: io.Folder, path: Str) -> io.File {
-  drive.open(path) catch e {
+  open_file(drive, path) catch e {
     if e.reason is :missing | :not_folder | :is_folder | :not_file | :link { fail Obstacle.missing }
     fail Obstacle.unreadable
   }

@@ -115,3 +115,19 @@ test "whichever call fails, and then after a power cut, a copy is whole or absen
   Disk.restart(each(0..4))
   if io.exists(place) { expect io.read_text(place) == "abc" }
 }
+
+test "a path that's too long for Linux is copied, and no link on it is followed" {
+  level = "/{"é".repeat(100)}"
+  path = "docs{level.repeat(each(9, 10, 11, 30))}/a"
+  Fs.files["usb/{path}"] = copy "abc".bytes
+  lead = Lead { drive: 2, path, sighting: drive_of(2, ["a=abc"]).files["a"] }
+  drive = io.Folder.open_to_read("usb")
+  delivery = io.Folder.open_to_edit("out")
+  expect try_copy(drive, delivery, lead) == none
+  expect Fs.files["out/drive-2/{path}"] == "abc".bytes
+  expect try_copy(drive, delivery, lead) == :place_taken
+
+  io.rename("usb/docs", "usb/moved")
+  file_details.make_symlink("moved", "usb/docs")
+  expect try_copy(drive, delivery, Lead { ..lead, drive: 3 }) == :missing
+}

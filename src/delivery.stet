@@ -2,6 +2,7 @@
 import io
 import sha256 { Sha256 }
 import system
+import ./deep_paths { open_file }
 import ./drive { DriveNumber }
 import ./scan { Digest }
 import ./wanted { Lead, Wanted }
@@ -39,7 +40,7 @@ pub fn already_collected(delivery: io.Folder, request: [Wanted]) -> Map<Text, Le
 
 // Fails unless it's a regular file that can be reached without following a link.
 pub fn digest_at(folder: io.Folder, path: Str) -> Digest {
-  file = folder.open(path)
+  file = open_file(folder, path)
   var input = file.reader(), hash = Sha256.new()
   while input.fill(1) > 0 {
     hash.add(input.buffered())

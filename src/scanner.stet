@@ -38,7 +38,7 @@ pub fn scan_drive(mount: Path) -> Scan {
 
 // Linux takes no path of 4,096 bytes or more, and the library gets around that slowly, by opening
 // each folder on the way. So a folder that's this far down becomes the base for those below it.
-const max_bytes_below_base = 2048
+pub const max_bytes_below_base = 2048
 
 // `prefix` is the path of `base` from the top of the drive, with a slash after it, or is empty.
 //
