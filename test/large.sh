@@ -24,6 +24,20 @@ expect_text 'Known drive 1: 1000 added, 0 edited, 1000 removed.'
 seq 100000 | sed 's/^/doc/' | "$PROGRAM" plan > out
 expect_text 'Fetch 1 drive for 100,000 of 100,000 wanted files.'
 
+# A collection is killed once it has begun, and the next one finishes the job.
+seq 20000 | sed 's/^/doc/' > wanted
+"$PROGRAM" collect 1 big wanted --into delivery > out &
+while [ ! -d delivery/drive-1/50 ] && kill -0 $!; do sleep 0.01; done
+kill -9 $! || true
+wait
+"$PROGRAM" collect 1 big wanted --into delivery > out
+expect_text 'Collected 20,000 of 20,000 wanted files so far.'
+[ "$(ls -A delivery | wc -l)" = 2 ]
+[ "$(cd delivery && sha256sum --strict -c SHA256SUMS | grep -c ': OK$')" = 20000 ]
+
+seq 100000 | sed 's/^/doc/' | "$PROGRAM" plan --collected delivery > out
+expect_text 'Fetch 1 drive for 80,000 of 80,000 wanted files.'
+
 # One path of 3,000 characters is printed whole, and its row is the only long one.
 expect_one_long_row() {
   expect_text "$long"
@@ -72,7 +86,7 @@ expect_text 'Fewer may do'
 
 # A backup that kept copying itself has left folders 3,000 deep, far past Linux's longest path.
 export XDG_DATA_HOME="$PWD/nested"
-trap 'rm -rf deep' EXIT
+trap 'rm -rf deep deep-delivery' EXIT
 chain=$(printf 'n/%.0s' $(seq 1000))
 mkdir deep
 seq -f 'deep/doc%g' 1000 | make_files
@@ -87,6 +101,13 @@ expect_text 'Read 1,000 files'
 echo "/${chain}deep/${chain}deep/${chain}deep/doc1000" | "$PROGRAM" plan > out
 expect_text 'Fetch 1 drive for 1 of 1 wanted file.'
 
+seq -f 'doc%g' 1000 > wanted
+for heading in 'Copied:' 'Already collected:'; do
+  timeout 30 "$PROGRAM" collect 1 deep wanted --into deep-delivery > out \
+    || { echo "the deep collection ended with $?"; exit 1; }
+  expect_text "$heading"
+done
+
 # 1,000 snapshots share one file of 200 MB, which would take minutes to read for each name.
 export XDG_DATA_HOME="$PWD/linked"
 seq -f 'backup/%g' 1000 | xargs mkdir -p
@@ -97,3 +118,7 @@ timeout 30 "$PROGRAM" survey backup > out || { echo "the linked survey ended wit
 expect_text 'Read 1,000 files, 209.7 GB.'
 "$PROGRAM" find disk.img --digests > out
 [ "$(grep -c "sha256:$(sha256sum < disk.img | cut -c 1-64)" out)" = 1000 ]
+
+# A file that's far larger than any buffer is copied whole.
+echo disk.img | "$PROGRAM" collect 1 backup - --into linked-delivery > out
+cmp disk.img linked-delivery/drive-1/1/disk.img

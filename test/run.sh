@@ -82,9 +82,51 @@ expect_text 'Drive 2:'
 expect_text 'Drive 3:'
 expect_text '  absent'
 
+# Every copy can be checked by sha256sum, whatever its name, and keeps its modification time.
+mkdir odd
+for name in 'caf\351' 'two\nlines' 'back\\slash' 'return\r' ' *spaced ' SHA256SUMS \
+    .drives-unfinished-copy; do
+  printf "$name" > "odd/$(printf "$name")"
+  printf 'sha256:%s\n' "$(printf "$name" | sha256sum | cut -c 1-64)"
+done > odd.wanted
+touch -d '1999-12-31 23:59:59.123456789' odd/SHA256SUMS
+drives 0 survey odd --new
+
+before=$(ls -lAR --full-time odd data)
+plug_in odd
+head -n 4 odd.wanted | drives 0 collect 4 usb - --into=deliveries/first
+drives 0 collect 4 usb odd.wanted --into deliveries/first
+expect_text 'Collected 7 of 7 wanted files so far.'
+[ "$(cd deliveries/first && sha256sum --strict -c SHA256SUMS | grep -ac ': OK$')" = 7 ]
+diff -r odd deliveries/first/drive-4
+[ "$(stat -c %y odd/SHA256SUMS)" = "$(stat -c %y deliveries/first/drive-4/SHA256SUMS)" ]
+drives 0 plan odd.wanted --collected deliveries/first
+expect_text 'Fetch 0 drives for 0 of 0 wanted files.'
+
+# No spelling of a delivery gets it onto the drive, and nor does a link in it.
+for delivery in odd usb/ usb/new/deeper deliveries/../odd/new .; do
+  drives 2 collect 4 usb odd.wanted --into "$delivery"
+  expect_text inside
+done
+
+ln -s odd/new broken
+drives 2 collect 4 usb odd.wanted --into broken
+drives 2 collect 4 usb odd.wanted --into odd/new/../../beside
+mkdir deliveries/linked
+ln -s ../../odd deliveries/linked/drive-4
+drives 1 collect 4 usb odd.wanted --into deliveries/linked
+[ "$(grep -ac 'something else is in its place$' out)" = 7 ]
+[ "$before" = "$(ls -lAR --full-time odd data)" ]
+
+chmod 0 odd
+drives 2 collect 4 usb odd.wanted --into deliveries/second
+chmod 755 odd
+[ ! -e deliveries/second ]
+
 # Output that's lost is an error, and mustn't pass for an answer.
 for command in 'survey red' 'survey red --dry-run' 'survey empty' 'find absent' 'find docs' \
-    'plan wanted' list 'history 1'; do
+    'plan wanted' list 'history 1' 'collect 4 odd odd.wanted --into deliveries/first' \
+    'plan odd.wanted --collected deliveries/first'; do
   code=0
   "$PROGRAM" $command > /dev/full 2> out || code=$?
   [ "$code" = 2 ] || { echo "$command > /dev/full: exit code $code"; exit 1; }
