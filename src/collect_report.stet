@@ -64,7 +64,7 @@ fn row_for(entry: Entry, cupboard: Cupboard) -> List<Text> {
       obstacle.reason,
     ]
     :on_other_drives => [display.safe(line), holders(entry.wanted.leads, cupboard)]
-    :not_found => cupboard.not_found_row(entry.wanted)
+    :not_found => cupboard.not_found_row(line, entry.wanted.former)
   }
 }
 

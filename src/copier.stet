@@ -19,10 +19,46 @@ pub table Obstacle | reason: Str {
 const draft = ".drives-unfinished-copy"
 
 // A run that was killed may have left one.
-pub fn remove_draft(delivery: io.Folder) { delivery.remove(draft, durable: false) }
+pub fn remove_draft(delivery: io.Folder) {
+  claim never uses files except [io.Folder.remove]
+  claim before io.Folder.remove(folder, path, _) { folder.name == delivery.name and path == draft }
+
+  delivery.remove(draft, durable: false)
+}
 
 // Returns none if the file was copied, and fails if the delivery can't be written.
 pub fn try_copy(drive: io.Folder, delivery: io.Folder, lead: Lead) -> Obstacle? {
+  // It only changes its draft, makes folders, and gives the draft a name that's free.
+  claim never uses files except [
+    files.read,
+    remove_draft,
+    write_draft,
+    open_or_make_folder,
+    io.Folder.rename_new,
+  ]
+  claim before remove_draft(folder) { folder.name == delivery.name }
+  claim before write_draft(_, folder, _) { folder.name == delivery.name and not digest_at called }
+  claim before open_or_make_folder(folder, _) { folder.name == delivery.name }
+
+  // The draft only gets a name once it's written, and has read back with the record's digest.
+  claim before io.Folder.rename_new(folder, from, _, _, _) {
+    folder.name == delivery.name
+      and from == draft
+      and write_draft returned _
+      and any digest_at(read_in, path) returned digest {
+        read_in.name == delivery.name and path == draft and digest == lead.sighting.file.digest
+      }
+  }
+
+  // That name is the copy's place.
+  claim before io.Folder.rename_new(_, _, name, _, into) {
+    any open_or_make_folder(_, parent) returned folder {
+      into?.name == folder.name and parent.bytes + "/".bytes + name.bytes == place_of(lead).bytes
+    }
+  }
+
+  claim if succeeds { (result is none) == (io.Folder.rename_new returned _) }
+
   copy_file(drive, delivery, lead) catch e {
     remove_draft(delivery)
     match e {
@@ -72,6 +108,29 @@ fn open_original(drive: io.Folder, path: Str) -> io.File {
 }
 
 fn write_draft(original: io.File, delivery: io.Folder, recorded_size: Size) {
+  // It only writes to a draft that it has just created, and syncs that last.
+  claim never uses files except [
+    files.read,
+    io.Folder.create_new,
+    io.File.add,
+    file_details.set_metadata,
+    io.File.sync,
+  ]
+  claim before io.Folder.create_new(folder, path, _, _, _) {
+    folder.name == delivery.name and path == draft
+  }
+
+  claim before io.File.add(file, _) {
+    file.name == delivery.name_of(draft) and not io.File.sync called
+  }
+
+  claim before file_details.set_metadata<io.File>(file, _, _, _, _, _, _) {
+    file.name == delivery.name_of(draft)
+  }
+
+  claim before io.File.sync(file) { file.name == delivery.name_of(draft) }
+  claim if succeeds { io.File.sync returned _ }
+
   metadata = file_details.metadata_of(original) catch _ { fail Obstacle.unreadable }
 
   // Otherwise a file that has grown could fill the disk, and stop the whole run.

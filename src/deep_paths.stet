@@ -13,6 +13,8 @@ pub fn open_folder(base: io.Folder, path: Str) -> io.Folder {
 }
 
 pub fn open_or_make_folder(base: io.Folder, path: Str) -> io.Folder {
+  claim never uses files except [files.read, io.Folder.make_folders]
+
   open_folder(base, path) catch io.Error { reason: :missing, .. } {
     (first, rest) = path.cut('/')
     var folder = make_subfolder(base, first)

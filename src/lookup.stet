@@ -22,6 +22,12 @@ pub fn look_up(catalog: Catalog, lines: [Text]) -> Lookup {
       and has_every_lead(result.wanted)
   }
 
+  claim if succeeds {
+    every number, _ in result.cupboard.drive_names {
+      any Catalog.load returned drive { drive.number == number }
+    }
+  }
+
   var request = Request.new(lines)
   var drive_names = Map<DriveNumber, Text>(), partly_unread = List<DriveNumber>()
   numbers = catalog.numbers_to_search()
@@ -68,11 +74,11 @@ pub spec fn has_every_lead(request: [Wanted]) -> Bool {
   }
 }
 
-pub fn Cupboard.not_found_row(self, wanted: Wanted) -> List<Text> {
-  claim result.first() == display.safe(wanted.line)
+pub fn Cupboard.not_found_row(self, line: Str, former: Lead?) -> List<Text> {
+  claim result.first() == display.safe(line)
 
-  var row: List<Text> = [display.safe(wanted.line)]
-  if wanted.former is some(lead) {
+  var row: List<Text> = [display.safe(line)]
+  if former is some(lead) {
     last_seen = display.when_as_of(lead.sighting.time, @now)
     row.push("gone from drive {@drive_names[lead.drive]}, last seen {last_seen}")
   }

@@ -147,6 +147,6 @@ fn Report.not_found(self) -> Table {
 
   Table {
     heading: "Not found",
-    rows: @plan.not_found.map(line => @cupboard.not_found_row(@wanted[line])),
+    rows: @plan.not_found.map(line => @cupboard.not_found_row(line, @wanted[line].former)),
   }
 }
