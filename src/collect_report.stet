@@ -24,6 +24,12 @@ table section_for(outcome: Outcome) -> Section {
 }
 
 pub fn collect_report(collection: Collection) -> Text {
+  // The report opens with the count, and has each table that has a row.
+  claim result.starts_with(summary(collection.entries))
+  claim every section in Section.all {
+    result.contains(section_text(section, rows_of(section, collection)))
+  }
+
   Collection { entries, cupboard } = collection
   var text = summary(entries)
   for section in Section.all {
@@ -45,16 +51,33 @@ fn summary(entries: [Entry]) -> Text {
 }
 
 fn section_text(section: Section, take rows: List<List<Text>>) -> Text {
+  claim every row in rows {
+    every entry in row { result.contains(entry) }
+  }
+
   if rows.is_empty() { "" } else { Table { heading: section.heading, rows }.text() }
 }
 
 fn rows_of(section: Section, collection: Collection) -> List<List<Text>> {
+  // Each entry has a row in the table for its outcome, and no other has.
+  claim result.size == collection.entries.count(entry => section_for(entry.outcome) == section)
+  claim every entry in collection.entries {
+    if section_for(entry.outcome) == section { result.has(row_for(entry, collection.cupboard)) }
+  }
+
   collection.entries
     .filter(entry => section_for(entry.outcome) == section)
     .map(entry => row_for(entry, collection.cupboard))
 }
 
 fn row_for(entry: Entry, cupboard: Cupboard) -> List<Text> {
+  claim result.first() == display.safe(entry.wanted.line)
+  claim if entry.outcome is :copied(lead) | :already_collected(lead) {
+    result.get(1) == display.safe(place_of(lead))
+  }
+
+  claim if entry.outcome is :not_copied(lead, _) { result.get(1) == "/{display.safe(lead.path)}" }
+
   line = entry.wanted.line
   match entry.outcome {
     :copied(lead) | :already_collected(lead) => copy_row(line, lead)

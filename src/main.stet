@@ -6,7 +6,7 @@ import system
 import ./catalog { Catalog, has_loaded_all }
 import ./collect { collect }
 import ./collect_report { already_collected_text, collect_report }
-import ./delivery { already_collected }
+import ./delivery { already_collected, was_read_intact }
 import ./drive { DriveNumber }
 import ./find { FindOptions, find, names_each_partly_unread }
 import ./listings
@@ -147,6 +147,15 @@ fn run_plan(catalog: Catalog, lines: [Text]) -> Status {
 }
 
 fn run_remaining_plan(catalog: Catalog, lines: [Text], delivery: Path) -> Status {
+  // A line is only left out of the plan if an intact copy was read.
+  claim before run_plan(_, planned) {
+    any already_collected(folder, _) returned collected {
+      (every line in lines { planned.has(line) != collected.has(line) })
+        and (every line in planned { lines.has(line) })
+        and every _, lead in collected { was_read_intact(folder, lead) }
+    }
+  }
+
   collected = already_collected(io.Folder.open_to_read(delivery), look_up(catalog, lines).wanted)
   status = run_plan(catalog, lines.filter(line => not collected.has(line)))
   io.write_stdout(already_collected_text(collected))
@@ -160,6 +169,15 @@ fn run_collect(
   lines: [Text],
   into: Path,
 ) -> Status {
+  // The report is printed whole, and the exit code is only 0 if every file is collected.
+  claim if succeeds {
+    last collect returned collection
+      and last io.write_stdout(printed) returned _
+      and printed == collect_report(collection)
+      and (result is :done)
+        == every entry in collection.entries { entry.outcome is :copied(_) | :already_collected(_) }
+  }
+
   collection = collect(catalog, number, mount, lines, into)
   io.write_stdout(collect_report(collection))
   if collection.is_complete() { :done } else { :incomplete }
