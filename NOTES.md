@@ -1,7 +1,8 @@
 # Notes
 
 ## Open questions about the spec
-None.
+- `sha256sum -c` has to check every copy, whatever its name, but it can't open a path of 4,096 bytes or
+  more. Such a file is still copied, checked and listed in SHA256SUMS. Should `collect` warn of it?
 
 ## Rules that must always hold
 1. An empty folder never overwrites a known drive's record.
