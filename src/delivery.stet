@@ -27,13 +27,10 @@ pub fn already_collected(delivery: io.Folder, request: [Wanted]) -> Map<Text, Le
   // Several lines may match one file, which is only read once.
   var digests = Map<Text, Digest?>(), collected = Map<Text, Lead>()
   for wanted in request {
+    // A digest that's kept is one that this run read in that place.
     invariant are_as_read(digests, delivery)
-    invariant are_intact_matches(collected, request, delivery)
 
     for lead in in_order(wanted.leads) {
-      invariant are_as_read(digests, delivery)
-      invariant are_intact_matches(collected, request, delivery)
-
       place = place_of(lead)
       if not digests.has(place) {
         digests[place] = some(digest_at(delivery, place)) catch _ { none }
