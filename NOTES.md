@@ -1,14 +1,19 @@
 # Notes
 
 ## Open questions about the spec
-- `sha256sum -c` has to check every copy, whatever its name, but it can't open a path of 4,096 bytes or
-  more. Such a file is still copied, checked and listed in SHA256SUMS. Should `collect` warn of it?
+- What should `--skip` do with files that an earlier survey recorded in that folder? Going on "as if
+  it weren't on the drive" would call them removed. That breaks rule 3 if the folder, or one inside
+  it, has since been locked, which the survey can't tell without opening it. It also breaks rule 9,
+  since an untouched drive would come back uncertain, or as its own clone. So they keep their last
+  sighting, and are marked unconfirmed. Should there be a way to drop them from a record?
+- Those files are still among the record's bytes. If they're half or more, rules 8 and 9 clash, and
+  rule 8 wins: each survey that skips the folder needs `--as`. Should rule 8 leave them out?
 
 ## Rules that must always hold
 1. An empty folder never overwrites a known drive's record.
 2. An uncertain match never overwrites a known drive's record.
 3. Files beneath a newly unreadable folder keep their last sighting, and are marked unconfirmed when
-   the survey is recorded.
+   the survey is recorded. That holds even if they're in a skipped folder.
 4. Each drive keeps a history of its own, and no survey erases what an earlier one saw.
 5. A plan assigns every wanted file to a drive that it was seen on, or lists it as not found. With
    `--collected`, it may list it as already collected instead.
@@ -18,8 +23,9 @@
    than half of that record's bytes.
 9. A drive that comes back unchanged and fully readable is recognized, unless another has the same
    paths and the same distinct contents, its files are all empty, or it has a folder that no earlier
-   survey could read.
-10. A search with `find` names every drive whose latest survey couldn't read all of it.
+   survey read. A survey that skips folders goes by what's outside them, and still obeys rule 8.
+10. A search with `find` names every drive whose latest survey couldn't read all of it, apart from the
+    folders that it skipped.
 11. No table shortens a path or a wanted line.
 12. A survey records linked files just as it would record separate copies of them.
 13. Collecting never gives a copy its name unless it's whole and has the catalog's digest, even if the
@@ -28,13 +34,15 @@
     the delivery, except SHA256SUMS and its own unfinished work.
 15. Collecting accounts for every wanted file once, and only calls it collected if its copy is intact.
 16. Collecting follows no symbolic link below the drive's folder or the delivery.
+17. Nothing beneath a skipped folder is opened or read.
+18. On a drive with no folder of that name at its top, `--skip NAME` changes nothing.
 
 ## Other rules
 - Drives are compared by their distinct contents. A moved file still counts, copies count once, and
-  empty files don't count. In the counts of files below, those beneath an unreadable folder are
-  neither kept nor lost.
+  empty files don't count. In the counts of files below, those beneath an unreadable or skipped
+  folder are neither kept nor lost.
 - A drive is new unless at least a quarter of it, or of a known drive, is in the other, or may be in
-  its unreadable parts.
+  its unreadable parts. A skipped folder isn't one of those.
 - A match needs more than half of the record's contents, and those have to be at least half of what's
   on the drive now.
 - A match is uncertain if more than one file and more than a tenth of the record have vanished, if a
@@ -52,8 +60,9 @@
 - A new drive gets the number after the highest one that's in the catalog.
 - A file that changes while it's read counts as unreadable. Disks mounted inside the folder are
   surveyed as part of it.
+- A name that `--skip` gives is unreadable as usual if the survey can't tell whether it's a folder.
 - A survey isn't recorded if the folder has been removed or swapped by the time it ends, and is
-  refused if the catalog is inside the folder.
+  refused if the catalog is inside the folder, even in a part that's skipped.
 - A survey is saved before its report is printed, so it stays recorded if that output is lost.
 - Surveys and labels wait for each other. Searches and dry runs never wait.
 - A damaged record stops each command that needs it, including recognition. An empty catalog is an
