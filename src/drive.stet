@@ -6,8 +6,9 @@ pub type DriveNumber = Int where it >= 1
 
 pub data Sighting {
   file: File,
-  time: Moment,        // when the file was last read
-  is_confirmed: Bool,  // false if the latest survey couldn't look where it is
+  time: Moment,  // when the file was last read
+  // false if the latest survey couldn't look where it is, or skipped its folder
+  is_confirmed: Bool,
 }
 
 // A file that a survey found added (`was` is none), removed (`now` is none) or edited.

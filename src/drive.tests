@@ -18,6 +18,13 @@ test "files beneath an unreadable folder keep their last sighting, however long 
   expect not drive.files.has("dd")
 }
 
+test "files beneath a folder that's left out keep their last sighting, and nothing is unreadable" {
+  drive = drive_of(1, ["a d/x dd/y", "a -d"])
+  expect drive.files["d/x"] == Sighting { file: file_of("d/x"), time: day(0), is_confirmed: false }
+  expect drive.latest().changes.map(change => change.path) == ["dd/y"]
+  expect drive.latest().unreadable.is_empty()
+}
+
 test "once the folder can be read again, its files are confirmed or removed" {
   drive = drive_of(1, ["a d/x d/y", "a !d", "a d/x"])
   expect drive.files["d/x"].is_confirmed and drive.files["d/x"].time == day(2)

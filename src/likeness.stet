@@ -1,7 +1,8 @@
 // Measures how like a scan is to the states that a known drive has been in.
 //
 // Files are compared by their contents, so a moved file still counts and copies count once. Empty
-// files are on every drive, so their contents don't count at all.
+// files are on every drive, so their contents don't count at all. Nor do a record's files in a
+// folder that the scan left out.
 part proofs/likeness
 
 import bitset { BitSet }
@@ -50,7 +51,7 @@ pub data Likeness {
   gained: Size,    // contents that only the scan has
   edited: Size,    // contents that only the record has, where the scan has a file at the same path
   vanished: Size,  // the others that only the record has, and that the scan could have seen
-  hidden: Size,    // contents that the record only has in places that the scan couldn't read
+  hidden: Size,    // contents that the record has in an unreadable place, and nowhere in view
   older: Size,     // files that differ from the record's, and were modified before them
 
   // Whether the scan has a path or contents that the drive only gained after that survey.
@@ -170,7 +171,7 @@ fn Specimen.compare(self, drive: Drive, survey: Size, files: Map<Text, Sighting>
     sighting = files.value_at(at)
     digest = sighting.file.digest
     if @scan.hides(path) {
-      if digest != empty_digest { hidden.add(digest) }
+      if digest != empty_digest and @scan.could_not_read(path) { hidden.add(digest) }
       continue
     }
 

@@ -14,6 +14,11 @@ test "sorts contents into shared, gained, edited, vanished and hidden" {
   expect (found.edited, found.vanished, found.hidden) == (1, 1, 1)
 }
 
+test "contents in a folder that's left out aren't counted, unless they're also elsewhere" {
+  found = likenesses_of("a -d !e", ["a gone d/w d/x=a d/y=gone d/z=e/z e/z"])[0]
+  expect (found.kept, found.gained, found.vanished, found.hidden) == (1, 0, 1, 1)
+}
+
 test "counts the files that have gone back to an older version" {
   var scan = scan_of("a b=2 c=2")
   for path in ["a", "b"] { scan.files[path].modified = -1 }

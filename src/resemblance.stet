@@ -8,10 +8,17 @@ import ./scan { Digest, Scan }
 pub const empty_digest: Digest = sha256.sha256("")
 
 // What has become of some contents that a record has.
-pub type Fate = kept | edited | vanished | hidden
+pub type Fate = kept | edited | vanished | hidden | left_out
 
 pub spec fn fate_of(digest: Digest, files: Map<Text, Sighting>, scan: Scan) -> Fate {
-  if not is_in_view(digest, files, scan) { return :hidden }
+  if not is_in_view(digest, files, scan) {
+    is_unreadable = any path, sighting in files {
+      sighting.file.digest == digest and scan.could_not_read(path)
+    }
+
+    return if is_unreadable { :hidden } else { :left_out }
+  }
+
   if was_read(digest, scan) { return :kept }
 
   is_overwritten = any path, sighting in files {

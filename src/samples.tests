@@ -9,13 +9,16 @@ pub fn file_of(contents: Str) -> File {
   File { digest: sha256.sha256(contents), size: contents.size, modified: 0 }
 }
 
-// "a=x" is a file named a that holds x, "a" is short for "a=a", and "!a" can't be read.
+// "a=x" is a file named a that holds x, "a" is short for "a=a", "!a" can't be read, and "-a" is a
+// folder that's left out.
 pub fn scan_of(words: Str, on_day: Int = 0) -> Scan {
   var scan = Scan { time: day(on_day) }
   for word in words.words() {
     (path, contents) = word.cut('=')
     if path.strip_prefix("!") is some(unreadable) {
       scan.unreadable[unreadable] = "denied"
+    } else if path.strip_prefix("-") is some(folder) {
+      scan.left_out.add(folder)
     } else {
       scan.files[path] = file_of(contents else path)
     }
@@ -45,6 +48,7 @@ pub table Word | text: Str {
   lookalike    | "dd=7"
   locked       | "!d"
   locked_inner | "!d/e"
+  left_out     | "-d"
 }
 
 pub fn scan_from(words: [Word], on_day: Int = 0) -> Scan {

@@ -9,15 +9,28 @@ pub data File {
   modified: Int,  // in seconds since 1970, as the drive reports it
 }
 
+// A name that a folder at the top of a drive could have.
+pub type TopName = Text
+  where it != "" and it != "." and it != ".." and not it.has('/'),
+    "it has to be the name of a folder at the top of the drive"
+
 pub data Scan {
   time: Moment,                         // when the reading began
   files: Map<Text, File> = Map(),       // every regular file that was read to its end
   unreadable: Map<Text, Text> = Map(),  // the files and folders that couldn't be read, and why
   skipped: Size = 0,                    // the number of links, pipes, sockets and devices
+  left_out: Set<TopName> = Set(),       // the folders that it found, and was told not to open
 }
 
-// Whether `path` is unreadable or is beneath an unreadable folder, so that it may still be there.
+// Whether the scan didn't get to look for a file at `path`, so that it may still be there.
 pub fn Scan.hides(self, path: Str) -> Bool {
+  claim result == (@could_not_read(path) or @leaves_out(path))
+
+  @could_not_read(path) or @leaves_out(path)
+}
+
+// Whether `path` is unreadable or is beneath an unreadable folder.
+pub fn Scan.could_not_read(self, path: Str) -> Bool {
   claim result == any top, _ in @unreadable { is_at_or_beneath(path, top) }
 
   if @unreadable.is_empty() { return false }
@@ -28,12 +41,28 @@ pub fn Scan.hides(self, path: Str) -> Bool {
   @unreadable.has(path)
 }
 
-pub spec fn is_at_or_beneath(path: Str, top: Str) -> Bool {
-  path == top or (path.size > top.size and path.starts_with(top) and path[top.size] == '/')
+pub fn Scan.leaves_out(self, path: Str) -> Bool {
+  claim result == any top in @left_out { is_beneath(path, top) }
+
+  if @left_out.is_empty() { return false }
+  path.find('/') is some(at) and @left_out.has(path[..at])
+}
+
+pub spec fn is_at_or_beneath(path: Str, top: Str) -> Bool { path == top or is_beneath(path, top) }
+
+spec fn is_beneath(path: Str, top: Str) -> Bool {
+  path.size > top.size and path.starts_with(top) and path[top.size] == '/'
 }
 
 test "an unreadable folder hides what's beneath it, and not names that merely start the same" {
   scan = Scan { time: Moment.epoch(), unreadable: Map.of_pairs([("a/é", "denied")]) }
   expect scan.hides(each("a/é", "a/é/b", "a/é/b/c"))
   expect not scan.hides(each("", "a", "a/éb", "a/éb/c", "b/a/é"))
+}
+
+test "a folder that's left out hides what's beneath it, and not a file that had its name" {
+  var scan = Scan { time: Moment.epoch() }
+  scan.left_out.add("é")
+  expect scan.hides(each("é/b", "é/b/c")) and not scan.could_not_read("é/b")
+  expect not scan.hides(each("", "é", "éb/c", "É/b", "a/é/b"))
 }

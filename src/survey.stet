@@ -32,12 +32,12 @@ pub fn survey(catalog: Catalog, mount: Path, choice: Choice, is_dry_run: Bool) -
     last scan_drive returned scan and (scan.files.size > 0 or scan.unreadable.size > 0)
   }
 
-  // A survey that could read no file only replaces a record whose files are all out of its sight.
+  // A survey that could read no file only replaces a record whose files are all unreadable.
   claim before Catalog.replace(_, saved) {
     last scan_drive returned scan
       and (scan.files.size > 0
         or any Catalog.load returned was {
-          was.number == saved.number and every path, _ in was.files { scan.hides(path) }
+          was.number == saved.number and every path, _ in was.files { scan.could_not_read(path) }
         })
   }
 
@@ -180,7 +180,7 @@ fn decide(catalog: Catalog, scan: Scan, choice: Choice) -> (Verdict, List<Likene
 
   if scan.files.is_empty() {
     // With nothing to read, the most that a survey may do is to mark a drive's files unconfirmed.
-    if choice is :known(number) and hides_all_of(scan, catalog.load(number)) {
+    if choice is :known(number) and could_read_none_of(scan, catalog.load(number)) {
       return (:known(number), [])
     }
 
@@ -232,8 +232,8 @@ fn decide(catalog: Catalog, scan: Scan, choice: Choice) -> (Verdict, List<Likene
   }
 }
 
-fn hides_all_of(scan: Scan, drive: Drive) -> Bool {
-  scan.unreadable.size > 0 and drive.files.all((path, _) => scan.hides(path))
+fn could_read_none_of(scan: Scan, drive: Drive) -> Bool {
+  scan.unreadable.size > 0 and drive.files.all((path, _) => scan.could_not_read(path))
 }
 
 fn related_drives(catalog: Catalog, specimen: Specimen) -> List<Likeness> {

@@ -29,7 +29,7 @@ spec fn Specimen.has_sorted(
           and has_at(done, digest, path => not @scan.hides(path) and @scan.files.has(path)))
     })
     and every digest: Digest {
-      hidden.has(digest) == has_at(done, digest, path => @scan.hides(path))
+      hidden.has(digest) == has_at(done, digest, path => @scan.could_not_read(path))
     }
 }
 
