@@ -60,7 +60,8 @@
 - A new drive gets the number after the highest one that's in the catalog.
 - A file that changes while it's read counts as unreadable. Disks mounted inside the folder are
   surveyed as part of it.
-- A name that `--skip` gives is unreadable as usual if the survey can't tell whether it's a folder.
+- If a name that `--skip` gives can't even be looked up, it's only left out if the drive's listing
+  calls it a folder. Otherwise it's unreadable, as usual.
 - A survey isn't recorded if the folder has been removed or swapped by the time it ends, and is
   refused if the catalog is inside the folder, even in a part that's skipped.
 - A survey is saved before its report is printed, so it stays recorded if that output is lost.

@@ -12,6 +12,7 @@ import ./find { FindOptions, find, names_each_partly_unread }
 import ./listings
 import ./lookup { look_up }
 import ./plan_report { Report }
+import ./scan { TopName }
 import ./survey { Choice, survey }
 import ./survey_report { survey_report }
 
@@ -37,6 +38,7 @@ data SurveyOptions {
   clone_of: DriveNumber?,  // it's a new clone of this drive
   new: Bool,               // it's a new drive
   dry_run: Bool,           // say which drive it is, and record nothing
+  skip: List<TopName>,     // leave out this folder at the top of the drive (can be repeated)
 }
   where [known is not none, clone_of is not none, new].count(is_given => is_given) <= 1,
     "give only one of --as, --clone-of and --new"
@@ -55,6 +57,7 @@ SurveyOptions is cli.Cli {
   known as "--as DRIVE"
   clone_of as "--clone-of DRIVE"
   dry_run as "-n --dry-run"
+  skip as "--skip NAME"
 }
 
 PlanOptions is cli.Cli { collected as "--collected DELIVERY" }
@@ -106,7 +109,7 @@ fn default_catalog_folder() -> Path {
 
 fn run_survey(catalog: Catalog, mount: Path, options: SurveyOptions) -> Status {
   // A drive is only named, and so its record only replaced without a match, by --as.
-  claim before survey(_, _, choice, is_dry_run) {
+  claim before survey(_, _, choice, is_dry_run, _) {
     choice == options.choice() and is_dry_run == options.dry_run
   }
 
@@ -115,7 +118,7 @@ fn run_survey(catalog: Catalog, mount: Path, options: SurveyOptions) -> Status {
       and (result is :not_recorded) == (outcome.verdict is :empty | :uncertain(_))
   }
 
-  outcome = survey(catalog, mount, options.choice(), options.dry_run)
+  outcome = survey(catalog, mount, options.choice(), options.dry_run, Set.of(options.skip))
   io.write_stdout("{survey_report(outcome)}\n")
   if options.dry_run {
     io.write_stdout("This was a dry run, so the catalog is unchanged.\n")

@@ -4,7 +4,7 @@ import io
 import sha256 { Sha256 }
 import system { FileTime }
 import unix { Metadata }
-import ./scan { File, Scan }
+import ./scan { File, Scan, TopName }
 
 // The folder stopped being the drive that the scan began with.
 pub data Unplugged {}
@@ -22,13 +22,14 @@ data LinkKey { device: Int, inode: Int, size: Int, modified: FileTime }
 type LinkedFiles = Map<LinkKey, File>
 
 // Fails if the top folder can't be listed. Anything below it that can't be read is noted instead.
-pub fn scan_drive(mount: Path) -> Scan {
+// A folder at the top whose name is in `skip` is left out.
+pub fn scan_drive(mount: Path, skip: Set<TopName> = Set()) -> Scan {
   claim never uses files except [files.read]
 
   var scan = Scan { time: Clock.now() }, linked = LinkedFiles()
   top = io.Folder.open_to_read(mount)
   identity = file_details.metadata_of(top)
-  scan_below(top, "", edit scan, edit linked)
+  scan_below(top, "", skip, edit scan, edit linked)
 
   // A drive that was pulled out midway may have listed its remaining folders as empty.
   now = file_details.metadata(mount, follow: true) else fail Unplugged {}
@@ -44,7 +45,13 @@ pub const max_bytes_below_base = 2048
 //
 // This doesn't use the library's walks, which leave out a listed name that turns out to be missing.
 // A damaged drive can say that of a folder that's still there.
-fn scan_below(base: io.Folder, prefix: Str, edit scan: Scan, edit linked: LinkedFiles) {
+fn scan_below(
+  base: io.Folder,
+  prefix: Str,
+  skip: Set<TopName>,
+  edit scan: Scan,
+  edit linked: LinkedFiles,
+) {
   var pending = base.list_names().reversed()
   while pending.pop() is some(path) {
     whole = "{prefix}{path}"
@@ -52,15 +59,27 @@ fn scan_below(base: io.Folder, prefix: Str, edit scan: Scan, edit linked: Linked
       metadata = file_details.metadata_in(base, path) else fail base.error(path, :missing)
       match metadata.kind {
         :file => scan.files[whole] = read_file(base.open(path), edit linked)
+        :folder if skip.has(whole) => scan.left_out.add(whole)
         :folder if path.size > max_bytes_below_base =>
-          scan_below(base.subfolder(path), "{whole}/", edit scan, edit linked)
+          scan_below(base.subfolder(path), "{whole}/", skip, edit scan, edit linked)
         :folder => for name in base.list_names(path).reversed() { pending.push("{path}/{name}") }
         else => scan.skipped += 1
       }
     } catch e {
-      scan.unreadable[whole] = "{e.reason}"
+      if skip.has(whole) and is_listed_as_folder(base, path) {
+        scan.left_out.add(whole)
+      } else {
+        scan.unreadable[whole] = "{e.reason}"
+      }
     }
   }
+}
+
+// A folder may be so locked or damaged that even looking it up fails. Most file systems still say
+// what it is when they list its parent.
+fn is_listed_as_folder(parent: io.Folder, name: Str) -> Bool {
+  FileInfo.read_folder(parent.handle) is :ok(entries)
+    and entries.any(entry => entry.kind is :folder and entry.text() == name)
 }
 
 // Each name is opened, even if it needn't be read, so one that's denied is unreadable as a copy

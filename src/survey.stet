@@ -7,7 +7,7 @@ import ./recognition { Verdict, is_only_full_match, is_related, recognize }
 import ./resemblance {
   are_twins, has_bytes, is_unchanged, are_related, distance_between, is_close_match,
 }
-import ./scan { Scan }
+import ./scan { Scan, TopName }
 import ./scanner { scan_drive }
 
 // Which drive the operator says this is.
@@ -26,7 +26,13 @@ CatalogOnDrive is Shown {
   fn text(self) -> LogLine { "the catalog can't be inside the folder that's surveyed" }
 }
 
-pub fn survey(catalog: Catalog, mount: Path, choice: Choice, is_dry_run: Bool) -> Outcome {
+pub fn survey(
+  catalog: Catalog,
+  mount: Path,
+  choice: Choice,
+  is_dry_run: Bool,
+  skip: Set<TopName> = Set(),
+) -> Outcome {
   // An empty folder never replaces a record, whatever the operator says.
   claim before Catalog.replace(_, _) {
     last scan_drive returned scan and (scan.files.size > 0 or scan.unreadable.size > 0)
@@ -115,7 +121,10 @@ pub fn survey(catalog: Catalog, mount: Path, choice: Choice, is_dry_run: Bool) -
     last io.is_within(inner, outer) returned false and inner == catalog.folder and outer == mount
   }
 
-  claim before scan_drive(folder) { folder == mount and (is_dry_run or Catalog.lock returned _) }
+  claim before scan_drive(folder, names) {
+    folder == mount and identical(names, skip) and (is_dry_run or Catalog.lock returned _)
+  }
+
   claim before Catalog.load(_, _) { is_dry_run or Catalog.lock returned _ }
 
   claim Catalog.replace.calls.size + Catalog.add.calls.size <= if is_dry_run { 0 } else { 1 }
@@ -130,7 +139,7 @@ pub fn survey(catalog: Catalog, mount: Path, choice: Choice, is_dry_run: Bool) -
   // A scan can take hours, so a mistyped number is reported first.
   if choice is :known(number) | :clone_of(number) { _ = catalog.load(number) }
 
-  scan = scan_drive(mount)
+  scan = scan_drive(mount, skip)
   (verdict, related) = decide(catalog, scan, choice)
   record = record_for(catalog, scan, verdict)
   if not is_dry_run and record is some(drive) {

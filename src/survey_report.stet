@@ -1,4 +1,5 @@
 // Tells the operator what a survey found, and what to do if it wasn't recorded.
+import system
 import ./display
 import ./drive { Drive, Survey }
 import ./likeness { Likeness }
@@ -68,6 +69,10 @@ fn scan_lines(scan: Scan) -> List<Text> {
   for _, file in scan.files { total += file.size }
 
   var lines: List<Text> = ["Read {display.files(scan.files.size)}, {display.size(total)}."]
+  for name in scan.left_out.keys().sorted_by(name => system.raw_name_bytes(name)) {
+    lines.push("Left out the folder {display.safe(name)}.")
+  }
+
   if scan.skipped > 0 {
     lines.push(
       "Skipped {scan.skipped.with_noun("link or special file", "links or special files")}."
