@@ -38,7 +38,7 @@ data SurveyOptions {
   clone_of: DriveNumber?,  // it's a new clone of this drive
   new: Bool,               // it's a new drive
   dry_run: Bool,           // say which drive it is, and record nothing
-  skip: List<TopName>,     // leave out this folder at the top of the drive (can be repeated)
+  skip: List<TopName>,     // leave out this folder at the top of the drive
 }
   where [known is not none, clone_of is not none, new].count(is_given => is_given) <= 1,
     "give only one of --as, --clone-of and --new"

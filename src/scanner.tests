@@ -111,6 +111,74 @@ fn bytes_read() -> Int {
   Disk.read_at_yielding.calls.sum(call => if call.result is :ok(count) { count } else { 0 })
 }
 
+table Top | text: Str {
+  lower   | "temp"
+  upper   | "Temp"
+  longer  | "temp-old"
+  starred | "t*"
+}
+
+// A folder that's `locked` can't be listed, and a name that's `denied` can't even be looked up.
+type Occupant = nothing | file | denied_file | link | empty | folder | locked | denied | deeper
+data Slot { occupant: Occupant, is_skipped: Bool }
+
+fn put_on_drive(path: Str, occupant: Occupant) {
+  here = io.Folder.open_to_edit(".")
+  match occupant {
+    :nothing => {}
+    :file | :denied_file => Fs.files[path] = copy "file".bytes
+    :link => file_details.make_symlink_below(here, path, "other")
+    :empty => here.make_folders(path)
+    :folder | :locked | :denied => for name in ["x", "temp/y"] {
+      Fs.files["{path}/{name}"] = copy name.bytes
+    }
+    :deeper => {
+      (drive, name) = path.cut('/')
+      Fs.files["{drive}/other/{name else ""}/z"] = copy "z".bytes
+    }
+  }
+
+  if occupant is :locked { file_details.set_metadata(here, path, mode: 0) }
+  if occupant is :denied | :denied_file { Fs.denied.push(path) }
+}
+
+// Returns a scan, and how many times it opened something and how many bytes it read.
+fn measured_scan(mount: Path, skip: Set<TopName>) -> (Scan, Int, Int) {
+  (opens_before, bytes_before) = (Disk.open.calls.size, bytes_read())
+  scan = scan_drive(mount, skip)
+  (scan, Disk.open.calls.size - opens_before, bytes_read() - bytes_before)
+}
+
+test "a scan finds, opens and reads just what it would if the skipped folders weren't there" (
+  slots: [Slot; 4],
+) {
+  for drive in ["with", "without"] { Fs.files["{drive}/other/a"] = copy "a".bytes }
+
+  var skip = Set<TopName>(), left_out = Set<TopName>()
+  for at, slot in slots {
+    name = Top.all[at].text
+    put_on_drive("with/{name}", slot.occupant)
+    if slot.is_skipped { skip.add(name) }
+    if slot.is_skipped and slot.occupant is :empty | :folder | :locked | :denied {
+      left_out.add(name)
+    } else {
+      put_on_drive("without/{name}", slot.occupant)
+    }
+  }
+
+  (scan, opens, bytes) = measured_scan("with", skip)
+  (plain, plain_opens, plain_bytes) = measured_scan("without", Set())
+  expect scan == Scan { ..plain, time: scan.time, left_out }
+  expect opens == plain_opens and bytes == plain_bytes
+}
+
+test "whichever call fails, a skipped folder isn't read, and its files aren't taken to be gone" {
+  Fs.failing_calls = [each(0..30)]
+  scan = scan_drive("usb", Set.of(["docs"])) catch _ { return }
+  expect bytes_read() <= "abc".size and scan.files.keys().all(path => path == "a")
+  expect scan.hides("docs/b") and scan.hides("docs/old/c")
+}
+
 test "a file with 50 names is read once" {
   for number in 1..50 { file_details.make_hard_link("usb/a", "usb/a{number}") }
   expect scan_drive("usb").files.size == 52

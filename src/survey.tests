@@ -10,22 +10,26 @@ with Fs, Disk, FileInfo, FileControl = FakeDisk.new()
 
 fn cupboard() -> Catalog { Catalog { folder: "catalog" } }
 
-// Surveys a drive with these files. "a=x" holds x, "a" holds its own name, and "!d" can't be read.
+// Surveys a drive with these files. "a=x" holds x, "a" holds its own name, "!d" can't be read, and
+// "-d" is a name to skip.
 fn survey_of(words: Str, choice: Choice = :automatic, is_dry_run: Bool = false) -> Verdict {
   Fs.denied = []
   io.remove_tree("usb")
   io.make_folders("usb")
+  var skip = Set<TopName>()
   for word in words.words() {
     if word.strip_prefix("!") is some(name) {
       io.make_folders("usb/{name}")
       Fs.denied.push("usb/{name}")
+    } else if word.strip_prefix("-") is some(name) {
+      skip.add(name)
     } else {
       (path, contents) = word.cut('=')
       Fs.files["usb/{path}"] = copy (contents else path).bytes
     }
   }
 
-  survey(cupboard(), "usb", choice, is_dry_run).verdict
+  survey(cupboard(), "usb", choice, is_dry_run, skip).verdict
 }
 
 fn saved() -> List<Drive> { cupboard().numbers().map(number => cupboard().load(number)) }
@@ -218,6 +222,42 @@ test "a drive whose only folder is unreadable can be named, and then loses nothi
   expect survey_of("!d") == :empty
   expect survey_of("!d", :known(1)) == :known(1)
   expect cupboard().load(1).files.values().map(sighting => sighting.is_confirmed) == [false, false]
+}
+
+test "a survey that reads nothing can't be recorded because the record's files were skipped" {
+  _ = survey_of("d/a e/b")
+  before = saved()
+  expect survey_of(each("d/a e/b -d -e", "d/a -d !e"), :known(1)) == :empty
+  expect saved() == before
+}
+
+test "files in a folder that has gone are removed, even if its name is skipped" {
+  _ = survey_of("a b c d/x=x")
+  expect survey_of(each("a b c -d", "a b c d -d")) == :known(1)
+  expect not cupboard().load(1).files.has("d/x")
+}
+
+data Visit { skips_d: Bool, skips_e: Bool }
+type Visits = List<Visit> where it.size <= 6
+
+test "an unchanged drive keeps one record and all its files, whatever each survey skips" (
+  visits: Visits,
+) {
+  var seen = Set<Text>()
+  for at, visit in visits {
+    skips = "{if visit.skips_d { "-d" } else { "" }} {if visit.skips_e { "-e" } else { "" }}"
+    verdict = survey_of("a=exhibit b c d/x=x d/y=y e/z=z {skips}")
+    expect verdict == if at == 0 { :new } else { :known(1) }
+
+    var read_now: List<Text> = ["a", "b", "c"]
+    if not visit.skips_d { read_now.extend(["d/x", "d/y"]) }
+    if not visit.skips_e { read_now.push("e/z") }
+    seen.extend(read_now)
+
+    files = cupboard().load(1).files
+    expect Set.of(files.keys()) == seen
+    for path, sighting in files { expect sighting.is_confirmed == read_now.has(path) }
+  }
 }
 
 test "a dry run writes nothing" {

@@ -21,6 +21,12 @@ mv big/7 big/renamed
 "$PROGRAM" survey big > out
 expect_text 'Known drive 1: 1000 added, 0 edited, 1000 removed.'
 
+# 20,000 names are skipped, and ten of them are folders that the record has files in.
+"$PROGRAM" survey big --dry-run $(seq -f '--skip=%g' 90 20089) > out
+expect_text 'Known drive 1: no changes.'
+expect_text 'Unconfirmed: 10,000 files'
+[ "$(grep -c '^Left out' out)" = 10 ]
+
 seq 100000 | sed 's/^/doc/' | "$PROGRAM" plan > out
 expect_text 'Fetch 1 drive for 100,000 of 100,000 wanted files.'
 

@@ -123,6 +123,24 @@ drives 2 collect 4 usb odd.wanted --into deliveries/second
 chmod 755 odd
 [ ! -e deliveries/second ]
 
+# Skipped folders are named in order of their bytes, whether or not those are UTF-8 or safe to print.
+mkdir -p kept/lost+found kept/é "kept/$(printf '\200')" "kept/$(printf 'a\nb')" kept/Z
+echo kept > kept/kept
+echo found > kept/lost+found/12345
+ln -s Z kept/link
+chmod 0 kept/lost+found
+drives 0 survey kept --skip é --skip "$(printf '\200')" --skip lost+found --skip link \
+  --skip "$(printf 'a\nb')" --skip Z
+[ "$(sed -n '2,5p;7,$p' out)" = "Read 1 file, 5 B.
+Left out the folder Z.
+Left out the folder a�b.
+Left out the folder lost+found.
+Left out the folder é.
+Skipped 1 link or special file." ] || { cat out; exit 1; }
+drives 1 find 12345
+[ "$(grep -c 'drive 5' out)" = 0 ]
+chmod 755 kept/lost+found
+
 # Output that's lost is an error, and mustn't pass for an answer.
 for command in 'survey red' 'survey red --dry-run' 'survey empty' 'find absent' 'find docs' \
     'plan wanted' list 'history 1' 'collect 4 odd odd.wanted --into deliveries/first' \
