@@ -113,6 +113,10 @@ fn run_survey(catalog: Catalog, mount: Path, options: SurveyOptions) -> Status {
     choice == options.choice() and is_dry_run == options.dry_run
   }
 
+  claim before survey(_, _, _, _, skip) {
+    every name: TopName { skip.has(name) == options.skip.has(name) }
+  }
+
   claim if succeeds {
     last survey returned outcome
       and (result is :not_recorded) == (outcome.verdict is :empty | :uncertain(_))

@@ -85,27 +85,35 @@ pub spec fn is_close_match(files: Map<Text, Sighting>, scan: Scan) -> Bool {
     and older_files(files, scan) == 0
 }
 
-// Whether the scan read everything, and found just the record's files, each with the same contents.
+// Whether the scan read all that it didn't leave out, and found just the files that the record has
+// there, each with the same contents.
 pub spec fn is_unchanged(files: Map<Text, Sighting>, scan: Scan) -> Bool {
-  scan.unreadable.is_empty()
-    and every path: Text { files.get(path)?.file.digest == scan.files.get(path)?.digest }
+  scan.unreadable.is_empty() and every path: Text {
+    scan.files.get(path)?.digest
+      == if scan.leaves_out(path) { none } else { files.get(path)?.file.digest }
+  }
 }
 
-// Whether some file isn't empty. A proof doesn't know that sizes go with digests, so this says
-// both.
-pub spec fn has_bytes(files: Map<Text, Sighting>) -> Bool {
-  any _, sighting in files {
-    sighting.file.digest != empty_digest and every _, other in files {
+// Whether some file that isn't left out isn't empty. A proof doesn't know that sizes go with
+// digests, so this says both.
+pub spec fn has_bytes(files: Map<Text, Sighting>, scan: Scan) -> Bool {
+  any path, sighting in files {
+    not scan.leaves_out(path) and sighting.file.digest != empty_digest and every _, other in files {
       other.file.digest != sighting.file.digest or other.file.size > 0
     }
   }
 }
 
 // Whether the two have the same paths and the same distinct contents, whichever path has which.
+// The record's files in a folder that's left out don't count.
 pub spec fn are_twins(files: Map<Text, Sighting>, scan: Scan) -> Bool {
-  (every path: Text { files.has(path) == scan.files.has(path) }) and every digest: Digest {
-    recorded_contents(files).has(digest) == scanned_contents(scan).has(digest)
-  }
+  (every path: Text {
+    (files.has(path) and not scan.leaves_out(path)) == scan.files.has(path)
+  })
+    and every digest: Digest {
+      (recorded_contents(files).has(digest) and is_in_view(digest, files, scan))
+        == scanned_contents(scan).has(digest)
+    }
 }
 
 pub proof fn only_twins_have_no_distance(files: Map<Text, Sighting>, scan: Scan) {
@@ -125,8 +133,11 @@ pub proof fn an_unchanged_drive_matches_fully(files: Map<Text, Sighting>, scan: 
   claim gained_contents(files, scan) == 0
   claim contents_with(:edited, files, scan) == 0 and contents_with(:vanished, files, scan) == 0
   claim every _, file in scan.files { is_in_view(file.digest, files, scan) }
-  claim every _, sighting in files { was_read(sighting.file.digest, scan) }
-  claim if has_bytes(files) {
+  claim every path, sighting in files {
+    scan.leaves_out(path) or was_read(sighting.file.digest, scan)
+  }
+
+  claim if has_bytes(files, scan) {
     contents_with(:kept, files, scan) > 0
       and are_related(files, scan)
       and any _, file in scan.files { file.digest != empty_digest }
@@ -137,10 +148,15 @@ pub proof fn an_unchanged_drive_matches_fully(files: Map<Text, Sighting>, scan: 
   }
 
   prove every path, sighting in files {
-    scan.files.get(path)?.digest == sighting.file.digest and was_read(sighting.file.digest, scan)
+    scan.leaves_out(path)
+      or scan.files.get(path)?.digest == sighting.file.digest
+        and was_read(sighting.file.digest, scan)
   }
 
-  prove every digest in recorded_contents(files) { fate_of(digest, files, scan) == :kept }
+  prove every digest in recorded_contents(files) {
+    fate_of(digest, files, scan) is :kept | :left_out
+  }
+
   prove every digest in scanned_contents(scan) {
     is_in_view(digest, files, scan) and recorded_contents(files).has(digest)
   }
@@ -148,8 +164,9 @@ pub proof fn an_unchanged_drive_matches_fully(files: Map<Text, Sighting>, scan: 
   prove every entry in files.entry_list() { not is_older(entry.key, entry.value, scan) }
   prove files.keys().count(path => not scan.hides(path) and not scan.files.has(path)) == 0
   prove scan.files.keys().count(path => scan.hides(path) or not files.has(path)) == 0
-  prove contents_with(:kept, files, scan) == recorded_contents(files).size
-  prove if has_bytes(files) { recorded_contents(files).size > 0 }
+  prove if has_bytes(files, scan) {
+    any digest in recorded_contents(files) { fate_of(digest, files, scan) == :kept }
+  }
 }
 
 // Copies count once, and empty files don't count.

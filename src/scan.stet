@@ -24,7 +24,9 @@ pub data Scan {
 
 // Whether the scan didn't get to look for a file at `path`, so that it may still be there.
 pub fn Scan.hides(self, path: Str) -> Bool {
-  claim result == (@could_not_read(path) or @leaves_out(path))
+  claim result
+    == ((any top, _ in @unreadable { is_at_or_beneath(path, top) })
+      or any top in @left_out { is_beneath(path, top) })
 
   @could_not_read(path) or @leaves_out(path)
 }

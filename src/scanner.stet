@@ -25,6 +25,9 @@ type LinkedFiles = Map<LinkKey, File>
 // A folder at the top whose name is in `skip` is left out.
 pub fn scan_drive(mount: Path, skip: Set<TopName> = Set()) -> Scan {
   claim never uses files except [files.read]
+  claim if succeeds {
+    every name in result.left_out { skip.has(name) }
+  }
 
   var scan = Scan { time: Clock.now() }, linked = LinkedFiles()
   top = io.Folder.open_to_read(mount)
@@ -52,6 +55,9 @@ fn scan_below(
   edit scan: Scan,
   edit linked: LinkedFiles,
 ) {
+  // Only a name that's to be skipped is left out.
+  claim every name in scan.left_out { (old scan.left_out).has(name) or skip.has(name) }
+
   var pending = base.list_names().reversed()
   while pending.pop() is some(path) {
     whole = "{prefix}{path}"

@@ -60,6 +60,20 @@ pub fn survey(
       or last scan_drive returned scan and has_loaded_all() and is_best_match(saved.number, scan)
   }
 
+  // Skipping a folder never costs a record a file that it had there, or that file's last sighting.
+  claim before Catalog.replace(_, saved) {
+    last scan_drive returned scan
+      and last Catalog.load returned was
+      and every path, seen in was.files {
+        if scan.leaves_out(path) and not scan.files.has(path) {
+          saved.files.get(path) is some(kept)
+            and kept.file == seen.file
+            and kept.time == seen.time
+            and not kept.is_confirmed
+        }
+      }
+  }
+
   // The claims below speak of the records that were loaded, and those are all that the catalog has.
   claim if succeeds {
     last scan_drive returned scan and identical(scan, result.scan)
@@ -67,7 +81,8 @@ pub fn survey(
 
   claim if succeeds and choice is :automatic { result.scan.files.is_empty() or has_loaded_all() }
 
-  // A drive that comes back unchanged and readable is recognized, unless it has a twin or no bytes.
+  // A drive that comes back unchanged and readable is recognized, unless it has a twin or no bytes,
+  // or half of its record's bytes were skipped.
   claim if succeeds and choice is :automatic {
     every number: DriveNumber {
       if has_come_back(number, result.scan) { result.verdict == :known(number) }
@@ -155,7 +170,9 @@ spec fn has_come_back(number: DriveNumber, scan: Scan) -> Bool {
   (any Catalog.load returned drive { drive.number == number })
     and every Catalog.load returned drive {
       if drive.number == number {
-        is_unchanged(drive.files, scan) and has_bytes(drive.files)
+        is_unchanged(drive.files, scan)
+          and has_bytes(drive.files, scan)
+          and (scan.left_out.is_empty() or has_read_most(scan, drive))
       } else {
         not are_twins(drive.files, scan)
       }
@@ -209,7 +226,7 @@ fn decide(catalog: Catalog, scan: Scan, choice: Choice) -> (Verdict, List<Likene
 
       // An unchanged drive is at no distance, and without a twin no other drive is.
       prove every Catalog.load returned drive {
-        if is_unchanged(drive.files, scan) and has_bytes(drive.files) {
+        if is_unchanged(drive.files, scan) and has_bytes(drive.files, scan) {
           not specimen.contents.is_empty()
             and any own in related { own.is_latest and own.distance == 0 }
         }
