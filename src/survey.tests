@@ -210,7 +210,7 @@ test "an unchanged drive is recognized once a folder that it had before can be r
   expect survey_of("a d/x d/y d/z") == :known(1)
 }
 
-// See the open question in NOTES.md.
+// See the limits of recognition in README.md.
 test "a folder that has never been read counts as added, so a large one leaves a doubt" {
   _ = survey_of("a b !d")
   expect survey_of("a b d/x d/y", is_dry_run: true) == :known(1)
