@@ -105,3 +105,85 @@ I saw each of these. They follow README.md or NOTES.md, or could fairly be wante
    next new drive is 2. A delivery's drive-2 folder then mixes files from the two, with no warning.
 8. **Should `--as` be able to say that a drive was wiped?** Its files stay confirmed, and plans ask for
    it. Yet with one empty file on it, `--as` marks them all gone.
+
+## 2027-01-09, second review, at 85120b3
+The code is the same as above, so those bugs and questions are still open, and the numbers here follow
+on from theirs. I looked where that review didn't, and found two more bugs. These held up:
+- 800 random cupboards of drives and clones, with edits, moves, and locked or skipped folders: about
+  20,000 surveys. `find --former --digests` always agreed with a model. An unchanged drive was only
+  mistaken if its last survey had a locked or skipped folder, as in bug 1.
+- Ctrl-C and other signals, closed standard streams, and too few file descriptors.
+- Other kernels and disks, imitated by refusing calls such as `openat2`, `renameat2`, `link`, `statx`,
+  `flock` and `fsync`. Each run worked or stopped with 2.
+- 300 random paths of up to 28 folders, with long names that often aren't UTF-8, through `survey`,
+  `plan` and `collect`. Also names such as .git/config and ~/x, and arguments that aren't UTF-8.
+- Deliveries with pipes, links, and locked or read-only parts.
+- Plans over as many as 400 drives that overlap heavily, in 4 s at most.
+- A drive of 2,000,000 names: 23 s to survey, 8 s to collect 10,000 files, and 800 MB at most.
+
+I didn't try a real mount or unplugging, or a real FAT, exFAT or NTFS disk, either.
+
+### Bugs, worst first
+Each starts with an empty catalog.
+
+**5. If the drive is swapped while a survey waits its turn, `--as` overwrites the record with the wrong
+drive's files.** The wait can be hours, since it lasts for the whole of another survey.
+
+    mkdir red blue big; echo exhibit > red/exhibit; echo other > blue/other
+    truncate -s 4G big/disk.img; ln -s red usb
+    drives survey usb                      # New drive 1.
+    drives survey big & sleep 0.5          # takes a few seconds
+    drives survey usb --as 1 & sleep 0.5   # waits its turn, with red plugged in
+    ln -sfn blue usb; wait
+    echo exhibit | drives plan
+
+- Right: nothing is recorded, and the exit code is 2. NOTES.md says that a survey isn't recorded if the
+  folder has been "swapped by the time it ends". The same swap, made while the survey is reading, gives
+  "the drive was unplugged during the survey".
+- Did: "Known drive 1: 1 added, 0 edited, 1 removed", with exit code 0, though the two drives share
+  nothing. The plan lists the exhibit as not found, "gone from drive 1". Red's next survey makes it a
+  new drive 3. Swapping real folders with `mv` overwrites the record too.
+
+**6. `find` misses files: `?` doesn't match æ or œ, and the case of some letters isn't ignored.** `?` is
+the natural way to search for a letter that isn't on the keyboard.
+
+    mkdir A; echo 1 > A/blåbær.txt; echo 2 > A/sœur.txt; echo 3 > A/Ⓐ.txt
+    drives survey A
+    drives find 'bl?b?r'; drives find 's?ur'; drives find ⓐ
+
+- Right: each search lists its file. NOTES.md says that `find` ignores case, and gives ß as the one
+  letter that a `?` doesn't match.
+- Did: "No file matches.", three times. `?` also misses Æ, Œ, ĳ and ﬁ. I tried the letters that have a
+  case, and 652 capitals aren't found by their small letters. Those are rare ones, such as Cherokee and
+  Coptic, and Ɽ and Ꞌ in Latin.
+
+### For the owner to decide
+I saw each of these. They follow README.md or NOTES.md, or could fairly be wanted, but could hurt a user.
+
+9. **Should `find` print a path with its leading slash, as `plan` does?** It shows `docs/a.txt`. Pasted
+   into a list, that line made `collect` deliver .Trashes/501/docs/a.txt, which has other contents, with
+   "1 of 1" and exit code 0. See also question 1.
+10. **Should a drive with a newly locked folder be called a clone without a question?** Survey a drive,
+    add an exhibit, and survey it again. Then move the exhibit into a folder, and lock that. It's "New
+    drive 2: a clone of drive 1", and drive 1's files in that folder stay confirmed. Editing and renaming
+    the added file, with nothing locked, makes a clone too.
+11. **Should it be a doubt when a record's unreadable folder isn't on the drive at all?** Drive 1 has
+    three maker's files and a locked evidence/. Another, with the same three and a note, is "Known drive
+    1". Searches then stop warning that part of drive 1 couldn't be read. See also question 2.
+12. **Should a file that ends before its stated size count as unreadable?** When I made a read of a 1 MB
+    file end at 64 KB with no error, as a damaged disk's driver might, the survey recorded it as edited
+    and confirmed, with exit code 0.
+13. **Should a survey notice that a folder changed while it ran?** A file that's moved meanwhile, from a
+    folder that's still to come into one that's done, is "removed", with exit code 0. Plans call it gone.
+14. **Should `collect` mention a damaged copy that it has passed over?** Collect `log`, which is at
+    /mon/log and /tue/log, damage the copy, and collect again. It copies the other, and says just "1 of
+    1", with exit code 0. The damaged one is still there to be handed over, and `sha256sum -c` fails.
+15. **Should every copy that a stopped run made end up in SHA256SUMS?**
+    - Ask for `minutes.pdf`, `/board old/minutes.pdf` and a large file, with another minutes.pdf in
+      /board, and kill the run at the large one. The next run exits with 0, but board/minutes.pdf is in
+      the delivery with no line and no mention. A run that isn't killed lists it.
+    - If SHA256SUMS is read-only, `collect` copies and then stops with 2. `plan --collected` says that
+      nothing remains, though those copies have no lines.
+16. **Should one name that the delivery's disk refuses stop all of `collect`?** I imitated an exFAT stick
+    refusing `b:c`. Each run stops there with 2, so later files are never copied. The message names only
+    .drives-unfinished-copy, so staff can't tell which line to take out. See also question 6.
