@@ -440,6 +440,60 @@ test "skipping most of a record's bytes needs --as" with scenarios {
   })
 }
 
+// A has an exhibit, and its clone B doesn't.
+fn write_original_and_clone() {
+  for folder in ["A", "B"] {
+    for number in 1..=6 { write_file("{folder}/{number}.txt", "{number}\n") }
+    for number in 7..=8 { write_file("{folder}/.Trashes/{number}", "{number}\n") }
+  }
+
+  write_file("A/exhibit", "exhibit\n")
+}
+
+const may_be_known = "Not recorded: the match is uncertain, because it may be a known drive that wasn't fully read last time."
+
+test "an unchanged clone isn't taken for its original once all of it is read" with scenarios {
+  with_cupboard(() => {
+    write_original_and_clone()
+    expect_output("survey A", 0, "New drive 1.\nRead 9 files, 24 B.")
+    if each(false, true) {
+      deny("B/.Trashes")
+      expect run_command("survey B --clone-of 1").exit_code == 1
+      main_host().edit_disk(disk => disk.denied = [])
+    } else {
+      expect_output("survey B --clone-of 1 --skip .Trashes", 0, """
+        New drive 2: a clone of drive 1 as of its survey 1.
+        Either may be the one that was surveyed first, so check how the two are marked.
+        Read 6 files, 12 B.
+        Left out the folder .Trashes.
+        """)
+    }
+
+    before = files_on_disk()
+    expect_output("survey B", 3, """
+      {may_be_known}
+        Drive 1: 8 in common, 0 different, 1 missing, 0 unreadable, 0 only here
+        Drive 2: 6 in common, 0 different, 0 missing, 0 unreadable, 2 only here
+      Say which drive it is, with --as DRIVE, --clone-of DRIVE or --new.
+      Read 8 files, 16 B.
+      """)
+    expect files_on_disk() == before
+    expect_output("survey A", 0, "Known drive 1: no changes.\nRead 9 files, 24 B.")
+  })
+}
+
+test "an unchanged clone doesn't get a second record once all of it is read" with scenarios {
+  with_cupboard(() => {
+    write_original_and_clone()
+    _ = run_command("survey B")
+    expect run_command("survey A").stdout.starts_with("Known drive 1: 1 added")
+    expect run_command("survey B --skip .Trashes").stdout.starts_with("New drive 2: a clone")
+
+    result = run_command("survey B")
+    expect result.exit_code == 3 and result.stdout.starts_with(may_be_known)
+  })
+}
+
 test "a label lasts, and the history shows each survey's changes" with scenarios {
   with_cupboard(() => {
     _ = run_command("survey red")
