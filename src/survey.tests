@@ -260,6 +260,76 @@ test "an unchanged drive keeps one record and all its files, whatever each surve
   }
 }
 
+// Three drives start as clones, with these files. Any of the optional ones may then come and go.
+const cloned_files = "a=exhibit b c f d/1=1 d/2=2 e/3=3"
+
+table Optional | word: Str {
+  memo         | "memo=m"
+  edited       | "b=x"
+  in_d         | "d/4=4"
+  in_e         | "e/5=5"
+}
+
+table Access | mark: Str? {
+  read       | none
+  skipped    | "-"
+  locked     | "!"
+}
+
+type Shelf = Int where 0 <= it < 3
+data View { d: Access, e: Access }
+type Views = List<View> where 1 <= it.size <= 3
+
+// A drive is taken from its shelf, may be changed, and is surveyed a few times.
+data Turn { shelf: Shelf, toggled: Optional?, is_called_new: Bool, views: Views }
+type Turns = List<Turn> where 4 <= it.size <= 8
+
+fn View.words(self, optional: Set<Optional>) -> Text {
+  marks = [(@d, "d"), (@e, "e")].filter_map(((access, name)) => "{try access.mark}{name}")
+  "{cloned_files} {optional.map(file => file.word).join(" ")} {marks.join(" ")}"
+}
+
+fn contents_by_path(drive: Drive) -> Map<Text, Digest> {
+  Map.of_pairs(drive.files.map((path, seen) => (copy path, seen.file.digest)))
+}
+
+test "an unchanged drive never gets a second record, or alters the files in another's" (
+  turns: Turns,
+) {
+  var optional = List.filled(3, Set<Optional>())
+
+  // The record that each drive was last saved in, until the drive or that record changes.
+  var unchanged = Map<Shelf, DriveNumber>()
+  for turn in turns {
+    if turn.toggled is some(file) {
+      if not optional[turn.shelf].add(file) { _ = optional[turn.shelf].swap_remove(file) }
+      _ = unchanged.swap_remove(turn.shelf)
+    }
+
+    for view in turn.views {
+      words = view.words(optional[turn.shelf])
+      own = unchanged.get(turn.shelf)
+      before = saved()
+      var verdict =
+        survey_of(words, if own is none and turn.is_called_new { :new } else { :automatic })
+      if own is not none {
+        expect saved().size == before.size
+        for was in before.filter(was => was.number != own) {
+          expect contents_by_path(cupboard().load(was.number)) == contents_by_path(was)
+        }
+      }
+
+      if verdict is :uncertain(_) {
+        verdict = survey_of(words, if own is some(number) { :known(number) } else { :new })
+      }
+
+      recorded = if verdict is :known(number) { number } else { before.size + 1 }
+      unchanged.retain((_, number) => number != recorded)
+      unchanged[turn.shelf] = recorded
+    }
+  }
+}
+
 test "a dry run writes nothing" {
   expect survey_of("a b", is_dry_run: true) == :new
   expect not io.exists("catalog")
