@@ -36,6 +36,9 @@
 16. Collecting follows no symbolic link below the drive's folder or the delivery.
 17. Nothing beneath a skipped folder is opened or read.
 18. On a drive with no folder of that name at its top, `--skip NAME` changes nothing.
+19. Unless the operator names the drive, one that hasn't changed since its last recorded survey never
+    gets a second record, or adds, edits or removes a file in another's. README.md's limits of
+    recognition give two exceptions: an old survey's skipped folders, and an exact clone.
 
 ## Other rules
 - Drives are compared by their distinct contents. A moved file still counts, copies count once, and
@@ -50,7 +53,9 @@
   has a file that only a rival match has. So identical clones always need `--as`.
 - A drive that's most like an earlier state is uncertain, and not a clone, if it has any path or
   contents that a later survey added, even one that's since been removed.
-- The rule on bytes is the last check, so a clone or another doubt is reported in its own words.
+- The rule on bytes comes after those, so a clone or another doubt is reported in its own words. The
+  doubt about a drive that wasn't fully read comes last of all, and its evidence has a line for each
+  drive that it may be, even one with nothing in common.
 - The first of two clones to be seen continues the record, without a question, if it passes as that
   drive. The second gets a record of its own. So a label that was given before the split may belong
   to either, and the survey says so.

@@ -1,6 +1,7 @@
+import codec
 import io
 import system { FakeDisk }
-import ./samples { Word, drive_from, drive_of }
+import ./samples { Word, drive_from, drive_of, file_of }
 
 with Fs, Disk, FileInfo, FileControl = FakeDisk.new()
 
@@ -16,6 +17,19 @@ test "a record reads back as it was saved" (first: List<Word>, later: List<List<
   catalog = catalog_of([1])
   catalog.replace(drive)
   expect catalog.load(1) == drive
+}
+
+test "a record from before surveys kept their skipped folders opens, with none skipped" {
+  // That version saved this for a drive with a file a, and a folder d that was skipped.
+  saved = codec.from_hex(
+    "853043766b777eaecb6ae1e00162416183d8c608f5a9fd1e090dc733a464060183f9ac77defcfa582061be55a8e2f6"
+      + "b4e172338bddf184d6dbee29c98853e0a0485ecee7f27b9af0b41b5a49426b04a1045901b368d8c663ec01601e"
+      + "090dc733a464066040d7ad7d9f"
+  ) else panic("it's hex")
+
+  drive = decode(saved) else panic("an old record has to open")
+  expect drive.files.keys() == ["a"] and drive.files["a"].file.digest == file_of("aaaa").digest
+  expect drive.history.size == 1 and drive.latest().left_out.is_empty()
 }
 
 test "drives are numbered from 1, and other files are ignored" {

@@ -1,6 +1,6 @@
 // One drive's record: the files that it's believed to hold, and the surveys that led there.
 import bytes { Bytes }
-import ./scan { Digest, File, Scan }
+import ./scan { Digest, File, Scan, TopName }
 
 pub type DriveNumber = Int where it >= 1
 
@@ -18,7 +18,8 @@ pub data Survey {
   time: Moment,
   files_read: Size,
   unreadable: Map<Text, Text>,
-  changes: List<Change>,  // since the survey before, so the first has none
+  changes: List<Change>,           // since the survey before, so the first has none
+  left_out: Set<TopName> = Set(),  // the folders that it skipped, which old records don't give
 }
 
 // The survey of another drive that a clone was found to descend from, as an index in its history.
@@ -53,12 +54,25 @@ spec fn is_survey_of(survey: Survey, scan: Scan) -> Bool {
   survey.time == scan.time
     and survey.files_read == scan.files.size
     and identical(survey.unreadable, scan.unreadable)
+    and identical(survey.left_out, scan.left_out)
 }
 
 pub fn Drive.latest(self) -> read Survey { @history[@history.size - 1] }
 
 pub fn Drive.unconfirmed_count(self) -> Size {
   @files.count((_, sighting) => not sighting.is_confirmed)
+}
+
+// Whether the scan has exactly the record's files, apart from whatever it or the latest survey
+// skipped or couldn't read.
+pub fn Drive.may_be(self, scan: Scan) -> Bool {
+  Survey { time, unreadable, left_out, .. } = @latest()
+  last = Scan { time, unreadable, left_out }
+  @files.all(
+    (path, sighting) => scan.files.get(path)?.digest == sighting.file.digest
+      or scan.hides(path)
+      or last.hides(path)
+  ) and scan.files.all((path, _) => @files.has(path) or scan.hides(path) or last.hides(path))
 }
 
 pub fn Drive.is_mostly_read_by(self, scan: Scan) -> Bool {
@@ -236,7 +250,13 @@ fn sightings_of(scan: Scan) -> Map<Text, Sighting> {
 }
 
 fn survey_of(scan: Scan, take changes: List<Change>) -> Survey {
-  Survey { time: scan.time, files_read: scan.files.size, unreadable: scan.unreadable, changes }
+  Survey {
+    time: scan.time,
+    files_read: scan.files.size,
+    unreadable: scan.unreadable,
+    changes,
+    left_out: scan.left_out,
+  }
 }
 
 fn changes_between(before: Map<Text, Sighting>, after: Map<Text, Sighting>) -> List<Change> {

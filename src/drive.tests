@@ -1,4 +1,4 @@
-import ./samples { Word, day, drive_of, file_of, scan_from }
+import ./samples { Word, day, drive_of, file_of, scan_from, scan_of }
 
 test "a survey lists what was removed, edited and added" {
   drive = drive_of(1, ["a b c", "b=2 c d"])
@@ -29,6 +29,12 @@ test "once the folder can be read again, its files are confirmed or removed" {
   drive = drive_of(1, ["a d/x d/y", "a !d", "a d/x"])
   expect drive.files["d/x"].is_confirmed and drive.files["d/x"].time == day(2)
   expect drive.latest().changes.map(change => (change.path, change.was?.time)) == [("d/y", day(0))]
+}
+
+test "a scan may be of a drive if they only differ where it or the latest survey didn't look" {
+  drive = drive_of(1, ["a d/x e/y -f", "a e/y {each("-d", "!d")}"])
+  expect drive.may_be(scan_of(each("a d/x e/y", "a e/y", "a d/x=2 d/z e/y", "a -e", "!a !e")))
+  expect not drive.may_be(scan_of(each("a=2 e/y", "b=a e/y", "a", "a e/y f/z", "a e/y dd=")))
 }
 
 fn digests(files: Map<Text, Sighting>) -> Map<Text, Digest> {

@@ -494,6 +494,20 @@ test "an unchanged clone doesn't get a second record once all of it is read" wit
   })
 }
 
+test "the doubt names a drive that it may be, even one with nothing in common" with scenarios {
+  with_cupboard(() => {
+    write_drive("usb", "old/a new/b")
+    _ = run_command("survey usb --skip new")
+    expect_output("survey usb --skip old", 3, """
+      {may_be_known}
+        Drive 1: 0 in common, 0 different, 0 missing, 0 unreadable, 1 only here
+      Say which drive it is, with --as DRIVE, --clone-of DRIVE or --new.
+      Read 1 file, 5 B.
+      Left out the folder old.
+      """)
+  })
+}
+
 test "a label lasts, and the history shows each survey's changes" with scenarios {
   with_cupboard(() => {
     _ = run_command("survey red")

@@ -13,10 +13,11 @@ pub table Doubt | message: Str {
   many_vanished | "it's like a known drive, but lacks many of that drive's files"
   older_files   | "it's like a known drive, but has older versions of some files"
   few_bytes     | "half or more of a known drive's bytes weren't seen on it"
+  may_be_known  | "it may be a known drive that wasn't fully read last time"
 }
 
 // `likenesses` compares the specimen with every known drive. This goes by counts of files, and a
-// survey only accepts its "known" if most of that record's bytes were read too.
+// survey has doubts of its own, about bytes and about what earlier surveys didn't read.
 pub fn recognize(specimen: Specimen, likenesses: [Likeness]) -> Verdict {
   claim (result is :empty) == specimen.scan.files.is_empty()
 

@@ -20,6 +20,16 @@ pub data Outcome {
   record: Drive?,           // the drive's new record, unless the verdict is empty or uncertain
 }
 
+// How a scan compares with the catalog's records.
+data Evidence {
+  related: List<Likeness> = [],
+  possible: List<Likeness> = [],  // the drives that it may be, however little they have in common
+}
+
+fn Evidence.all(self) -> List<Likeness> {
+  @related + @possible.filter(likeness => not is_related(likeness))
+}
+
 pub data CatalogOnDrive {}
 
 CatalogOnDrive is Shown {
@@ -155,13 +165,30 @@ pub fn survey(
   if choice is :known(number) | :clone_of(number) { _ = catalog.load(number) }
 
   scan = scan_drive(mount, skip)
-  (verdict, related) = decide(catalog, scan, choice)
+  (verdict, evidence) = decide(catalog, scan, choice)
   record = record_for(catalog, scan, verdict)
+
+  // What a drive's last survey didn't read counts as added, so another record may seem nearer.
+  if record is some(drive) and may_be_misplaced(drive, verdict, evidence.possible) {
+    return Outcome {
+      scan,
+      verdict: :uncertain(:may_be_known),
+      related: evidence.all(),
+      record: none,
+    }
+  }
+
   if not is_dry_run and record is some(drive) {
     if verdict is :known(_) { catalog.replace(drive) } else { catalog.add(drive) }
   }
 
-  Outcome { scan, verdict, related, record }
+  Outcome { scan, verdict, related: evidence.related, record }
+}
+
+// Whether saving this record could give a known drive a second one, or put its files in another's.
+fn may_be_misplaced(record: Drive, verdict: Verdict, possible: [Likeness]) -> Bool {
+  :known(number) = verdict else return not possible.is_empty()
+  not record.latest().changes.is_empty() and possible.any(other => other.drive != number)
 }
 
 // Whether the catalog lists this drive, its record has just what was scanned, and no other is a
@@ -192,7 +219,7 @@ spec fn is_best_match(number: DriveNumber, scan: Scan) -> Bool {
   }
 }
 
-fn decide(catalog: Catalog, scan: Scan, choice: Choice) -> (Verdict, List<Likeness>) {
+fn decide(catalog: Catalog, scan: Scan, choice: Choice) -> (Verdict, Evidence) {
   claim if succeeds and result.0 is :known(number) {
     choice == :known(number)
       or choice is :automatic and has_loaded_all() and is_best_match(number, scan)
@@ -207,22 +234,23 @@ fn decide(catalog: Catalog, scan: Scan, choice: Choice) -> (Verdict, List<Likene
   if scan.files.is_empty() {
     // With nothing to read, the most that a survey may do is to mark a drive's files unconfirmed.
     if choice is :known(number) and could_read_none_of(scan, catalog.load(number)) {
-      return (:known(number), [])
+      return (:known(number), Evidence {})
     }
 
-    return (:empty, [])
+    return (:empty, Evidence {})
   }
 
   match choice {
-    :new => (:new, [])
-    :known(number) => (:known(number), [])
+    :new => (:new, Evidence {})
+    :known(number) => (:known(number), Evidence {})
     :clone_of(number) => {
       survey = Specimen(scan).nearest_survey(catalog.load(number))
-      (:clone(Origin { drive: number, survey }), [])
+      (:clone(Origin { drive: number, survey }), Evidence {})
     }
     :automatic => {
       specimen = Specimen(scan)
-      related = related_drives(catalog, specimen)
+      evidence = compare_with_all(catalog, specimen)
+      related = evidence.related
 
       // An unchanged drive is at no distance, and without a twin no other drive is.
       prove every Catalog.load returned drive {
@@ -250,10 +278,10 @@ fn decide(catalog: Catalog, scan: Scan, choice: Choice) -> (Verdict, List<Likene
 
       // Recognition counts files, so a maker's small ones can outvote the only one that matters.
       if verdict is :known(number) and not catalog.load(number).is_mostly_read_by(scan) {
-        return (:uncertain(:few_bytes), related)
+        return (:uncertain(:few_bytes), evidence)
       }
 
-      (verdict, related)
+      (verdict, evidence)
     }
   }
 }
@@ -262,13 +290,15 @@ fn could_read_none_of(scan: Scan, drive: Drive) -> Bool {
   scan.unreadable.size > 0 and drive.files.all((path, _) => scan.could_not_read(path))
 }
 
-fn related_drives(catalog: Catalog, specimen: Specimen) -> List<Likeness> {
+fn compare_with_all(catalog: Catalog, specimen: Specimen) -> Evidence {
   // No related drive is left out, and each latest likeness is that of a record.
   claim if succeeds {
-    has_loaded_all() and has_each_related(result, specimen) and has_only_records(result, specimen)
+    has_loaded_all()
+      and has_each_related(result.related, specimen)
+      and has_only_records(result.related, specimen)
   }
 
-  var related = List<Likeness>()
+  var related = List<Likeness>(), possible = List<Likeness>()
   numbers = catalog.numbers()
   for at, number in numbers {
     invariant every done in numbers[..at] {
@@ -279,10 +309,13 @@ fn related_drives(catalog: Catalog, specimen: Specimen) -> List<Likeness> {
     invariant has_each_related(related, specimen)
     invariant has_only_records(related, specimen)
 
-    related.append(specimen.likenesses(catalog.load(number)).filter(found => is_related(found)))
+    known = catalog.load(number)
+    likenesses = specimen.likenesses(known)
+    if known.may_be(specimen.scan) { possible.push(likenesses[0]) }
+    related.append(likenesses.filter(found => is_related(found)))
   }
 
-  related
+  Evidence { related, possible }
 }
 
 spec fn has_each_related(likenesses: [Likeness], specimen: Specimen) -> Bool {

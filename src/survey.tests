@@ -260,6 +260,51 @@ test "an unchanged drive keeps one record and all its files, whatever each surve
   }
 }
 
+// Drive 2 is drive 1 without its exhibit, and its folder d wasn't read.
+fn record_original_and_clone(unread: Str) {
+  _ = survey_of("a=aaaa b=bbbb c=cccc d/x=x d/y=y exhibit=e")
+  _ = survey_of("a=aaaa b=bbbb c=cccc d/x=x d/y=y {unread}", :clone_of(1))
+}
+
+test "the operator can settle a doubt about a drive that wasn't fully read" {
+  record_original_and_clone(each("-d", "!d"))
+  clone = "a=aaaa b=bbbb c=cccc d/x=x d/y=y"
+  expect survey_of(clone, is_dry_run: true) == :uncertain(:may_be_known)
+
+  (choice, verdict): (Choice, Verdict) = each(
+    (:known(1), :known(1)),
+    (:known(2), :known(2)),
+    (:new, :new),
+    (:clone_of(1), :clone(Origin { drive: 1, survey: 0 })),
+  )
+  expect survey_of(clone, choice) == verdict
+}
+
+test "a drive that wasn't fully read raises no doubt if it differs in what was read" {
+  record_original_and_clone(each("-d", "!d"))
+  expect survey_of("a=aaaa b=bbbb c=cccc d/x=x d/y=y exhibit=e new") == :known(1)
+}
+
+test "a survey that alters no file is recorded, though it may be of another drive" {
+  _ = survey_of("a b c d/x=x")
+  _ = survey_of("a b c d/x=x -d", :new)
+  expect survey_of("a b c d/x=x") == :known(1)
+  expect survey_of("a b c d/x=x d/y=y") == :uncertain(:may_be_known)
+}
+
+test "only a record's latest survey says what may be missing from it" {
+  record_original_and_clone("-d")
+  expect survey_of("a=aaaa b=bbbb c=cccc", :known(2)) == :known(2)
+  expect survey_of("a=aaaa b=bbbb c=cccc d/x=x d/y=y") == :known(1)
+}
+
+test "another doubt keeps its words, though the drive may be one that wasn't fully read" {
+  _ = survey_of("a b c d/x=x d/y=y img=large-exhibit")
+  _ = survey_of("a b c d/x=x d/y=y -d", :clone_of(1))
+  expect survey_of("a b c d/x=x d/y=y") == :uncertain(:few_bytes)
+  expect survey_of("a b c d/1 d/2 d/3 d/4") == :uncertain(:partial)
+}
+
 // Three drives start as clones, with these files. Any of the optional ones may then come and go.
 const cloned_files = "a=exhibit b c f d/1=1 d/2=2 e/3=3"
 
