@@ -1,6 +1,6 @@
 // One drive's record: the files that it's believed to hold, and the surveys that led there.
 import bytes { Bytes }
-import ./scan { Digest, File, Scan, TopName }
+import ./scan { Digest, File, Scan, TopName, is_at_or_beneath, is_beneath }
 
 pub type DriveNumber = Int where it >= 1
 
@@ -66,6 +66,8 @@ pub fn Drive.unconfirmed_count(self) -> Size {
 // Whether the scan has exactly the record's files, apart from whatever it or the latest survey
 // skipped or couldn't read.
 pub fn Drive.may_be(self, scan: Scan) -> Bool {
+  claim result == agrees_where_both_looked(self, scan)
+
   Survey { time, unreadable, left_out, .. } = @latest()
   last = Scan { time, unreadable, left_out }
   @files.all(
@@ -73,6 +75,36 @@ pub fn Drive.may_be(self, scan: Scan) -> Bool {
       or scan.hides(path)
       or last.hides(path)
   ) and scan.files.all((path, _) => @files.has(path) or scan.hides(path) or last.hides(path))
+}
+
+pub spec fn agrees_where_both_looked(drive: Drive, scan: Scan) -> Bool {
+  every path: Text {
+    scan.files.get(path)?.digest == drive.files.get(path)?.file.digest
+      or scan.hides(path)
+      or (any top, _ in drive.latest().unreadable { is_at_or_beneath(path, top) })
+      or any top in drive.latest().left_out { is_beneath(path, top) }
+  }
+}
+
+// Whatever its last survey and this one missed, a drive that hasn't changed may be its own record.
+pub proof fn an_unchanged_drive_may_be_itself(
+  disk: Map<Text, Digest>,
+  last: Scan,
+  was: Drive,
+  record: Drive,
+  scan: Scan,
+) {
+  require is_true_to(last, disk), is_true_to(scan, disk)
+  require is_first_record(record, last) or is_brought_up_to_date(was, last, record)
+
+  claim agrees_where_both_looked(record, scan)
+}
+
+// Whether the scan found just the files that are on the disk, wherever it looked.
+spec fn is_true_to(scan: Scan, disk: Map<Text, Digest>) -> Bool {
+  every path: Text {
+    scan.hides(path) or scan.files.get(path)?.digest == disk.get(path)
+  }
 }
 
 pub fn Drive.is_mostly_read_by(self, scan: Scan) -> Bool {

@@ -52,7 +52,7 @@ pub fn Scan.leaves_out(self, path: Str) -> Bool {
 
 pub spec fn is_at_or_beneath(path: Str, top: Str) -> Bool { path == top or is_beneath(path, top) }
 
-spec fn is_beneath(path: Str, top: Str) -> Bool {
+pub spec fn is_beneath(path: Str, top: Str) -> Bool {
   path.size > top.size and path.starts_with(top) and path[top.size] == '/'
 }
 

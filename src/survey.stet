@@ -1,7 +1,10 @@
 // Surveys the drive that's plugged in: scans it, decides which drive it is, and saves the result.
 import io
 import ./catalog { Catalog, has_loaded_all }
-import ./drive { Drive, DriveNumber, Origin, has_read_most, is_brought_up_to_date, is_first_record }
+import ./drive {
+  Drive, DriveNumber, Origin, agrees_where_both_looked, has_read_most, is_brought_up_to_date,
+  is_first_record,
+}
 import ./likeness { Likeness, Specimen, is_latest_likeness }
 import ./recognition { Verdict, is_only_full_match, is_related, recognize }
 import ./resemblance {
@@ -114,6 +117,24 @@ pub fn survey(
         }
   }
 
+  // Unless the operator names the drive, one that may be a known drive gets no second record, and
+  // adds, edits or removes no file in another's.
+  claim before Catalog.add(_, _) {
+    choice is not :automatic
+      or last scan_drive returned scan
+        and has_loaded_all()
+        and every Catalog.load returned known { not agrees_where_both_looked(known, scan) }
+  }
+
+  claim before Catalog.replace(_, saved) {
+    choice == :known(saved.number)
+      or saved.latest().changes.is_empty()
+      or last scan_drive returned scan
+        and every Catalog.load returned known {
+          known.number == saved.number or not agrees_where_both_looked(known, scan)
+        }
+  }
+
   // A record is only replaced by the one that was loaded, brought up to date with this scan.
   claim before Catalog.replace(_, saved) {
     last scan_drive returned scan
@@ -138,6 +159,10 @@ pub fn survey(
       :new | :clone(_) => result.record is some(drive)
         and (is_dry_run or last Catalog.add(_, saved) returned _ and identical(saved, drive))
     }
+  }
+
+  claim if succeeds {
+    (result.record is none) == (result.verdict is :empty | :uncertain(_))
   }
 
   // Nothing is written until the catalog is known to be outside the drive, and nothing that leads
@@ -231,6 +256,14 @@ fn decide(catalog: Catalog, scan: Scan, choice: Choice) -> (Verdict, Evidence) {
     }
   }
 
+  claim if succeeds and choice is :automatic {
+    every Catalog.load returned drive {
+      result.0 == :known(drive.number)
+        or result.0 is :uncertain(_)
+        or is_noted(drive, scan, result.1.possible)
+    }
+  }
+
   if scan.files.is_empty() {
     // With nothing to read, the most that a survey may do is to mark a drive's files unconfirmed.
     if choice is :known(number) and could_read_none_of(scan, catalog.load(number)) {
@@ -298,6 +331,8 @@ fn compare_with_all(catalog: Catalog, specimen: Specimen) -> Evidence {
       and has_only_records(result.related, specimen)
   }
 
+  claim if succeeds { has_each_possible(result.possible, specimen.scan) }
+
   var related = List<Likeness>(), possible = List<Likeness>()
   numbers = catalog.numbers()
   for at, number in numbers {
@@ -308,6 +343,7 @@ fn compare_with_all(catalog: Catalog, specimen: Specimen) -> Evidence {
     // The likenesses so far are those of the related records so far, with none missing or made up.
     invariant has_each_related(related, specimen)
     invariant has_only_records(related, specimen)
+    invariant has_each_possible(possible, specimen.scan)
 
     known = catalog.load(number)
     likenesses = specimen.likenesses(known)
@@ -326,6 +362,15 @@ spec fn has_each_related(likenesses: [Likeness], specimen: Specimen) -> Bool {
   }
 }
 
+spec fn has_each_possible(possible: [Likeness], scan: Scan) -> Bool {
+  every Catalog.load returned drive { is_noted(drive, scan, possible) }
+}
+
+// Whether this drive is among the possible ones, if the scan may be of it.
+spec fn is_noted(drive: Drive, scan: Scan, possible: [Likeness]) -> Bool {
+  not agrees_where_both_looked(drive, scan) or any found in possible { found.drive == drive.number }
+}
+
 spec fn has_only_records(likenesses: [Likeness], specimen: Specimen) -> Bool {
   every found in likenesses {
     if found.is_latest {
@@ -340,14 +385,33 @@ fn record_for(catalog: Catalog, scan: Scan, verdict: Verdict) -> Drive? {
     last Catalog.load returned was and result is some(now) and is_brought_up_to_date(was, scan, now)
   }
 
+  claim if succeeds and verdict is :known(_) {
+    last Catalog.load returned was
+      and result is some(now)
+      and if is_unchanged(was.files, scan) { now.latest().changes.is_empty() }
+  }
+
   match verdict {
     :empty | :uncertain(_) => none
     :new => Drive.new(catalog.next_number(), none, scan)
     :clone(origin) => Drive.new(catalog.next_number(), origin, scan)
     :known(number) => {
       var drive = catalog.load(number)
+      spec was = drive
       drive.record(scan)
+      proof an_unchanged_drive_has_no_changes(was, scan, drive)
       drive
+    }
+  }
+}
+
+proof fn an_unchanged_drive_has_no_changes(was: Drive, scan: Scan, now: Drive) {
+  require is_brought_up_to_date(was, scan, now)
+  claim if is_unchanged(was.files, scan) { now.latest().changes.is_empty() }
+
+  prove every path: Text {
+    if is_unchanged(was.files, scan) {
+      now.files.get(path)?.file.digest == was.files.get(path)?.file.digest
     }
   }
 }
