@@ -840,6 +840,30 @@ test "a drive that's removed or swapped during its survey changes nothing" with 
   })
 }
 
+test "a drive that's swapped while its survey waits for another changes nothing" with scenarios {
+  with_cupboard(() => {
+    _ = run_command("survey red")
+    write_drive("green", "other")
+    before = read_file_bytes("data/drives/1.drive")
+
+    set_disk_fault(:stalled("blue/p"))
+    long = start_command("survey blue")
+    wait(1s)
+    waiting = start_command("survey red --as 1")
+    wait(1s)
+    main_host().run_function(() => {
+      io.rename("red", "elsewhere")
+      io.rename("green", "red")
+    })
+
+    set_disk_fault(:ok)
+
+    expect long.wait_for_exit(1m) == 0
+    expect waiting.wait_for_exit(1m) == 2 and waiting.stderr().contains("unplugged")
+    expect read_file_bytes("data/drives/1.drive") == before
+  })
+}
+
 test "a folder that's listed but then can't be found keeps its files, unconfirmed" with scenarios {
   with_cupboard(() => {
     _ = run_command("survey red")
