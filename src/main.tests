@@ -864,6 +864,52 @@ test "a drive that's swapped while its survey waits for another changes nothing"
   })
 }
 
+// What can hold up a survey of usb before it has read the drive, and the path that stalls for it.
+table Holdup   | path: Str {
+  catalog      | "data/drives"
+  other_survey | "blue/p"
+  record       | "data/drives/1.drive"
+  drive_file   | "usb/b"
+}
+
+type Swap = for_another | for_a_clone | removed
+
+test "whatever holds a survey up, it only records the drive that was there when it started"
+    with scenarios {
+  holdup = each(Holdup.all)
+  options = match holdup {
+    :record => each("--as 1", "--clone-of 1", "--as 1 --dry-run")
+    :other_survey => each("", "--as 1", "--clone-of 1", "--new")
+    else => each("", "--as 1", "--clone-of 1", "--new", "--dry-run")
+  }
+
+  swap = each(Swap.all)
+  with_cupboard(() => {
+    write_drive("usb", "a b")
+    write_drive("next", if swap is :for_a_clone { "a b" } else { "other" })
+    for command in ["survey usb", "survey blue"] { _ = run_command(command) }
+    before = read_file_bytes("data/drives/1.drive")
+
+    set_disk_fault(:stalled(holdup.path))
+    other = if holdup is :other_survey { some(start_command("survey blue")) } else { none }
+    wait(1s)
+    process = start_command("survey usb {options}")
+    wait(1s)
+    main_host().run_function(() => {
+      io.rename("usb", "elsewhere")
+      if swap is not :removed { io.rename("next", "usb") }
+    })
+
+    set_disk_fault(:ok)
+
+    if other is some(long) { expect long.wait_for_exit(1m) == 0 }
+    expect process.wait_for_exit(1m) == 2
+    expect process.stdout() == "" and process.stderr().contains("unplugged")
+    expect read_file_bytes("data/drives/1.drive") == before
+    expect read_file_bytes("data/drives/3.drive") is none
+  })
+}
+
 test "a folder that's listed but then can't be found keeps its files, unconfirmed" with scenarios {
   with_cupboard(() => {
     _ = run_command("survey red")

@@ -171,6 +171,10 @@ pub fn survey(
     last io.is_within(inner, outer) returned false and inner == catalog.folder and outer == mount
   }
 
+  // The drive is open before the catalog is touched, so no wait there can let another take its
+  // place.
+  claim before io.is_within(_, _) { io.Folder.open_to_read(mount) returned _ }
+
   claim before scan_drive(folder, names) {
     folder == mount and identical(names, skip) and (is_dry_run or Catalog.lock returned _)
   }
