@@ -67,8 +67,10 @@
   surveyed as part of it.
 - If a name that `--skip` gives can't even be looked up, it's only left out if the drive's listing
   calls it a folder. Otherwise it's unreadable, as usual.
-- A survey isn't recorded if the folder has been removed or swapped by the time it ends, and is
-  refused if the catalog is inside the folder, even in a part that's skipped.
+- A survey is of the drive that's plugged in when the command starts, and keeps it open, and so busy,
+  even while it waits. It records nothing and exits with 2 if the folder has been removed or swapped
+  when its turn comes, or when its reading ends.
+- A survey is refused if the catalog is inside the folder, even in a part that's skipped.
 - A survey is saved before its report is printed, so it stays recorded if that output is lost.
 - Surveys and labels wait for each other. Searches and dry runs never wait.
 - A damaged record stops each command that needs it, including recognition. An empty catalog is an

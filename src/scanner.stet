@@ -6,13 +6,27 @@ import system { FileTime }
 import unix { Metadata }
 import ./scan { File, Scan, TopName }
 
-// The folder stopped being the drive that the scan began with.
+// The folder stopped being the drive that the survey began with.
 pub data Unplugged {}
 
 Unplugged is Shown {
   fn text(self) -> LogLine {
     "the drive was unplugged during the survey, so nothing was recorded"
   }
+}
+
+// The drive that was at `mount` when it was opened. It's kept open, or else the next drive could
+// be given the same device and inode numbers.
+pub type OpenDrive { pub readonly mount: Path, top: io.Folder, identity: Metadata }
+
+pub fn OpenDrive.new(mount: Path) -> OpenDrive {
+  top = io.Folder.open_to_read(mount)
+  OpenDrive { mount, identity: file_details.metadata_of(top), top }
+}
+
+fn OpenDrive.fail_if_unplugged(self) {
+  now = file_details.metadata(@mount, follow: true) else fail Unplugged {}
+  if not now.is_same_file(@identity) { fail Unplugged {} }
 }
 
 // Names that agree on all of this are taken to have the same contents.
@@ -23,20 +37,19 @@ type LinkedFiles = Map<LinkKey, File>
 
 // Fails if the top folder can't be listed. Anything below it that can't be read is noted instead.
 // A folder at the top whose name is in `skip` is left out.
-pub fn scan_drive(mount: Path, skip: Set<TopName> = Set()) -> Scan {
+pub fn scan_drive(drive: OpenDrive, skip: Set<TopName> = Set()) -> Scan {
   claim never uses files except [files.read]
   claim if succeeds {
     every name in result.left_out { skip.has(name) }
   }
 
+  drive.fail_if_unplugged()
+
   var scan = Scan { time: Clock.now() }, linked = LinkedFiles()
-  top = io.Folder.open_to_read(mount)
-  identity = file_details.metadata_of(top)
-  scan_below(top, "", skip, edit scan, edit linked)
+  scan_below(drive.top, "", skip, edit scan, edit linked)
 
   // A drive that was pulled out midway may have listed its remaining folders as empty.
-  now = file_details.metadata(mount, follow: true) else fail Unplugged {}
-  if not now.is_same_file(identity) { fail Unplugged {} }
+  drive.fail_if_unplugged()
   scan
 }
 

@@ -12,8 +12,10 @@ fn disk_with_drive() -> FakeDisk {
 
 with Fs, Disk, FileInfo, FileControl = disk_with_drive()
 
+fn scan_at(mount: Path, skip: Set<TopName> = Set()) -> Scan { scan_drive(OpenDrive(mount), skip) }
+
 test "reads each file's size and SHA-256" {
-  scan = scan_drive("usb")
+  scan = scan_at("usb")
   expect scan.files.keys() == ["a", "docs/b", "docs/old/c"]
   expect scan.unreadable.is_empty()
   expect scan.files["docs/b"].size == 3
@@ -26,7 +28,7 @@ test "a large file is read to its end" {
   contents[contents.size - 1] = 1
   Fs.files["usb/a"] = contents
 
-  file = scan_drive("usb").files["a"]
+  file = scan_at("usb").files["a"]
   expect file.size == contents.size and file.digest == sha256.sha256(contents)
 }
 
@@ -34,7 +36,7 @@ test "keeps the time that a file was modified, even before 1970" {
   seconds = each(-86_400, 1_500_000_000)
   modified = FileTime { seconds, subsecond_nanos: 0 }
   file_details.set_times("usb/a", modified, FileTime { seconds: 7, subsecond_nanos: 0 })
-  expect scan_drive("usb").files["a"].modified == seconds
+  expect scan_at("usb").files["a"].modified == seconds
 }
 
 test "a file that has changed by the end of its reading is unreadable" {
@@ -50,31 +52,39 @@ test "a file that has changed by the end of its reading is unreadable" {
 
 test "links are counted, and not followed" {
   file_details.make_symlink("docs", "usb/link")
-  scan = scan_drive("usb")
+  scan = scan_at("usb")
   expect scan.files.size == 3 and scan.skipped == 1
 }
 
 test "notes what can't be read, and carries on" {
   file_details.chmod("usb/a", 0)
   file_details.chmod("usb/docs/old", 0)
-  scan = scan_drive("usb")
+  scan = scan_at("usb")
   expect scan.files.keys() == ["docs/b"]
   expect scan.unreadable.keys() == ["a", "docs/old"]
 }
 
 test "a folder that can be listed but not entered hides its files" {
   file_details.chmod("usb/docs", 0o400)
-  scan = scan_drive("usb")
+  scan = scan_at("usb")
   expect scan.hides("docs/b") and scan.hides("docs/old/c")
 }
 
 test "a missing folder isn't an empty drive" {
-  expect scan_drive("absent") fails io.Error { reason: :missing, .. }
+  expect scan_at("absent") fails io.Error { reason: :missing, .. }
+}
+
+test "a drive that has been swapped since it was opened isn't read" {
+  drive = OpenDrive("usb")
+  io.rename("usb", "elsewhere")
+  Fs.files["usb/other"] = copy "other".bytes
+  expect scan_drive(drive) fails Unplugged {}
+  expect bytes_read() == 0
 }
 
 test "whichever call fails, no file is taken to be gone" {
   Fs.failing_calls = [each(0..60)]
-  scan = scan_drive("usb") catch _ { return }
+  scan = scan_at("usb") catch _ { return }
   for path in ["a", "docs/b", "docs/old/c"] { expect scan.files.has(path) != scan.hides(path) }
 }
 
@@ -86,7 +96,7 @@ test "however deep a file is, it's found at its whole path for a few calls" (
   levels: Levels,
   is_last_denied: Bool,
 ) {
-  var folder = "tree", expected = Set.of(scan_drive("usb").files.keys())
+  var folder = "tree", expected = Set.of(scan_at("usb").files.keys())
   for name_size in levels {
     for name in ["a", "z"] {
       Fs.files["usb/{folder}/{name}"] = copy "abc".bytes
@@ -100,7 +110,7 @@ test "however deep a file is, it's found at its whole path for a few calls" (
   if is_last_denied { Fs.denied.push("usb/{folder}") } else { expected.add("{folder}/last") }
 
   calls_before = Disk.open.calls.size
-  scan = scan_drive("usb")
+  scan = scan_at("usb")
   expect Set.of(scan.files.keys()) == expected
   expect scan.unreadable.keys() == if is_last_denied { [folder] } else { [] }
   expect Disk.open.calls.size - calls_before <= 3 * expected.size
@@ -145,7 +155,7 @@ fn put_on_drive(path: Str, occupant: Occupant) {
 // Returns a scan, and how many times it opened something and how many bytes it read.
 fn measured_scan(mount: Path, skip: Set<TopName>) -> (Scan, Int, Int) {
   (opens_before, bytes_before) = (Disk.open.calls.size, bytes_read())
-  scan = scan_drive(mount, skip)
+  scan = scan_at(mount, skip)
   (scan, Disk.open.calls.size - opens_before, bytes_read() - bytes_before)
 }
 
@@ -174,14 +184,14 @@ test "a scan finds, opens and reads just what it would if the skipped folders we
 
 test "whichever call fails, a skipped folder isn't read, and its files aren't taken to be gone" {
   Fs.failing_calls = [each(0..30)]
-  scan = scan_drive("usb", Set.of(["docs"])) catch _ { return }
+  scan = scan_at("usb", Set.of(["docs"])) catch _ { return }
   expect bytes_read() <= "abc".size and scan.files.keys().all(path => path == "a")
   expect scan.hides("docs/b") and scan.hides("docs/old/c")
 }
 
 test "a file with 50 names is read once" {
   for number in 1..50 { file_details.make_hard_link("usb/a", "usb/a{number}") }
-  expect scan_drive("usb").files.size == 52
+  expect scan_at("usb").files.size == 52
   expect bytes_read() == 3 * "abc".size
 }
 
@@ -216,19 +226,19 @@ test "linked files are recorded as copies would be, and each is read once" (name
     }
   }
 
-  linked = scan_drive("linked")
+  linked = scan_at("linked")
   readable = Original.all.filter(
     original => names.any(name => name.original == original and not name.is_denied)
   )
   expect bytes_read() == readable.sum(original => original.contents.size)
   expect linked.files.size == names.count(name => not name.is_denied)
-  expect linked == Scan { ..scan_drive("copied"), time: linked.time }
+  expect linked == Scan { ..scan_at("copied"), time: linked.time }
 }
 
 test "whichever call fails, it costs at most one name of a linked file" {
   for name in ["a2", "a3"] { file_details.make_hard_link("usb/a", "usb/{name}") }
   Fs.failing_calls = [each(0..60)]
-  scan = scan_drive("usb") catch _ { return }
+  scan = scan_at("usb") catch _ { return }
   expect scan.unreadable.size <= 1
   for path in ["a", "a2", "a3"] { expect scan.files.has(path) != scan.hides(path) }
   for _, file in scan.files {
@@ -240,7 +250,7 @@ test "after a read that fails, the next name is read afresh" {
   for name in ["a2", "a3"] { file_details.make_hard_link("usb/a", "usb/{name}") }
   Disk.read_at_yielding.answer_next(:failed(:other))
 
-  scan = scan_drive("usb")
+  scan = scan_at("usb")
   expect scan.unreadable.keys() == ["a"]
   expect scan.files.keys() == ["a2", "a3", "docs/b", "docs/old/c"]
   expect bytes_read() == 3 * "abc".size
@@ -300,7 +310,7 @@ test "a reading is reused only for the same linked file, with the same size and 
 
   inode_of_b = file_details.metadata_of(io.open("usb/docs/b")).inode
   by_inode = Map.of_pairs([(first.inode, first), (inode_of_b, second)])
-  scan = with FileInfo = Reporting { by_inode } { scan_drive("usb") }
+  scan = with FileInfo = Reporting { by_inode } { scan_at("usb") }
   expect scan.files["docs/b"].digest
     == sha256.sha256(if difference is :none_at_all { "abc" } else { "xyz" })
 }
@@ -308,9 +318,9 @@ test "a reading is reused only for the same linked file, with the same size and 
 test "a later survey reads a linked file again, even if its size and time are the same" {
   file_details.make_hard_link("usb/a", "usb/a2")
   before = file_details.metadata_of(io.open("usb/a"))
-  _ = scan_drive("usb")
+  _ = scan_at("usb")
 
   io.open_to_write("usb/a").write_at(0, "xyz")
   file_details.set_times("usb/a", before.modified, before.accessed)
-  expect scan_drive("usb").files[each("a", "a2")].digest == sha256.sha256("xyz")
+  expect scan_at("usb").files[each("a", "a2")].digest == sha256.sha256("xyz")
 }

@@ -11,7 +11,7 @@ import ./resemblance {
   are_twins, has_bytes, is_unchanged, are_related, distance_between, is_close_match,
 }
 import ./scan { Scan, TopName }
-import ./scanner { scan_drive }
+import ./scanner { OpenDrive, scan_drive }
 
 // Which drive the operator says this is.
 pub type Choice = automatic | new | known(DriveNumber) | clone_of(DriveNumber)
@@ -174,9 +174,10 @@ pub fn survey(
   // The drive is open before the catalog is touched, so no wait there can let another take its
   // place.
   claim before io.is_within(_, _) { io.Folder.open_to_read(mount) returned _ }
+  claim io.Folder.open_to_read.calls.size <= 1
 
-  claim before scan_drive(folder, names) {
-    folder == mount and identical(names, skip) and (is_dry_run or Catalog.lock returned _)
+  claim before scan_drive(opened, names) {
+    opened.mount == mount and identical(names, skip) and (is_dry_run or Catalog.lock returned _)
   }
 
   claim before Catalog.load(_, _) { is_dry_run or Catalog.lock returned _ }
@@ -184,6 +185,7 @@ pub fn survey(
   claim Catalog.replace.calls.size + Catalog.add.calls.size <= if is_dry_run { 0 } else { 1 }
   claim never uses files except [files.read, Catalog.lock, Catalog.add, Catalog.replace]
 
+  plugged_in = OpenDrive(mount)
   if io.is_within(catalog.folder, mount) { fail CatalogOnDrive {} }
 
   // The lock covers the scan too. Otherwise a slow scan could be saved after a later one of the
@@ -193,7 +195,7 @@ pub fn survey(
   // A scan can take hours, so a mistyped number is reported first.
   if choice is :known(number) | :clone_of(number) { _ = catalog.load(number) }
 
-  scan = scan_drive(mount, skip)
+  scan = scan_drive(plugged_in, skip)
   (verdict, evidence) = decide(catalog, scan, choice)
   record = record_for(catalog, scan, verdict)
 

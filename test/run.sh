@@ -141,6 +141,24 @@ drives 1 find 12345
 [ "$(grep -c 'drive 5' out)" = 0 ]
 chmod 755 kept/lost+found
 
+# A drive that's swapped while its survey waits for the catalog's lock isn't recorded.
+before=$(ls -lR --full-time data)
+plug_in red
+exec 9< data/drives
+flock 9
+"$PROGRAM" survey usb --as 1 > out 2>&1 9<&- &
+for _ in $(seq 200); do
+  if ls -l "/proc/$!/fd" 2> /dev/null | grep -q '/data/drives$'; then break; fi
+  sleep 0.05
+done
+plug_in blue
+exec 9<&-
+code=0
+wait $! || code=$?
+[ "$code" = 2 ] || { echo "the swapped survey ended with $code: $(cat out)"; exit 1; }
+expect_text unplugged
+[ "$before" = "$(ls -lR --full-time data)" ]
+
 # Output that's lost is an error, and mustn't pass for an answer.
 for command in 'survey red' 'survey red --dry-run' 'survey empty' 'find absent' 'find docs' \
     'plan wanted' list 'history 1' 'collect 4 odd odd.wanted --into deliveries/first' \
