@@ -1140,6 +1140,46 @@ test "collecting names the other drives, and has a plan's notes and warnings" wi
   })
 }
 
+fn digest_text(contents: Str) -> Text { "sha256:{codec.hex(sha256.sha256(contents))}" }
+
+test "collecting says that it chose between different files, and so does a later plan"
+    with scenarios {
+  with_cupboard(() => {
+    write_file("usb/2019/minutes.pdf", "early\n")
+    write_file("usb/2020/minutes.pdf", "later\n")
+    _ = run_command("survey usb")
+
+    notice = """
+      minutes.pdf also matches files with other contents:
+        drive 1  /2020/minutes.pdf  {digest_text("later\n")}
+      """
+    for heading in ["Copied", "Already collected"] {
+      expect_collected("1 usb - --into out", "minutes.pdf\n", 0, """
+        Collected 1 of 1 wanted file so far.
+
+        {heading}:
+          minutes.pdf  drive-1/2019/minutes.pdf
+
+        {notice}
+        """)
+    }
+
+    write_file("wanted", "minutes.pdf\nabsent.txt\n/2019/minutes.pdf\n")
+    expect_output("plan wanted --collected out", 1, """
+      Fetch 0 drives for 0 of 1 wanted file.
+
+      Not found:
+        absent.txt
+
+      Already collected:
+        minutes.pdf        drive-1/2019/minutes.pdf
+        /2019/minutes.pdf  drive-1/2019/minutes.pdf
+
+      {notice}
+      """)
+  })
+}
+
 fn files_on_disk() -> Map<Text, List<u8>> {
   var files = Map<Text, List<u8>>()
   main_host().edit_disk(disk => { files = disk.files })
