@@ -1180,6 +1180,88 @@ test "collecting says that it chose between different files, and so does a later
   })
 }
 
+// Each of three drives may have a file named x in each of three folders, with one of nine contents.
+type Version = Int where 1 <= it <= 9
+type Versions = [[Version?; 3]; 3]
+
+table Asking | line: Str | folders: List<Int> {
+  name       | "x"       | [0, 1, 2]
+  partial    | "1/x"     | [1]
+  whole      | "/2/x"    | [2]
+  absent     | "z"       | []
+}
+
+// The notices that have to follow this report's rows of copies, in the list's order.
+fn model_notices(report: Str, list: [Asking], versions: Versions) -> Text {
+  copies = printed_rows(report).filter(row => row.0 == "Copied:" or row.0 == "Already collected:")
+  var text = ""
+  for asking in Set.of(list) {
+    (_, cells) = copies.first_where(row => row.1[0] == asking.line) else continue
+    var seen: List<Text> = [read_file("out/{cells[1]}") else panic("a reported copy exists")]
+    var rows = List<Text>()
+    for drive, folders in versions {
+      for folder in asking.folders {
+        version = folders[folder] else continue
+        if seen.has("{version}") { continue }
+        seen.push("{version}")
+        rows.push("  drive {drive + 1}  /{folder}/x  {digest_text("{version}")}\n")
+      }
+    }
+
+    if rows.is_empty() { continue }
+    text.add("\n{asking.line} also matches files with other contents:\n")
+    text.add(rows.first_items(5).join(""))
+    if rows.size > 5 {
+      text.add("  and {rows.size - 5} more, which the find command lists\n")
+    }
+  }
+
+  text
+}
+
+fn expect_notices(versions: Versions, list: [Asking], trips: [Int]) {
+  with_cupboard(() => {
+    for drive, folders in versions {
+      write_drive("usb{drive + 1}", "own locked/own")
+      for folder, version in folders {
+        if version is some(number) { write_file("usb{drive + 1}/{folder}/x", "{number}") }
+      }
+
+      // This brings a warning for a line that isn't found, which the notices have to follow.
+      deny("usb{drive + 1}/locked")
+      _ = run_command("survey usb{drive + 1} --new")
+    }
+
+    write_file("wanted", list.map(asking => asking.line).join("\n"))
+    for trip in trips {
+      for command in ["collect {trip} usb{trip} wanted --into out", "plan wanted --collected out"] {
+        report = run_command(command).stdout
+        notices = model_notices(report, list, versions)
+        expect report.ends_with(notices)
+
+        // A plan has notices of its own, for the lines that are still to fetch.
+        rest = report.trim_suffix(notices).lines()
+        expect rest.all(line => not line.contains("sha256:") or line.contains("  seen "))
+      }
+    }
+  })
+}
+
+type Trip = Int where 1 <= it <= 3
+
+test "each line that's reported as collected has a notice of just the other contents it matches" (
+  versions: Versions,
+  list: List<Asking>,
+  trips: [Trip; 2],
+) with scenarios {
+  expect_notices(versions, list, [trips[0], trips[1]])
+}
+
+test "a collected line's notice lists five other contents, and counts the rest" with scenarios {
+  last: [Version?; 3] = each([none, none, none], [7, none, none], [7, 8, 9])
+  expect_notices([[1, 2, 3], [4, 5, 6], last], [:whole, :absent, :name], [2, 1])
+}
+
 fn files_on_disk() -> Map<Text, List<u8>> {
   var files = Map<Text, List<u8>>()
   main_host().edit_disk(disk => { files = disk.files })
