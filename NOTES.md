@@ -39,6 +39,7 @@
 19. Unless the operator names the drive, one that hasn't changed since its last recorded survey never
     gets a second record, or adds, edits or removes a file in another's. README.md's limits of
     recognition give two exceptions: an old survey's skipped folders, and an exact clone.
+20. No line is reported as collected without a word that it also matches other contents, if it does.
 
 ## Other rules
 - Drives are compared by their distinct contents. A moved file still counts, copies count once, and

@@ -3,7 +3,8 @@ import ./collect { Collection, Entry, Outcome }
 import ./delivery { place_of }
 import ./display
 import ./layout { Table }
-import ./lookup { Cupboard }
+import ./lookup { Cupboard, Lookup }
+import ./notices { notice }
 import ./wanted { Lead }
 
 // The report's tables, in order.
@@ -37,12 +38,21 @@ pub fn collect_report(collection: Collection) -> Text {
   }
 
   if entries.any(entry => entry.outcome is :not_found) { text.add(cupboard.unread_parts()) }
+  for entry in entries {
+    if entry.intact_copy() is some(lead) { text.add(notice(entry.wanted, lead, cupboard)) }
+  }
+
   text
 }
 
-// The table that follows a plan.
-pub fn already_collected_text(collected: Map<Text, Lead>) -> Text {
-  section_text(:already_collected, collected.map((line, lead) => copy_row(line, lead)))
+// The table and the notices that follow a plan.
+pub fn already_collected_text(collected: Map<Text, Lead>, lookup: Lookup) -> Text {
+  var text = section_text(:already_collected, collected.map((line, lead) => copy_row(line, lead)))
+  for wanted in lookup.wanted {
+    if collected.get(wanted.line) is some(lead) { text.add(notice(wanted, lead, lookup.cupboard)) }
+  }
+
+  text
 }
 
 fn summary(entries: [Entry]) -> Text {

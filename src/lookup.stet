@@ -74,6 +74,10 @@ pub spec fn has_every_lead(request: [Wanted]) -> Bool {
   }
 }
 
+pub fn Cupboard.seen(self, lead: Lead) -> Text {
+  "seen {display.when_as_of(lead.sighting.time, @now)}{if lead.sighting.is_confirmed { "" } else { ", UNCONFIRMED" }}"
+}
+
 pub fn Cupboard.not_found_row(self, line: Str, former: Lead?) -> List<Text> {
   claim result.first() == display.safe(line)
 

@@ -163,9 +163,11 @@ fn run_remaining_plan(catalog: Catalog, lines: [Text], delivery: Path) -> Status
     }
   }
 
-  collected = already_collected(io.Folder.open_to_read(delivery), look_up(catalog, lines).wanted)
+  copies = io.Folder.open_to_read(delivery)
+  lookup = look_up(catalog, lines)
+  collected = already_collected(copies, lookup.wanted)
   status = run_plan(catalog, lines.filter(line => not collected.has(line)))
-  io.write_stdout(already_collected_text(collected))
+  io.write_stdout(already_collected_text(collected, lookup))
   status
 }
 

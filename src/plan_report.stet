@@ -2,14 +2,11 @@
 import ./catalog { Catalog, has_loaded_all }
 import ./display
 import ./drive { DriveNumber }
-import ./layout { Table, indented_table }
+import ./layout { Table }
 import ./lookup { Cupboard, has_each_line, has_every_lead, look_up }
+import ./notices { notice }
 import ./plan { Pick, Plan, drives_of, plan }
-import ./scan { Digest }
-import ./wanted { Lead, Wanted, asks_for, is_lead_on }
-
-// A name such as index.html can match thousands of files.
-const most_alternatives_shown = 5
+import ./wanted { Wanted, asks_for, is_lead_on }
 
 pub type Report { plan: Plan, wanted: Map<Text, Wanted>, cupboard: Cupboard }
 
@@ -69,7 +66,10 @@ pub fn Report.text(self) -> Text {
   }
 
   var rest = ""
-  for pick in @plan.picks { rest.add(@alternatives(pick)) }
+  for pick in @plan.picks {
+    rest.add(notice(@wanted[pick.line], pick.lead, @cupboard, shows_when_seen: true))
+  }
+
   if not @has_found_all() { rest.add(@not_found().text() + @cupboard.unread_parts()) }
   text + rest
 }
@@ -111,34 +111,7 @@ fn Report.pick_row(self, pick: Pick) -> List<Text> {
     and result[1] == "/{display.safe(pick.lead.path)}"
   claim pick.lead.sighting.is_confirmed or result[2].ends_with("UNCONFIRMED")
 
-  [display.safe(pick.line), "/{display.safe(pick.lead.path)}", @seen(pick.lead)]
-}
-
-fn Report.seen(self, lead: Lead) -> Text {
-  "seen {display.when_as_of(lead.sighting.time, @cupboard.now)}{if lead.sighting.is_confirmed { "" } else { ", UNCONFIRMED" }}"
-}
-
-// A name doesn't say which of several different files is meant, so the others mustn't go unnoticed.
-fn Report.alternatives(self, pick: Pick) -> Text {
-  var digests: Set<Digest> = Set.of([pick.lead.sighting.file.digest]), rows = List<List<Text>>()
-  for lead in @wanted[pick.line].leads {
-    digest = lead.sighting.file.digest
-    if digests.add(digest) and rows.size < most_alternatives_shown {
-      place = "/{display.safe(lead.path)}"
-      rows.push([
-        "drive {@cupboard.drive_names[lead.drive]}",
-        place,
-        @seen(lead),
-        display.digest(digest),
-      ])
-    }
-  }
-
-  if rows.is_empty() { return "" }
-
-  left_out = digests.size - 1 - rows.size
-  "\n{display.safe(pick.line)} also matches files with other contents:\n{indented_table(rows)}"
-    + if left_out > 0 { "  and {left_out} more, which the find command lists\n" } else { "" }
+  [display.safe(pick.line), "/{display.safe(pick.lead.path)}", @cupboard.seen(pick.lead)]
 }
 
 fn Report.not_found(self) -> Table {
