@@ -4,7 +4,7 @@ import ./delivery { place_of }
 import ./display
 import ./layout { Table }
 import ./lookup { Cupboard, Lookup }
-import ./notices { notice }
+import ./notices { gives_notice, notice }
 import ./wanted { Lead }
 
 // The report's tables, in order.
@@ -31,6 +31,13 @@ pub fn collect_report(collection: Collection) -> Text {
     result.contains(section_text(section, rows_of(section, collection)))
   }
 
+  // No line is reported as collected without a word that it also matches other contents.
+  claim every entry in collection.entries {
+    if entry.outcome is :copied(lead) | :already_collected(lead) {
+      gives_notice(result, entry.wanted, lead)
+    }
+  }
+
   Collection { entries, cupboard } = collection
   var text = summary(entries)
   for section in Section.all {
@@ -47,6 +54,10 @@ pub fn collect_report(collection: Collection) -> Text {
 
 // The table and the notices that follow a plan.
 pub fn already_collected_text(collected: Map<Text, Lead>, lookup: Lookup) -> Text {
+  claim every wanted in lookup.wanted {
+    if collected.get(wanted.line) is some(lead) { gives_notice(result, wanted, lead) }
+  }
+
   var text = section_text(:already_collected, collected.map((line, lead) => copy_row(line, lead)))
   for wanted in lookup.wanted {
     if collected.get(wanted.line) is some(lead) { text.add(notice(wanted, lead, lookup.cupboard)) }

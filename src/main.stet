@@ -11,6 +11,7 @@ import ./drive { DriveNumber }
 import ./find { FindOptions, find, names_each_partly_unread }
 import ./listings
 import ./lookup { look_up }
+import ./notices { gives_notice }
 import ./plan_report { Report }
 import ./scan { TopName }
 import ./survey { Choice, survey }
@@ -161,6 +162,15 @@ fn run_remaining_plan(catalog: Catalog, lines: [Text], delivery: Path) -> Status
         and (every line in planned { lines.has(line) })
         and every _, lead in collected { was_read_intact(folder, lead) }
     }
+  }
+
+  // No line is left out without a word that it also matches other contents.
+  claim if succeeds {
+    last already_collected(_, request) returned collected
+      and last io.write_stdout(printed) returned _
+      and every wanted in request {
+        if collected.get(wanted.line) is some(lead) { gives_notice(printed, wanted, lead) }
+      }
   }
 
   copies = io.Folder.open_to_read(delivery)

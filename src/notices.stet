@@ -15,6 +15,12 @@ pub fn notice(
   cupboard: Cupboard,
   shows_when_seen: Bool = false,
 ) -> Text {
+  claim if has_other_contents(wanted.leads, chosen) {
+    result.starts_with(heading(wanted.line))
+  } else {
+    result.is_empty()
+  }
+
   others = with_other_contents(wanted.leads, chosen)
   if others.is_empty() { return "" }
 
@@ -25,14 +31,31 @@ pub fn notice(
     + if left_out > 0 { "  and {left_out} more, which the find command lists\n" } else { "" }
 }
 
+// Whether `text` says that the line matches other contents than the chosen file's, if it does.
+pub spec fn gives_notice(text: [u8], wanted: Wanted, chosen: Lead) -> Bool {
+  not has_other_contents(wanted.leads, chosen) or text.contains(heading(wanted.line))
+}
+
+spec fn has_other_contents(leads: [Lead], chosen: Lead) -> Bool {
+  any lead in leads { lead.sighting.file.digest != chosen.sighting.file.digest }
+}
+
 fn heading(line: Str) -> Text {
   "\n{display.safe(line)} also matches files with other contents:\n"
 }
 
 // The first lead for each of those contents.
 fn with_other_contents(leads: [Lead], chosen: Lead) -> List<Lead> {
+  claim result.is_empty() != has_other_contents(leads, chosen)
+
   var digests = Set.of([chosen.sighting.file.digest]), others = List<Lead>()
-  for lead in leads {
+  for at, lead in leads {
+    invariant others.is_empty() != has_other_contents(leads[..at], chosen)
+    invariant digests.has(chosen.sighting.file.digest)
+    invariant every digest in digests {
+      digest == chosen.sighting.file.digest or not others.is_empty()
+    }
+
     if digests.add(lead.sighting.file.digest) { others.push(lead) }
   }
 
