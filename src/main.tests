@@ -1180,6 +1180,53 @@ test "collecting says that it chose between different files, and so does a later
   })
 }
 
+test "two files whose names differ only in how an accent is encoded are each collected"
+    with scenarios {
+  with_cupboard(() => {
+    (joined, apart) = ("caf\u{e9}.txt", "cafe\u{301}.txt")
+    write_file("red/2019/minutes.pdf", "early\n")
+    write_file("red/2020/minutes.pdf", "later\n")
+    write_file("red/{apart}", "draft\n")
+    write_file("red/{joined}", "final\n")
+    write_file("red/re\u{301}sume\u{301}.txt", "works\n")
+    _ = run_command("survey red")
+
+    expect printed_rows(run_command("plan", input: "/{joined}\n/{apart}\n").stdout)
+      == [joined, apart].map(
+        name => (copy "Drive 1:", ["/{name}", "/{name}"].map(cell => copy cell))
+      )
+
+    notice = """
+      minutes.pdf also matches files with other contents:
+        drive 1  /2020/minutes.pdf  {digest_text("later\n")}
+      """
+    expect_collected("1 red - --into out", "minutes.pdf\n/{joined}\nr\u{e9}sum\u{e9}.txt\n", 0, """
+      Collected 3 of 3 wanted files so far.
+
+      Copied:
+        minutes.pdf  drive-1/2019/minutes.pdf
+        /{joined}    drive-1/{joined}
+        r\u{e9}sum\u{e9}.txt   drive-1/re\u{301}sume\u{301}.txt
+
+      {notice}
+      """)
+    expect_collected("1 red - --into out", "minutes.pdf\n{joined}\n{apart}\n", 0, """
+      Collected 3 of 3 wanted files so far.
+
+      Copied:
+        {apart}  drive-1/{apart}
+
+      Already collected:
+        minutes.pdf  drive-1/2019/minutes.pdf
+        {joined}     drive-1/{joined}
+
+      {notice}
+      """)
+    expect read_file("out/drive-1/{joined}") == "final\n"
+    expect read_file("out/drive-1/{apart}") == "draft\n"
+  })
+}
+
 // Each of three drives may have a file named x in each of three folders, with one of nine contents.
 type Version = Int where 1 <= it <= 9
 type Versions = [[Version?; 3]; 3]
