@@ -36,6 +36,70 @@ test "an accent matches however it's encoded" {
   expect look_up(each("caf\u{e9}", "cafe\u{301}")).leads.size == 2
 }
 
+// Spellings with the same `letter` differ only in how they're encoded.
+table Spelling | text: Str         | letter: Int {
+  joined       | "\u{1ec7}"        | 1
+  apart        | "e\u{323}\u{302}" | 1
+  reordered    | "e\u{302}\u{323}" | 1
+  ascii        | "K"               | 2
+  kelvin       | "\u{212a}"        | 2
+}
+
+data Spelled { folder: Spelling?, file: Spelling }
+
+fn Spelled.path(self) -> Text {
+  if @folder is some(folder) { "{folder.text}/{@file.text}" } else { @file.text }
+}
+
+fn Spelled.letters(self) -> (Int?, Int) { (@folder?.letter, @file.letter) }
+
+fn leads_in(records: [List<Spelled>], line: Str) -> List<Lead> {
+  var request = Request.new([line])
+  for at, files in records {
+    request.search(drive_of(at + 1, [files.map(file => file.path()).join(" ")]))
+  }
+
+  request.wanted[0].leads
+}
+
+test "a file's exact path, or its digest, matches that file and no other in its record" (
+  files: List<Spelled>,
+) {
+  for file in files {
+    path = file.path()
+    for line in ["/{path}", "./{path}", "sha256:{codec.hex(file_of(path).digest)}"] {
+      expect leads_in([files], line).map(lead => copy lead.path) == [path]
+    }
+  }
+}
+
+test "another spelling matches unless its own record has that path as the line spells it" (
+  records: [List<Spelled>; 2],
+  asked: Spelled,
+  is_whole: Bool,
+) {
+  has_any_folder = asked.folder is none and not is_whole
+  var expected = List<(Int, Text)>()
+  for at, files in records {
+    exact =
+      files.filter(file => if has_any_folder { file.file == asked.file } else { file == asked })
+    for file in Set.of(files) {
+      is_alike = if has_any_folder {
+        file.file.letter == asked.file.letter
+      } else {
+        file.letters() == asked.letters()
+      }
+
+      if exact.has(file) or is_alike and exact.all(other => other.letters() != file.letters()) {
+        expected.push((at + 1, file.path()))
+      }
+    }
+  }
+
+  line = if is_whole { "/{asked.path()}" } else { asked.path() }
+  expect leads_in(records, line).map(lead => (Int(lead.drive), copy lead.path)) == expected
+}
+
 test "a file that's gone has no leads, but its last sighting is known" {
   wanted = look_up("old")
   expect wanted.leads == [] and wanted.former?.drive == 2 and wanted.former?.sighting.time == day(2)
