@@ -78,6 +78,8 @@
   error, and not a "not found".
 - A sighting is dated from the start of its survey, and is shown in UTC.
 - A wanted name has no wildcards, and its case and spaces matter. Blank lines and repeats are ignored.
+- Paths "differ only in how accents are encoded" if they're the same in Unicode's NFC, so that covers
+  the two spellings of Korean too. The note that a file is gone takes either encoding.
 - `find` ignores case and accents, and matches any part of a path, including the slash that a whole
   path starts with. Only `*` and `?` are special. A ß counts as ss, so one `?` doesn't match it.
 - `plan` and `collect` only warn that part of a drive couldn't be read if a wanted file wasn't found.

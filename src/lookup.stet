@@ -2,7 +2,7 @@
 import ./catalog { Catalog, has_loaded_all }
 import ./display
 import ./drive { DriveNumber }
-import ./wanted { Lead, Request, Wanted, asks_for, is_lead_on }
+import ./wanted { Lead, Request, Wanted, asks_for, is_lead_on, some_spelling_matches }
 
 pub data Lookup { wanted: List<Wanted>, cupboard: Cupboard }
 
@@ -22,6 +22,9 @@ pub fn look_up(catalog: Catalog, lines: [Text]) -> Lookup {
       and has_every_lead(result.wanted)
   }
 
+  // A line only has no leads if no record has such a file, in any encoding.
+  claim if succeeds { has_missed_no_file(result.wanted) }
+
   claim if succeeds {
     every number, _ in result.cupboard.drive_names {
       any Catalog.load returned drive { drive.number == number }
@@ -37,21 +40,20 @@ pub fn look_up(catalog: Catalog, lines: [Text]) -> Lookup {
     }
 
     invariant has_each_line(request.wanted, lines) and has_every_lead(request.wanted)
+    invariant has_missed_no_file(request.wanted)
 
     drive = catalog.load(number)
     request.search(drive)
+    prove every wanted in request.wanted {
+      every path, sighting in drive.files {
+        if asks_for(wanted.line, path, sighting.file.digest) { not wanted.leads.is_empty() }
+      }
+    } by {
+      some_spelling_matches(drive, wanted.line)
+    }
+
     drive_names[drive.number] = display.drive_name(drive.number, drive.label)
     if not drive.latest().unreadable.is_empty() { partly_unread.push(drive.number) }
-  }
-
-  prove every Catalog.load returned drive {
-    every each in request.wanted {
-      every path, sighting in drive.files {
-        if asks_for(each.line, path, sighting.file.digest) {
-          each.leads.has(Lead { drive: drive.number, path, sighting })
-        }
-      }
-    }
   }
 
   cupboard = Cupboard { drive_names, partly_unread, now: Clock.now() }
@@ -70,6 +72,16 @@ pub spec fn has_every_lead(request: [Wanted]) -> Bool {
     every lead: Lead {
       wanted.leads.has(lead)
         == any Catalog.load returned drive { is_lead_on(drive, wanted.line, lead) }
+    }
+  }
+}
+
+spec fn has_missed_no_file(request: [Wanted]) -> Bool {
+  every Catalog.load returned drive {
+    every wanted in request {
+      every path, sighting in drive.files {
+        if asks_for(wanted.line, path, sighting.file.digest) { not wanted.leads.is_empty() }
+      }
     }
   }
 }

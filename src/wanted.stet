@@ -17,7 +17,8 @@ pub data Wanted {
   former: Lead? = none,  // the latest sighting that a later survey found gone
 }
 
-// Whether a line of the list asks for the file that has this path and these contents.
+// Whether a line of the list asks for the file that has this path and these contents, if it doesn't
+// matter how accents are encoded.
 pub spec fn asks_for(line: Str, path: Str, digest: Digest) -> Bool {
   if digest_in(line) is some(wanted) { return wanted == digest[..] }
 
@@ -25,15 +26,46 @@ pub spec fn asks_for(line: Str, path: Str, digest: Digest) -> Bool {
   whole == name_in(line) or whole.ends_with("/".bytes + name_in(line))
 }
 
-spec fn name_in(line: Str) -> [u8] {
-  unicode.nfc_spec(if line.starts_with("./") { line.bytes[1..] } else { line.bytes })
+spec fn name_in(line: Str) -> [u8] { unicode.nfc_spec(spelling_in(line)) }
+
+spec fn spelling_in(line: Str) -> [u8] {
+  if line.starts_with("./") { line.bytes[1..] } else { line.bytes }
+}
+
+// Whether the line is this path, or its last names, byte for byte.
+spec fn spells(line: Str, path: Str) -> Bool {
+  whole = "/".bytes + path.bytes
+  whole == spelling_in(line) or whole.ends_with("/".bytes + spelling_in(line))
+}
+
+// Whether the line spells another of the record's paths, that only differs from this one in how
+// accents are encoded, and doesn't spell this one.
+spec fn prefers_another(drive: Drive, line: Str, path: Str) -> Bool {
+  digest_in(line) is none and not spells(line, path) and any other, _ in drive.files {
+    spells(line, other) and unicode.nfc_spec(other) == unicode.nfc_spec(path)
+  }
 }
 
 // Whether the drive's record has this sighting, of a file that the line asks for.
 pub spec fn is_lead_on(drive: Drive, line: Str, lead: Lead) -> Bool {
+  is_candidate_on(drive, line, lead) and not prefers_another(drive, line, lead.path)
+}
+
+spec fn is_candidate_on(drive: Drive, line: Str, lead: Lead) -> Bool {
   lead.drive == drive.number
     and drive.files.get(lead.path) == lead.sighting
     and asks_for(line, lead.path, lead.sighting.file.digest)
+}
+
+// Preferring one spelling never leaves a line without a match.
+pub proof fn some_spelling_matches(drive: Drive, line: Str) {
+  claim every path, sighting in drive.files {
+    if asks_for(line, path, sighting.file.digest) {
+      any other, seen in drive.files {
+        is_lead_on(drive, line, Lead { drive: drive.number, path: other, sighting: seen })
+      }
+    }
+  }
 }
 
 pub type Request {
@@ -99,8 +131,7 @@ pub fn Request.new(lines: [Text]) -> Request {
     if digest_in(line) is some(digest) {
       by_digest.get_or_insert(digest, []).push(index)
     } else {
-      path = if line.starts_with("./") { line[1..] } else { line[..] }
-      by_path.get_or_insert(normalized(path), []).push(index)
+      by_path.get_or_insert(normalized(path_in(line)), []).push(index)
     }
   }
 
@@ -117,50 +148,131 @@ pub fn Request.search(edit self, drive: Drive) {
     }
   }
 
-  for path, sighting in drive.files {
-    invariant every index, wanted in @wanted {
-      every lead: Lead {
-        wanted.leads.has(lead)
-          == ((old @wanted)[index].leads.has(lead)
-            or is_lead_on(drive, wanted.line, lead) and not _rest.has(lead.path))
-      }
-    }
-
-    @add_lead(drive.number, path, sighting)
-  }
-
-  drive.each_former((path, sighting) => @note_former(drive.number, path, sighting))
-}
-
-fn Request.add_lead(edit self, drive: DriveNumber, path: Str, sighting: Sighting) {
-  claim @wanted.map(wanted => wanted.line) == (old @wanted).map(wanted => wanted.line)
-  claim every index, wanted in @wanted {
-    every lead: Lead {
-      wanted.leads.has(lead)
-        == ((old @wanted)[index].leads.has(lead)
-          or lead.drive == drive
-            and lead.path == path
-            and lead.sighting == sighting
-            and asks_for(wanted.line, path, sighting.file.digest))
-    }
-  }
-
-  found = @matches(path, sighting)
-  for at, index in found {
+  found = @candidates_on(drive)
+  for index, candidates in found {
     invariant @wanted.map(wanted => wanted.line) == (old @wanted).map(wanted => wanted.line)
     invariant every other, wanted in @wanted {
       every lead: Lead {
         wanted.leads.has(lead)
           == ((old @wanted)[other].leads.has(lead)
-            or lead.drive == drive
-              and lead.path == path
-              and lead.sighting == sighting
-              and found[..at].has(other))
+            or is_lead_on(drive, wanted.line, lead) and not _rest.has(other))
       }
     }
 
-    @wanted[index].leads.push(Lead { drive, path, sighting })
+    edit wanted = @wanted[index]
+    closest = closest_in_spelling(wanted.line, candidates)
+    proof closest_are_the_leads(drive, wanted.line, candidates, closest)
+    wanted.leads.append(closest)
   }
+
+  drive.each_former((path, sighting) => @note_former(drive.number, path, sighting))
+}
+
+// The files that each line asks for, by its index in `wanted`.
+fn Request.candidates_on(self, drive: Drive) -> Map<Size, List<Lead>> {
+  claim every index, wanted in @wanted {
+    every lead: Lead {
+      has_lead(result, index, lead) == is_candidate_on(drive, wanted.line, lead)
+    }
+  }
+
+  var found = Map<Size, List<Lead>>()
+  for path, sighting in drive.files {
+    invariant every index, wanted in @wanted {
+      every lead: Lead {
+        has_lead(found, index, lead)
+          == (is_candidate_on(drive, wanted.line, lead) and not _rest.has(lead.path))
+      }
+    }
+
+    @add_candidate(Lead { drive: drive.number, path, sighting }, edit found)
+  }
+
+  found
+}
+
+fn Request.add_candidate(self, candidate: Lead, edit found: Map<Size, List<Lead>>) {
+  claim every index, wanted in @wanted {
+    every lead: Lead {
+      has_lead(found, index, lead)
+        == (has_lead(old found, index, lead)
+          or lead == candidate and asks_for(wanted.line, lead.path, lead.sighting.file.digest))
+    }
+  }
+
+  indexes = @matches(candidate.path, candidate.sighting)
+  for at, index in indexes {
+    invariant every other: Size {
+      every lead: Lead {
+        has_lead(found, other, lead)
+          == (has_lead(old found, other, lead) or lead == candidate and indexes[..at].has(other))
+      }
+    }
+
+    found.get_or_insert(index, []).push(candidate)
+  }
+}
+
+spec fn has_lead(found: Map<Size, List<Lead>>, index: Int, lead: Lead) -> Bool {
+  found.get(index) is some(leads) and leads.has(lead)
+}
+
+// Of paths that differ only in how accents are encoded, keeps just those that the line has byte for
+// byte, if there are any.
+fn closest_in_spelling(line: Str, candidates: [Lead]) -> List<Lead> {
+  claim are_closest(result, line, candidates)
+
+  if digest_in(line) is not none or candidates.all(lead => is_spelled(line, lead.path)) {
+    return candidates
+  }
+
+  var spelled = Set<Text>()
+  for at, lead in candidates {
+    invariant every name in spelled {
+      any done in candidates[..at] {
+        spells(line, done.path) and name == unicode.nfc_spec(done.path)
+      }
+    }
+
+    invariant every done in candidates[..at] {
+      if spells(line, done.path) {
+        any name in spelled { name == unicode.nfc_spec(done.path) }
+      }
+    }
+
+    if is_spelled(line, lead.path) { spelled.add(normalized(lead.path)) }
+  }
+
+  candidates.filter(lead => is_spelled(line, lead.path) or not spelled.has(normalized(lead.path)))
+}
+
+spec fn are_closest(closest: [Lead], line: Str, candidates: [Lead]) -> Bool {
+  every lead: Lead {
+    closest.has(lead)
+      == (candidates.has(lead)
+        and (digest_in(line) is not none or spells(line, lead.path) or every other in candidates {
+          not spells(line, other.path)
+            or unicode.nfc_spec(other.path) != unicode.nfc_spec(lead.path)
+        }))
+  }
+}
+
+proof fn closest_are_the_leads(drive: Drive, line: Str, candidates: [Lead], closest: [Lead]) {
+  require every lead: Lead { candidates.has(lead) == is_candidate_on(drive, line, lead) }
+  require are_closest(closest, line, candidates)
+  claim every lead: Lead { closest.has(lead) == is_lead_on(drive, line, lead) }
+
+  prove every path, sighting in drive.files {
+    candidates.has(Lead { drive: drive.number, path, sighting })
+      == asks_for(line, path, sighting.file.digest)
+  }
+}
+
+fn is_spelled(line: Str, path: Str) -> Bool {
+  claim result == spells(line, path)
+
+  whole = "/{path}"
+  whole == path_in(line) or whole.ends_with("/{path_in(line)}")
 }
 
 fn Request.note_former(edit self, drive: DriveNumber, path: Str, sighting: Sighting) {
@@ -200,6 +312,10 @@ fn Request.matches(self, path: Str, sighting: Sighting) -> List<Size> {
   }
 
   found
+}
+
+fn path_in(line: Str) -> Str {
+  if line.starts_with("./") { line[1..] } else { line }
 }
 
 fn digest_in(line: Str) -> List<u8>? {
