@@ -662,6 +662,26 @@ test "finds a file by its whole path, with a backslash, or as a Mac spells it" w
   })
 }
 
+test "a ? finds a letter that can be spelled with two, and a rare capital's case is ignored"
+    with scenarios {
+  with_cupboard(() => {
+    write_drive("usb", "blåbær.txt sœur.txt Ⓐ.txt straße.txt")
+    _ = run_command("survey usb")
+    for (pattern, path) in [
+      ("bl?b?r", "blåbær.txt"),
+      ("s?ur", "sœur.txt"),
+      ("ⓐ", "Ⓐ.txt"),
+      ("stra?e", "straße.txt"),
+      ("blabaer", "blåbær.txt"),
+      ("strasse", "straße.txt"),
+    ] {
+      result = run_command("find '{pattern}'")
+      expect result.exit_code == 0
+      expect result.stdout.lines().size == 2 and result.stdout.ends_with("  {path}\n")
+    }
+  })
+}
+
 test "plans the trips, with each sighting's age and what wasn't found" with scenarios {
   with_cupboard(() => {
     write_drive("red", "f g")
