@@ -20,6 +20,11 @@ table Piece | text: Str {
   kana      | "\u{30d1}"
   hangul    | "\u{d55c}"
   tamil     | "\u{ba4}\u{bca}"
+  ash       | "\u{1fc}"
+  ligature  | "\u{fb03}"
+  circled   | "\u{24b6}"
+  nukta     | "\u{95b}"
+  unseen    | "\u{ad}"
 }
 
 fn spelled(text: Str, is_as_on_a_mac: Bool) -> Text {
@@ -45,6 +50,48 @@ test "a file is found by any part of its path, however each of them is spelled" 
   pattern = spelled(part.map(piece => piece.text).join(""), is_mac_pattern)
   expect is_found(pattern, path)
   if before.is_empty() { expect is_found("/{pattern}", path) }
+}
+
+type Typed = as_is | in_upper_case | in_lower_case | as_question_mark
+
+test "a file is found with a ? for any of its characters, and the others in any case" (
+  name: List<(Piece, Typed)>,
+  is_mac_path: Bool,
+) {
+  path = spelled(name.map(((piece, _)) => piece.text).join(""), is_mac_path)
+  pattern = name.map(((piece, typed)) => match typed {
+    :as_is => copy piece.text
+    :in_upper_case => unicode.upper(piece.text)
+    :in_lower_case => unicode.lower(piece.text)
+    :as_question_mark => "?"
+  })
+
+  expect is_found("<{pattern.join("")}>", "<{path}>")
+}
+
+test "a ? matches each character of every script, and is never left with nothing to match" {
+  for code in 0..0x20000 {
+    char = Char.of(u32(code)) else continue
+
+    // An accent or another mark is part of the character before it.
+    path = "<{char}>"
+    if unicode.grapheme_count(path) < 3 { continue }
+    expect is_match(wildcard_for("<?>"), path)
+    expect not is_match(wildcard_for("<????>"), path)
+  }
+}
+
+test "every letter that has a case is found in each of its cases" {
+  for pair in unicode.case_pairs().chunks(2) {
+    [some(first), some(second)] = pair.map(code => Char.of(u32(code))) else panic("two characters")
+
+    // One accent, the Greek iota subscript, has a letter for its capital.
+    if unicode.category(first) == :nonspacing_mark or unicode.category(second) == :nonspacing_mark {
+      continue
+    }
+
+    expect is_match(wildcard_for("<{first}>"), "<{second}>")
+  }
 }
 
 test "any file is found by its whole path, as a plan gives it" (path: Text) {
