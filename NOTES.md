@@ -81,7 +81,9 @@
 - Paths "differ only in how accents are encoded" if they're the same in Unicode's NFC, so that covers
   the two spellings of Korean too. The note that a file is gone takes either encoding.
 - `find` ignores case and accents, and matches any part of a path, including the slash that a whole
-  path starts with. Only `*` and `?` are special. A ß counts as ss, so one `?` doesn't match it.
+  path starts with. Only `*` and `?` are special, and their full-width forms.
+- For `?`, a character is what a person sees as one, with its accents or other marks. One that can be
+  spelled out, such as ß or æ, also matches those letters, or a `?` for each.
 - `plan` and `collect` only warn that part of a drive couldn't be read if a wanted file wasn't found.
 - An entry's width in a table is what it takes in a terminal, so a Korean syllable counts as two and
   a combining accent as none. The entries after a wide one keep their usual padding.

@@ -1,12 +1,10 @@
 // Searches the catalog by path, with no drive plugged in.
 import cli
-import glob
-import text_search
 import ./catalog { Catalog, has_loaded_all }
 import ./display
 import ./drive { Drive, Sighting }
 import ./layout
-import ./wanted { normalized }
+import ./wildcard { Wildcard, is_match, wildcard_for }
 
 pub data FindOptions {
   former: Bool,   // include files and versions that later surveys found gone
@@ -70,7 +68,7 @@ pub spec fn names_each_partly_unread(text: Str) -> Bool {
 }
 
 // Warns even if no unreadable path matches, since any name may be in an unreadable folder.
-fn unread_parts(drive: Drive, wildcard: Str) -> Text {
+fn unread_parts(drive: Drive, wildcard: Wildcard) -> Text {
   unreadable = drive.latest().unreadable
   if unreadable.is_empty() { return "" }
 
@@ -80,17 +78,6 @@ fn unread_parts(drive: Drive, wildcard: Str) -> Text {
 }
 
 const path_column = 4
-
-// Only * and ? are special, whereas glob would take a backslash for an escape.
-fn wildcard_for(pattern: Str) -> Text { folded(pattern).replace(`\`, `\\`) }
-
-// A whole path starts with a slash, as it does in a plan.
-fn is_match(wildcard: Str, path: Str) -> Bool {
-  glob.find_wildcard(wildcard, folded("/{path}")) is not none
-}
-
-// Folding alone would leave a Mac's spelling of some scripts, such as Korean, unlike a keyboard's.
-fn folded(text: Str) -> Text { text_search.fold(normalized(text)) }
 
 fn row(
   drive: Drive,
@@ -109,9 +96,4 @@ fn row(
 
   if options.digests { cells.push(display.digest(sighting.file.digest)) }
   cells
-}
-
-test "a pattern matches any part of a path, whatever its case and accents" {
-  expect is_match(wildcard_for(each("", "RESUME", "cv/r", "cv*.p?f")), "2019/CV/Résumé.pdf")
-  expect not is_match(wildcard_for(each("2020", "pdf*cv")), "2019/CV/Résumé.pdf")
 }

@@ -101,3 +101,45 @@ test "any file is found by its whole path, as a plan gives it" (path: Text) {
 test "a file isn't found by a part that it lacks" {
   expect not is_found(each("/b", "b/", `a\b`, `\a`, "\u{d558}"), "ab\u{d55c}")
 }
+
+// Each character is given by the letters that it may be spelled out as.
+fn model_matches(pattern: Str, name: [Text]) -> Bool {
+  if pattern.is_empty() { return true }
+  if pattern[0] == '*' and model_matches(pattern[1..], name) { return true }
+
+  first = name.first() else return false
+  if pattern[0] == '?' and model_matches(pattern[1..], name[1..]) { return true }
+  if first.size != 1 {
+    return model_matches(pattern, first.char_list().map(char => "{char}") + name[1..])
+  }
+
+  if pattern[0] == '*' { return model_matches(pattern, name[1..]) }
+  pattern[0] == first[0] and model_matches(pattern[1..], name[1..])
+}
+
+table Letter | text: Str | spelled_out: Str {
+  a          | "A"       | "a"
+  e          | "é"       | "e"
+  s          | "s"       | "s"
+  ash        | "æ"       | "ae"
+  sharp_s    | "ß"       | "ss"
+  unseen     | "\u{ad}"  | ""
+}
+
+table Symbol | text: Str {
+  a          | "a"
+  e          | "e"
+  s          | "s"
+  one        | "?"
+  run        | "*"
+}
+
+type Letters = List<Letter> where it.size <= 6
+type Symbols = List<Symbol> where it.size <= 5
+
+test "a pattern matches just the names that a plain model says" (name: Letters, symbols: Symbols) {
+  pattern = symbols.map(symbol => symbol.text).join("")
+  characters: List<Text> = ["/"] + name.map(letter => copy letter.spelled_out)
+  expect is_match(wildcard_for(pattern), name.map(letter => letter.text).join(""))
+    == model_matches("*{pattern}", characters)
+}
