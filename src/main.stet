@@ -10,7 +10,7 @@ import ./delivery { already_collected, was_read_intact }
 import ./drive { DriveNumber }
 import ./find { FindOptions, find, names_each_partly_unread }
 import ./listings
-import ./lookup { look_up }
+import ./lookup { has_each_line, has_every_lead, look_up }
 import ./notices { gives_notice }
 import ./plan_report { Report }
 import ./scan { TopName }
@@ -162,6 +162,10 @@ fn run_remaining_plan(catalog: Catalog, lines: [Text], delivery: Path) -> Status
         and (every line in planned { lines.has(line) })
         and every _, lead in collected { was_read_intact(folder, lead) }
     }
+  }
+
+  claim before already_collected(_, request) {
+    has_loaded_all() and has_each_line(request, lines) and has_every_lead(request)
   }
 
   // No line is left out without a word that it also matches other contents.
