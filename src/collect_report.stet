@@ -40,11 +40,25 @@ pub fn collect_report(collection: Collection) -> Text {
 
   Collection { entries, cupboard } = collection
   var text = summary(entries)
-  for section in Section.all {
+  for at, section in Section.all {
+    // Each table that has been added is still there.
+    invariant every done in Section.all[..at] {
+      text.contains(section_text(done, rows_of(done, collection)))
+    }
+
     text.add(section_text(section, rows_of(section, collection)))
   }
 
   if entries.any(entry => entry.outcome is :not_found) { text.add(cupboard.unread_parts()) }
+  text + notices_for(entries, cupboard)
+}
+
+fn notices_for(entries: [Entry], cupboard: Cupboard) -> Text {
+  claim every entry in entries {
+    if entry.intact_copy() is some(lead) { gives_notice(result, entry.wanted, lead) }
+  }
+
+  var text = ""
   for entry in entries {
     if entry.intact_copy() is some(lead) { text.add(notice(entry.wanted, lead, cupboard)) }
   }

@@ -39,8 +39,10 @@ pub fn look_up(catalog: Catalog, lines: [Text]) -> Lookup {
       any Catalog.load returned drive { drive.number == done }
     }
 
-    invariant has_each_line(request.wanted, lines) and has_every_lead(request.wanted)
-    invariant has_missed_no_file(request.wanted)
+    // The leads so far are those of the records so far, and no line has missed a file in them.
+    invariant has_each_line(request.wanted, lines)
+      and has_every_lead(request.wanted)
+      and has_missed_no_file(request.wanted)
 
     drive = catalog.load(number)
     request.search(drive)
