@@ -58,6 +58,46 @@ test "surveys a new drive, its return and its clone" with scenarios {
   })
 }
 
+// Seven different files, each named x.txt.
+fn write_seven_files(folder: Str) {
+  for number in 1..=7 { write_file("{folder}/{number}/x.txt", "{number}\n") }
+}
+
+test "a drive with an identical clone is equally like both" with scenarios {
+  with_cupboard(() => {
+    for folder in ["usb", "twin"] { write_seven_files(folder) }
+    expect_output("survey usb", 0, "New drive 1.\nRead 7 files, 14 B.")
+    expect run_command("label 1 'red Seagate'") == CommandResult {}
+    expect_output("survey twin --clone-of 1", 0, """
+      New drive 2: a clone of drive 1 as of its survey 1.
+      Either may be the one that was surveyed first, so check how the two are marked.
+      Read 7 files, 14 B.
+      """)
+    expect_output("survey usb", 3, """
+      Not recorded: the match is uncertain, because it's equally like two known drives.
+        Drive 1: 7 in common, 0 different, 0 missing, 0 unreadable, 0 only here
+        Drive 2: 7 in common, 0 different, 0 missing, 0 unreadable, 0 only here
+      Say which drive it is, with --as DRIVE, --clone-of DRIVE or --new.
+      Read 7 files, 14 B.
+      """)
+
+    result = run_command("survey usb --as 9")
+    expect result.exit_code == 2 and result.stdout == "" and result.stderr.contains("no drive 9")
+  })
+}
+
+test "a drive whose files are all empty is uncertain, and has no evidence" with scenarios {
+  with_cupboard(() => {
+    _ = run_command("survey red")
+    for name in ["a.txt", "b.txt"] { write_file("blank/{name}", "") }
+    expect_output("survey blank", 3, """
+      Not recorded: the match is uncertain, because its files are all empty, so there's nothing to recognize it by.
+      Say which drive it is, with --as DRIVE, --clone-of DRIVE or --new.
+      Read 2 files, 0 B.
+      """)
+  })
+}
+
 test "says why a survey wasn't recorded" with scenarios {
   with_cupboard(() => {
     _ = run_command("survey red")
@@ -1196,6 +1236,34 @@ test "collecting says that it chose between different files, and so does a later
         /2019/minutes.pdf  drive-1/2019/minutes.pdf
 
       {notice}
+      """)
+  })
+}
+
+test "collects by name, path and digest, and a notice gives each contents on its first drive"
+    with scenarios {
+  with_cupboard(() => {
+    write_seven_files("usb")
+    for command in ["survey usb", "label 1 'red Seagate'", "survey usb --clone-of 1"] {
+      expect run_command(command).exit_code == 0
+    }
+
+    seventh = "sha256:10159BAF262B43A92D95DB59DAE1F72C645127301661E0A3CE4E38B295A97C58"
+    expect_collected("1 usb - --into out", "x.txt\n./3/x.txt\n{seventh}\n", 0, """
+      Collected 3 of 3 wanted files so far.
+
+      Copied:
+        {"x.txt".pad_end(71)}  drive-1/1/x.txt
+        {"./3/x.txt".pad_end(71)}  drive-1/3/x.txt
+        {seventh}  drive-1/7/x.txt
+
+      x.txt also matches files with other contents:
+        drive 1 (red Seagate)  /2/x.txt  {digest_text("2\n")}
+        drive 1 (red Seagate)  /3/x.txt  {digest_text("3\n")}
+        drive 1 (red Seagate)  /4/x.txt  {digest_text("4\n")}
+        drive 1 (red Seagate)  /5/x.txt  {digest_text("5\n")}
+        drive 1 (red Seagate)  /6/x.txt  {digest_text("6\n")}
+        and 1 more, which the find command lists
       """)
   })
 }
