@@ -261,20 +261,8 @@ test "half of a record's bytes isn't enough, one more is, and --as needs none" w
 test "a drive whose latest change was undone is taken for a clone, unless --as names it"
     with scenarios {
   with_cupboard(() => {
-    minutes = "{"archive-of-the-board/".repeat(5)}minutes.pdf"
-    files: List<(Text, Text)> = [
-      ("a.txt", "aaaa"),
-      ("monday/b.txt", "bbbb"),
-      ("tuesday/b.txt", "cccc"),
-      (minutes, "dddd"),
-    ]
-    for (path, contents) in files { write_file("usb/{path}", contents) }
+    write_drive("usb", "aaaa bbbb cccc dddd")
     expect_output("survey usb", 0, "New drive 1.\nRead 4 files, 16 B.")
-    expect_output("find secret", 1, "No file matches.")
-    expect run_command("plan", input: "secret.pdf\n/old/{minutes}\n") == CommandResult {
-      exit_code: 1,
-      stdout: "Fetch 0 drives for 0 of 2 wanted files.\n\nNot found:\n  secret.pdf\n  /old/{minutes}\n",
-    }
 
     write_file("usb/a.lock", "")
     expect_output(
@@ -610,6 +598,13 @@ test "finds files offline, and says how sure each sighting is" with scenarios {
   })
 }
 
+test "a search of fully read drives that finds nothing says just that" with scenarios {
+  with_cupboard(() => {
+    _ = run_command("survey red")
+    expect_output("find secret", 1, "No file matches.")
+  })
+}
+
 test "a search says that part of a drive couldn't be read" with scenarios {
   with_cupboard(() => {
     write_drive("usb", "a.txt secret.pdf Board/minutes.pdf")
@@ -780,6 +775,18 @@ test "a plan points out a name that matches different files" with scenarios {
   })
 }
 
+test "a long line that isn't found is printed whole, and pads no other" with scenarios {
+  with_cupboard(() => {
+    minutes = "{"archive-of-the-board/".repeat(5)}minutes.pdf"
+    write_drive("red", minutes)
+    _ = run_command("survey red")
+    expect run_command("plan", input: "secret.pdf\n/old/{minutes}\n") == CommandResult {
+      exit_code: 1,
+      stdout: "Fetch 0 drives for 0 of 2 wanted files.\n\nNot found:\n  secret.pdf\n  /old/{minutes}\n",
+    }
+  })
+}
+
 test "one long entry doesn't pad the other rows of any table" with scenarios {
   with_cupboard(() => {
     long = "{"n".repeat(200)}/".repeat(15) + "z"
@@ -879,51 +886,6 @@ test "a printed plan has each wanted file once, on the fewest drives" (drives: [
   })
 }
 
-test "a drive that's removed or swapped during its survey changes nothing" with scenarios {
-  with_cupboard(() => {
-    _ = run_command("survey red")
-    before = read_file_bytes("data/drives/1.drive")
-
-    set_disk_fault(:stalled("red/b"))
-    process = start_command("survey red --as 1")
-    wait(1s)
-    is_swapped = each(false, true)
-    main_host().run_function(() => {
-      io.rename("red", "elsewhere")
-      if is_swapped { io.rename("blue", "red") }
-    })
-
-    set_disk_fault(:ok)
-
-    expect process.wait_for_exit(1m) == 2 and process.stderr().contains("unplugged")
-    expect read_file_bytes("data/drives/1.drive") == before
-  })
-}
-
-test "a drive that's swapped while its survey waits for another changes nothing" with scenarios {
-  with_cupboard(() => {
-    _ = run_command("survey red")
-    write_drive("green", "other")
-    before = read_file_bytes("data/drives/1.drive")
-
-    set_disk_fault(:stalled("blue/p"))
-    long = start_command("survey blue")
-    wait(1s)
-    waiting = start_command("survey red --as 1")
-    wait(1s)
-    main_host().run_function(() => {
-      io.rename("red", "elsewhere")
-      io.rename("green", "red")
-    })
-
-    set_disk_fault(:ok)
-
-    expect long.wait_for_exit(1m) == 0
-    expect waiting.wait_for_exit(1m) == 2 and waiting.stderr().contains("unplugged")
-    expect read_file_bytes("data/drives/1.drive") == before
-  })
-}
-
 // What can hold up a survey of usb before it has read the drive, and the path that stalls for it.
 table Holdup   | path: Str {
   catalog      | "data/drives"
@@ -945,8 +907,8 @@ test "whatever holds a survey up, it only records the drive that was there when 
 
   swap = each(Swap.all)
   with_cupboard(() => {
-    write_drive("usb", "a b")
-    write_drive("next", if swap is :for_a_clone { "a b" } else { "other" })
+    write_drive("usb", "a b old/e")
+    write_drive("next", if swap is :for_a_clone { "a b old/e" } else { "other" })
     for command in ["survey usb", "survey blue"] { _ = run_command(command) }
     before = read_file_bytes("data/drives/1.drive")
 
