@@ -26,8 +26,9 @@ fn with_cupboard(scene: fn()) {
 
 fn deny(path: Str) { main_host().edit_disk(disk => disk.denied.push(path)) }
 
-fn expect_output(command: Str, exit_code: Int, text: Str) {
-  expect run_command(command) == CommandResult { exit_code, stdout: "{text}\n" }
+// Expects the command to print just `text` and a newline.
+fn expect_output(command: Str, exit_code: Int, text: Str, input: Str = "") {
+  expect run_command(command, input: input) == CommandResult { exit_code, stdout: "{text}\n" }
 }
 
 test "surveys a new drive, its return and its clone" with scenarios {
@@ -1030,11 +1031,6 @@ test "a plan can leave out what's already collected" with scenarios {
   })
 }
 
-fn expect_collected(arguments: Str, input: Str, exit_code: Int, text: Str) {
-  expect run_command("collect {arguments}", input: input)
-    == CommandResult { exit_code, stdout: "{text}\n" }
-}
-
 test "collects from one drive after another, and hands over nothing that has changed"
     with scenarios {
   scenarios.run(main, autostart: false, settings: ["XDG_DATA_HOME=data"], () => {
@@ -1107,25 +1103,35 @@ test "collects from one drive after another, and hands over nothing that has cha
       """)
 
     write_file("out/drive-1/board/minutes.pdf", "MINUTES\n")
-    expect_collected("1 blue - --into out", "minutes.pdf\n/2020/report.txt\nnotes.txt\n", 1, """
-      Collected 1 of 3 wanted files so far.
+    expect_output(
+      "collect 1 blue - --into out",
+      1,
+      """
+        Collected 1 of 3 wanted files so far.
 
-      Already collected:
-        notes.txt  drive-2/copy/notes.txt
+        Already collected:
+          notes.txt  drive-2/copy/notes.txt
 
-      Couldn't be copied:
-        minutes.pdf       /board/minutes.pdf  something else is in its place
-        /2020/report.txt  /2020/report.txt    missing
-      """)
+        Couldn't be copied:
+          minutes.pdf       /board/minutes.pdf  something else is in its place
+          /2020/report.txt  /2020/report.txt    missing
+        """,
+      input: "minutes.pdf\n/2020/report.txt\nnotes.txt\n",
+    )
 
     repeats = "/2020/report.txt\n\n2020/report.txt\n/2020/report.txt\n"
-    expect_collected("1 red - --into second", repeats, 0, """
-      Collected 2 of 2 wanted files so far.
+    expect_output(
+      "collect 1 red - --into second",
+      0,
+      """
+        Collected 2 of 2 wanted files so far.
 
-      Copied:
-        /2020/report.txt  drive-1/2020/report.txt
-        2020/report.txt   drive-1/2020/report.txt
-      """)
+        Copied:
+          /2020/report.txt  drive-1/2020/report.txt
+          2020/report.txt   drive-1/2020/report.txt
+        """,
+      input: repeats,
+    )
   })
 }
 
@@ -1139,26 +1145,41 @@ test "collecting names the other drives, and has a plan's notes and warnings" wi
     deny("red/docs")
     _ = run_command("survey red --as 1")
 
-    expect_collected("1 red - --into out", "a\nc\np\n", 1, """
-      Collected 0 of 3 wanted files so far.
+    expect_output(
+      "collect 1 red - --into out",
+      1,
+      """
+        Collected 0 of 3 wanted files so far.
 
-      Couldn't be copied:
-        c  /docs/c  couldn't be read
+        Couldn't be copied:
+          c  /docs/c  couldn't be read
 
-      On other drives:
-        p  drive 2 (blue), drive 3
+        On other drives:
+          p  drive 2 (blue), drive 3
 
-      Not found:
-        a  gone from drive 1, last seen 2027-03-01 09:00 UTC (just now)
-      Part of drive 1 couldn't be read, and may hold more files.
-      """)
-    expect_collected("1 red - --into out", "b", 0, """
-      Collected 1 of 1 wanted file so far.
+        Not found:
+          a  gone from drive 1, last seen 2027-03-01 09:00 UTC (just now)
+        Part of drive 1 couldn't be read, and may hold more files.
+        """,
+      input: "a\nc\np\n",
+    )
+    expect_output(
+      "collect 1 red - --into out",
+      0,
+      """
+        Collected 1 of 1 wanted file so far.
 
-      Copied:
-        b  drive-1/b
-      """)
-    expect_collected("1 red - --into out", "", 0, "Collected 0 of 0 wanted files so far.")
+        Copied:
+          b  drive-1/b
+        """,
+      input: "b",
+    )
+    expect_output(
+      "collect 1 red - --into out",
+      0,
+      "Collected 0 of 0 wanted files so far.",
+      input: "",
+    )
   })
 }
 
@@ -1176,14 +1197,19 @@ test "collecting says that it chose between different files, and so does a later
         drive 1  /2020/minutes.pdf  {digest_text("later\n")}
       """
     for heading in ["Copied", "Already collected"] {
-      expect_collected("1 usb - --into out", "minutes.pdf\n", 0, """
-        Collected 1 of 1 wanted file so far.
+      expect_output(
+        "collect 1 usb - --into out",
+        0,
+        """
+          Collected 1 of 1 wanted file so far.
 
-        {heading}:
-          minutes.pdf  drive-1/2019/minutes.pdf
+          {heading}:
+            minutes.pdf  drive-1/2019/minutes.pdf
 
-        {notice}
-        """)
+          {notice}
+          """,
+        input: "minutes.pdf\n",
+      )
     }
 
     write_file("wanted", "minutes.pdf\nabsent.txt\n/2019/minutes.pdf\n")
@@ -1211,22 +1237,27 @@ test "collects by name, path and digest, and a notice gives each contents on its
     }
 
     seventh = "sha256:10159BAF262B43A92D95DB59DAE1F72C645127301661E0A3CE4E38B295A97C58"
-    expect_collected("1 usb - --into out", "x.txt\n./3/x.txt\n{seventh}\n", 0, """
-      Collected 3 of 3 wanted files so far.
+    expect_output(
+      "collect 1 usb - --into out",
+      0,
+      """
+        Collected 3 of 3 wanted files so far.
 
-      Copied:
-        {"x.txt".pad_end(71)}  drive-1/1/x.txt
-        {"./3/x.txt".pad_end(71)}  drive-1/3/x.txt
-        {seventh}  drive-1/7/x.txt
+        Copied:
+          {"x.txt".pad_end(71)}  drive-1/1/x.txt
+          {"./3/x.txt".pad_end(71)}  drive-1/3/x.txt
+          {seventh}  drive-1/7/x.txt
 
-      x.txt also matches files with other contents:
-        drive 1 (red Seagate)  /2/x.txt  {digest_text("2\n")}
-        drive 1 (red Seagate)  /3/x.txt  {digest_text("3\n")}
-        drive 1 (red Seagate)  /4/x.txt  {digest_text("4\n")}
-        drive 1 (red Seagate)  /5/x.txt  {digest_text("5\n")}
-        drive 1 (red Seagate)  /6/x.txt  {digest_text("6\n")}
-        and 1 more, which the find command lists
-      """)
+        x.txt also matches files with other contents:
+          drive 1 (red Seagate)  /2/x.txt  {digest_text("2\n")}
+          drive 1 (red Seagate)  /3/x.txt  {digest_text("3\n")}
+          drive 1 (red Seagate)  /4/x.txt  {digest_text("4\n")}
+          drive 1 (red Seagate)  /5/x.txt  {digest_text("5\n")}
+          drive 1 (red Seagate)  /6/x.txt  {digest_text("6\n")}
+          and 1 more, which the find command lists
+        """,
+      input: "x.txt\n./3/x.txt\n{seventh}\n",
+    )
   })
 }
 
@@ -1250,28 +1281,38 @@ test "two files whose names differ only in how an accent is encoded are each col
       minutes.pdf also matches files with other contents:
         drive 1  /2020/minutes.pdf  {digest_text("later\n")}
       """
-    expect_collected("1 red - --into out", "minutes.pdf\n/{joined}\nr\u{e9}sum\u{e9}.txt\n", 0, """
-      Collected 3 of 3 wanted files so far.
+    expect_output(
+      "collect 1 red - --into out",
+      0,
+      """
+        Collected 3 of 3 wanted files so far.
 
-      Copied:
-        minutes.pdf  drive-1/2019/minutes.pdf
-        /{joined}    drive-1/{joined}
-        r\u{e9}sum\u{e9}.txt   drive-1/re\u{301}sume\u{301}.txt
+        Copied:
+          minutes.pdf  drive-1/2019/minutes.pdf
+          /{joined}    drive-1/{joined}
+          r\u{e9}sum\u{e9}.txt   drive-1/re\u{301}sume\u{301}.txt
 
-      {notice}
-      """)
-    expect_collected("1 red - --into out", "minutes.pdf\n{joined}\n{apart}\n", 0, """
-      Collected 3 of 3 wanted files so far.
+        {notice}
+        """,
+      input: "minutes.pdf\n/{joined}\nr\u{e9}sum\u{e9}.txt\n",
+    )
+    expect_output(
+      "collect 1 red - --into out",
+      0,
+      """
+        Collected 3 of 3 wanted files so far.
 
-      Copied:
-        {apart}  drive-1/{apart}
+        Copied:
+          {apart}  drive-1/{apart}
 
-      Already collected:
-        minutes.pdf  drive-1/2019/minutes.pdf
-        {joined}     drive-1/{joined}
+        Already collected:
+          minutes.pdf  drive-1/2019/minutes.pdf
+          {joined}     drive-1/{joined}
 
-      {notice}
-      """)
+        {notice}
+        """,
+      input: "minutes.pdf\n{joined}\n{apart}\n",
+    )
     expect read_file("out/drive-1/{joined}") == "final\n"
     expect read_file("out/drive-1/{apart}") == "draft\n"
   })
