@@ -9,14 +9,8 @@ import server/scenarios {
   write_file,
 }
 
-const digest_of_a = "ca978112ca1bbdcafac231b39a23dc4da786eff8147c4e72b9807785afee48bb"
-
-// Each file holds its own name, less its drive's folder.
-fn write_drive(folder: Str, paths: Str) {
-  for path in paths.words() { write_file("{folder}/{path}", path) }
-}
-
-fn with_cupboard(scene: fn()) {
+// The catalog is in data/drives, and the drives red and blue haven't been surveyed yet.
+pub fn with_cupboard(scene: fn()) {
   scenarios.run(main, autostart: false, settings: ["XDG_DATA_HOME=data"], () => {
     write_drive("red", "a b docs/c docs/d")
     write_drive("blue", "p q r s")
@@ -24,12 +18,65 @@ fn with_cupboard(scene: fn()) {
   })
 }
 
-fn deny(path: Str) { main_host().edit_disk(disk => disk.denied.push(path)) }
+// Each file holds its own name, less its drive's folder.
+pub fn write_drive(folder: Str, paths: Str) {
+  for path in paths.words() { write_file("{folder}/{path}", path) }
+}
+
+// Seven different files, each named x.txt.
+pub fn write_seven_files(folder: Str) {
+  for number in 1..=7 { write_file("{folder}/{number}/x.txt", "{number}\n") }
+}
+
+pub fn deny(path: Str) { main_host().edit_disk(disk => disk.denied.push(path)) }
+
+pub fn files_on_disk() -> Map<Text, List<u8>> {
+  var files = Map<Text, List<u8>>()
+  main_host().edit_disk(disk => { files = disk.files })
+  files
+}
 
 // Expects the command to print just `text` and a newline.
-fn expect_output(command: Str, exit_code: Int, text: Str, input: Str = "") {
+pub fn expect_output(command: Str, exit_code: Int, text: Str, input: Str = "") {
   expect run_command(command, input: input) == CommandResult { exit_code, stdout: "{text}\n" }
 }
+
+// Expects a survey and its dry run to say that too few of drive 1's bytes were seen.
+pub fn expect_too_few_bytes(folder: Str, evidence: Str, scan_lines: Str) {
+  before = read_file_bytes("data/drives/1.drive")
+  report = """
+    Not recorded: the match is uncertain, because half or more of a known drive's bytes weren't seen on it.
+      Drive 1: {evidence}
+    Say which drive it is, with --as DRIVE, --clone-of DRIVE or --new.
+    {scan_lines}
+    """
+
+  expect_output("survey {folder}", 3, report)
+  expect_output(
+    "survey {folder} --dry-run",
+    3,
+    "{report}\nThis was a dry run, so the catalog is unchanged.",
+  )
+  expect read_file_bytes("data/drives/1.drive") == before
+}
+
+// The rows of a printed plan, as the heading above each and its first two cells.
+pub fn printed_rows(output: Str) -> List<(Text, List<Text>)> {
+  var heading = "", rows = List<(Text, List<Text>)>()
+  for line in output.lines() {
+    if line.starts_with("  ") {
+      cells =
+        line.split_text("  ").map(cell => copy cell.trim()).filter(cell => not cell.is_empty())
+      rows.push((heading, cells.first_items(2)))
+    } else {
+      heading = line
+    }
+  }
+
+  rows
+}
+
+pub fn digest_text(contents: Str) -> Text { "sha256:{codec.hex(sha256.sha256(contents))}" }
 
 test "surveys a new drive, its return and its clone" with scenarios {
   with_cupboard(() => {
@@ -57,11 +104,6 @@ test "surveys a new drive, its return and its clone" with scenarios {
       2          5            0  2027-03-03 12:00 UTC (just now)     1
       """)
   })
-}
-
-// Seven different files, each named x.txt.
-fn write_seven_files(folder: Str) {
-  for number in 1..=7 { write_file("{folder}/{number}/x.txt", "{number}\n") }
 }
 
 test "a drive with an identical clone is equally like both" with scenarios {
@@ -175,25 +217,6 @@ fn write_makers_drive(folder: Str, others: [(Str, Str)]) {
   write_file("{folder}/Maker/start.dmg", "dmg\n")
   write_file("{folder}/Maker/warranty.pdf", "pdf\n")
   for (path, contents) in others { write_file("{folder}/{path}", contents) }
-}
-
-// Expects a survey and its dry run to say that too few of drive 1's bytes were seen.
-fn expect_too_few_bytes(folder: Str, evidence: Str, scan_lines: Str) {
-  before = read_file_bytes("data/drives/1.drive")
-  report = """
-    Not recorded: the match is uncertain, because half or more of a known drive's bytes weren't seen on it.
-      Drive 1: {evidence}
-    Say which drive it is, with --as DRIVE, --clone-of DRIVE or --new.
-    {scan_lines}
-    """
-
-  expect_output("survey {folder}", 3, report)
-  expect_output(
-    "survey {folder} --dry-run",
-    3,
-    "{report}\nThis was a dry run, so the catalog is unchanged.",
-  )
-  expect read_file_bytes("data/drives/1.drive") == before
 }
 
 test "a second drive of the same make isn't taken for the first" with scenarios {
@@ -593,7 +616,7 @@ test "finds files offline, and says how sure each sighting is" with scenarios {
     expect_output("find a", 1, "No file matches.\n{warning}")
     expect_output("find a --former --digests", 0, """
       Drive  Last seen                          State  Size  Path  Digest
-      1      2027-03-01 09:00 UTC (2 days ago)  gone    1 B  a     sha256:{digest_of_a}
+      1      2027-03-01 09:00 UTC (2 days ago)  gone    1 B  a     {digest_text("a")}
       {warning}
       """)
   })
@@ -764,7 +787,7 @@ test "a plan points out a name that matches different files" with scenarios {
           p  /p      seen 2027-03-01 09:00 UTC (just now)
 
         a also matches files with other contents:
-          drive 1  /a  seen 2027-03-01 09:00 UTC (just now)  sha256:{digest_of_a}
+          drive 1  /a  seen 2027-03-01 09:00 UTC (just now)  {digest_text("a")}
 
         """,
     }
@@ -801,8 +824,8 @@ test "one long entry doesn't pad the other rows of any table" with scenarios {
 
     expect run_command("find '*' --digests").stdout.lines()[..3] == [
       "Drive  Last seen                        State      Size  Path  Digest",
-      "1      {seen}  confirmed   1 B  a     sha256:{digest_of_a}",
-      "1      {seen}  confirmed   1 B  {long}  sha256:{digest_of_a}",
+      "1      {seen}  confirmed   1 B  a     {digest_text("a")}",
+      "1      {seen}  confirmed   1 B  {long}  {digest_text("a")}",
     ]
 
     label = "x".repeat(77)
@@ -824,22 +847,6 @@ table Document | line: Str   | path: Str {
   whole        | "/docs/d"   | "docs/d"
   spaced       | "two words" | "two words"
   accented     | "caf\u{e9}" | "cafe\u{301}"
-}
-
-// The rows of a printed plan, as the heading above each and its first two cells.
-fn printed_rows(output: Str) -> List<(Text, List<Text>)> {
-  var heading = "", rows = List<(Text, List<Text>)>()
-  for line in output.lines() {
-    if line.starts_with("  ") {
-      cells =
-        line.split_text("  ").map(cell => copy cell.trim()).filter(cell => not cell.is_empty())
-      rows.push((heading, cells.first_items(2)))
-    } else {
-      heading = line
-    }
-  }
-
-  rows
 }
 
 test "a printed plan has each wanted file once, on the fewest drives" (drives: [[Bool; 6]; 4])
@@ -1033,28 +1040,28 @@ test "a plan can leave out what's already collected" with scenarios {
 
 test "collects from one drive after another, and hands over nothing that has changed"
     with scenarios {
-  scenarios.run(main, autostart: false, settings: ["XDG_DATA_HOME=data"], () => {
+  with_cupboard(() => {
     for (path, contents) in [
-      ("red/board/minutes.pdf", "minutes\n"),
-      ("red/notes.txt", "notes\n"),
-      ("red/monday/log.txt", "log\n"),
-      ("red/tuesday/log.txt", "log\n"),
-      ("red/2019/report.txt", "old report\n"),
-      ("red/2020/report.txt", "new report\n"),
-      ("blue/budget.xlsx", "budget\n"),
-      ("blue/copy/notes.txt", "notes\n"),
+      ("one/board/minutes.pdf", "minutes\n"),
+      ("one/notes.txt", "notes\n"),
+      ("one/monday/log.txt", "log\n"),
+      ("one/tuesday/log.txt", "log\n"),
+      ("one/2019/report.txt", "old report\n"),
+      ("one/2020/report.txt", "new report\n"),
+      ("two/budget.xlsx", "budget\n"),
+      ("two/copy/notes.txt", "notes\n"),
       ("wanted.txt", "minutes.pdf\nnotes.txt\nlog.txt\nreport.txt\nbudget.xlsx\nabsent.txt\n"),
     ] {
       write_file(path, contents)
     }
 
-    expect_output("survey red", 0, "New drive 1.\nRead 6 files, 44 B.")
-    expect_output("survey blue --new", 0, "New drive 2.\nRead 2 files, 13 B.")
+    expect_output("survey one", 0, "New drive 1.\nRead 6 files, 44 B.")
+    expect_output("survey two --new", 0, "New drive 2.\nRead 2 files, 13 B.")
 
-    write_file("red/notes.txt", "NOTES\n")
-    write_file("red/monday/log.txt", "bad\n")
-    write_file("red/2019/report.txt", "old report, edited\n")
-    expect_output("collect 1 red wanted.txt --into out", 1, """
+    write_file("one/notes.txt", "NOTES\n")
+    write_file("one/monday/log.txt", "bad\n")
+    write_file("one/2019/report.txt", "old report, edited\n")
+    expect_output("collect 1 one wanted.txt --into out", 1, """
       Collected 2 of 6 wanted files so far.
 
       Copied:
@@ -1071,7 +1078,7 @@ test "collects from one drive after another, and hands over nothing that has cha
       Not found:
         absent.txt
       """)
-    expect_output("collect 2 blue wanted.txt --into out", 1, """
+    expect_output("collect 2 two wanted.txt --into out", 1, """
       Collected 4 of 6 wanted files so far.
 
       Copied:
@@ -1104,7 +1111,7 @@ test "collects from one drive after another, and hands over nothing that has cha
 
     write_file("out/drive-1/board/minutes.pdf", "MINUTES\n")
     expect_output(
-      "collect 1 blue - --into out",
+      "collect 1 two - --into out",
       1,
       """
         Collected 1 of 3 wanted files so far.
@@ -1121,7 +1128,7 @@ test "collects from one drive after another, and hands over nothing that has cha
 
     repeats = "/2020/report.txt\n\n2020/report.txt\n/2020/report.txt\n"
     expect_output(
-      "collect 1 red - --into second",
+      "collect 1 one - --into second",
       0,
       """
         Collected 2 of 2 wanted files so far.
@@ -1182,8 +1189,6 @@ test "collecting names the other drives, and has a plan's notes and warnings" wi
     )
   })
 }
-
-fn digest_text(contents: Str) -> Text { "sha256:{codec.hex(sha256.sha256(contents))}" }
 
 test "collecting says that it chose between different files, and so does a later plan"
     with scenarios {
@@ -1398,12 +1403,6 @@ test "each line that's reported as collected has a notice of just the other cont
 test "a collected line's notice lists five other contents, and counts the rest" with scenarios {
   last: [Version?; 3] = each([none, none, none], [7, none, none], [7, 8, 9])
   expect_notices([[1, 2, 3], [4, 5, 6], last], [:whole, :absent, :name], [2, 1])
-}
-
-fn files_on_disk() -> Map<Text, List<u8>> {
-  var files = Map<Text, List<u8>>()
-  main_host().edit_disk(disk => { files = disk.files })
-  files
 }
 
 test "a collection that's refused exits with 2, and writes nothing" with scenarios {
