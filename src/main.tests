@@ -1,12 +1,12 @@
-// These tests run the real main on a simulated machine, where each drive is a folder.
+// Runs the real main on a simulated machine, where each drive is a folder. This file has the
+// helpers for that, and the tests that span commands. Those of each command are in commands/.
 import codec
 import file_details
 import io
 import sha256
 import server/scenarios {
-  read_file, read_file_bytes, set_disk_fault, start_command, wait, CommandResult,
-  check_all_or_nothing, check_concurrent, main_host, move_clock, remove_file, run_command,
-  write_file,
+  CommandResult, check_all_or_nothing, check_concurrent, main_host, move_clock, read_file,
+  read_file_bytes, remove_file, run_command, set_disk_fault, start_command, wait, write_file,
 }
 
 // The catalog is in data/drives, and the drives red and blue haven't been surveyed yet.
@@ -593,224 +593,6 @@ test "a label lasts, and the history shows each survey's changes" with scenarios
   })
 }
 
-test "finds files offline, and says how sure each sighting is" with scenarios {
-  with_cupboard(() => {
-    write_drive("red", "f g")
-    write_drive("blue", "Docs/e")
-    _ = run_command("survey red")
-    _ = run_command("survey blue")
-    move_clock(48h)
-    remove_file("red/a")
-    deny("red/docs")
-    _ = run_command("survey red --as 1")
-
-    warning = "Part of drive 1 couldn't be read, and may hold more files."
-    expect_output("find docs", 0, """
-      Drive  Last seen                          State        Size  Path
-      1      2027-03-01 09:00 UTC (2 days ago)  unconfirmed   6 B  docs/c
-      1      2027-03-01 09:00 UTC (2 days ago)  unconfirmed   6 B  docs/d
-      2      2027-03-01 09:00 UTC (2 days ago)  confirmed     6 B  Docs/e
-      {warning}
-        /docs: access is denied
-      """)
-    expect_output("find a", 1, "No file matches.\n{warning}")
-    expect_output("find a --former --digests", 0, """
-      Drive  Last seen                          State  Size  Path  Digest
-      1      2027-03-01 09:00 UTC (2 days ago)  gone    1 B  a     {digest_text("a")}
-      {warning}
-      """)
-  })
-}
-
-test "a search of fully read drives that finds nothing says just that" with scenarios {
-  with_cupboard(() => {
-    _ = run_command("survey red")
-    expect_output("find secret", 1, "No file matches.")
-  })
-}
-
-test "a search says that part of a drive couldn't be read" with scenarios {
-  with_cupboard(() => {
-    write_drive("usb", "a.txt secret.pdf Board/minutes.pdf")
-    for path in ["usb/secret.pdf", "usb/Board"] { deny(path) }
-    expect run_command("survey usb").exit_code == 1
-
-    warning = "Part of drive 1 couldn't be read, and may hold more files."
-    expect_output("find secret", 1, "No file matches.\n{warning}\n  /secret.pdf: access is denied")
-    expect_output("find minutes", 1, "No file matches.\n{warning}")
-
-    _ = run_command("label 1 'top shelf'")
-    expect_output("find a", 0, """
-      Drive          Last seen                        State      Size  Path
-      1 (top shelf)  2027-03-01 09:00 UTC (just now)  confirmed   5 B  a.txt
-      Part of drive 1 (top shelf) couldn't be read, and may hold more files.
-        /Board: access is denied
-      """)
-  })
-}
-
-// A scan meets these in this order, which isn't that of their paths.
-table Part | path: Str | shown: Str {
-  nested   | "x/y"     | "/x/y"
-  sibling  | "x.Y"     | "/x.Y"
-  odd      | "z\nz"    | "/z\u{fffd}z"
-}
-
-data Unread { earlier: List<Part>, latest: List<Part>, has_label: Bool }
-type Cupboard = List<Unread> where 1 <= it.size <= 3
-
-test "a search ends with just what each drive's latest survey couldn't read" (drives: Cupboard)
-    with scenarios {
-  with_cupboard(() => {
-    for at, drive in drives {
-      write_drive("drive{at}", "own")
-      for part in Part.all { write_file("drive{at}/{part.path}", "part") }
-      for (parts, option) in [(drive.earlier, "--new"), (drive.latest, "--as {at + 1}")] {
-        denied = parts.map(part => "drive{at}/{part.path}")
-        main_host().edit_disk(disk => disk.denied = denied)
-        expect run_command("survey drive{at} {option}").exit_code == min(parts.size, 1)
-      }
-
-      if drive.has_label { _ = run_command("label {at + 1} shelf") }
-    }
-
-    searches: List<(Text, List<Part>)> = [
-      ("absent", []),
-      ("own", []),
-      ("/x?y", [:sibling, :nested]),
-      ("z --former --digests", [:odd]),
-      ("'*'", [:sibling, :nested, :odd]),
-    ]
-
-    for (arguments, matched) in searches {
-      var warnings = ""
-      for at, drive in drives {
-        if drive.latest.is_empty() { continue }
-        label = if drive.has_label { " (shelf)" } else { "" }
-        warnings.add("Part of drive {at + 1}{label} couldn't be read, and may hold more files.\n")
-        for part in matched {
-          if drive.latest.has(part) { warnings.add("  {part.shown}: access is denied\n") }
-        }
-      }
-
-      result = run_command("find {arguments}")
-      expect result.stdout.ends_with(warnings)
-
-      answer = result.stdout.trim_suffix(warnings)
-      has_row = answer != "No file matches.\n"
-      expect result.exit_code == if has_row { 0 } else { 1 }
-      if has_row {
-        expect answer.lines()[1..].all(line => line.contains(" UTC (just now)  "))
-      }
-    }
-  })
-}
-
-test "finds a file by its whole path, with a backslash, or as a Mac spells it" with scenarios {
-  with_cupboard(() => {
-    (path, typed) = each(
-      ("board/minutes.pdf", "/board/minutes.pdf"),
-      (`board\minutes.pdf`, `board\minutes.pdf`),
-      ("\u{30cf}\u{309a}\u{30f3}.txt", "\u{30d1}\u{30f3}.txt"),
-    )
-
-    write_drive("red", path)
-    _ = run_command("survey red")
-    expect run_command("plan", input: typed).exit_code == 0
-    expect run_command("find '{typed}'").stdout.ends_with("  {path}\n")
-  })
-}
-
-test "a ? finds a letter that can be spelled with two, and a rare capital's case is ignored"
-    with scenarios {
-  with_cupboard(() => {
-    write_drive("usb", "blåbær.txt sœur.txt Ⓐ.txt straße.txt")
-    _ = run_command("survey usb")
-    for (pattern, path) in [
-      ("bl?b?r", "blåbær.txt"),
-      ("s?ur", "sœur.txt"),
-      ("ⓐ", "Ⓐ.txt"),
-      ("stra?e", "straße.txt"),
-      ("blabaer", "blåbær.txt"),
-      ("strasse", "straße.txt"),
-    ] {
-      result = run_command("find '{pattern}'")
-      expect result.exit_code == 0
-      expect result.stdout.lines().size == 2 and result.stdout.ends_with("  {path}\n")
-    }
-  })
-}
-
-test "plans the trips, with each sighting's age and what wasn't found" with scenarios {
-  with_cupboard(() => {
-    write_drive("red", "f g")
-    _ = run_command("survey red")
-    _ = run_command("survey blue")
-    _ = run_command("label 2 'top shelf'")
-    move_clock(48h)
-    remove_file("red/a")
-    deny("red/docs")
-    _ = run_command("survey red --as 1")
-
-    write_file("wanted", "p\r\nc\r\n\r\nabsent\r\n/b\r\na\r\n")
-    expect_output("plan wanted", 1, """
-      Fetch 2 drives for 3 of 5 wanted files.
-
-      Drive 1:
-        c   /docs/c  seen 2027-03-01 09:00 UTC (2 days ago), UNCONFIRMED
-        /b  /b       seen 2027-03-03 09:00 UTC (just now)
-
-      Drive 2 (top shelf):
-        p  /p  seen 2027-03-01 09:00 UTC (2 days ago)
-
-      Not found:
-        absent
-        a       gone from drive 1, last seen 2027-03-01 09:00 UTC (2 days ago)
-      Part of drive 1 couldn't be read, and may hold more files.
-      """)
-    expect run_command("plan")
-      == CommandResult { stdout: "Fetch 0 drives for 0 of 0 wanted files.\n" }
-  })
-}
-
-test "a plan points out a name that matches different files" with scenarios {
-  with_cupboard(() => {
-    write_drive("blue", "old/a")
-    _ = run_command("survey red")
-    _ = run_command("survey blue")
-    expect run_command("plan -", input: "a\np\n") == CommandResult {
-      stdout: """
-        Fetch 1 drive for 2 of 2 wanted files.
-
-        Drive 2:
-          a  /old/a  seen 2027-03-01 09:00 UTC (just now)
-          p  /p      seen 2027-03-01 09:00 UTC (just now)
-
-        a also matches files with other contents:
-          drive 1  /a  seen 2027-03-01 09:00 UTC (just now)  {digest_text("a")}
-
-        """,
-    }
-
-    write_drive("blue", "1/p 2/p 3/p 4/p 5/p 6/p 7/p")
-    _ = run_command("survey blue --as 2")
-    expect run_command("plan", input: "p").stdout
-      .ends_with("and 2 more, which the find command lists\n")
-  })
-}
-
-test "a long line that isn't found is printed whole, and pads no other" with scenarios {
-  with_cupboard(() => {
-    minutes = "{"archive-of-the-board/".repeat(5)}minutes.pdf"
-    write_drive("red", minutes)
-    _ = run_command("survey red")
-    expect run_command("plan", input: "secret.pdf\n/old/{minutes}\n") == CommandResult {
-      exit_code: 1,
-      stdout: "Fetch 0 drives for 0 of 2 wanted files.\n\nNot found:\n  secret.pdf\n  /old/{minutes}\n",
-    }
-  })
-}
-
 test "one long entry doesn't pad the other rows of any table" with scenarios {
   with_cupboard(() => {
     long = "{"n".repeat(200)}/".repeat(15) + "z"
@@ -836,61 +618,6 @@ test "one long entry doesn't pad the other rows of any table" with scenarios {
       1 ({label})      2            0  {seen}
       2          4            0  {seen}
       """)
-  })
-}
-
-// Each line of this list asks for one path, and no other line asks for that path.
-table Document | line: Str   | path: Str {
-  short        | "a"         | "a"
-  nested       | "b"         | "old/2019/b"
-  partial      | "docs/c"    | "x/docs/c"
-  whole        | "/docs/d"   | "docs/d"
-  spaced       | "two words" | "two words"
-  accented     | "caf\u{e9}" | "cafe\u{301}"
-}
-
-test "a printed plan has each wanted file once, on the fewest drives" (drives: [[Bool; 6]; 4])
-    with scenarios {
-  holders =
-    Document.all.map(document => [1, 2, 3, 4].filter(number => drives[number - 1][Int(document)]))
-  found = holders.filter(numbers => not numbers.is_empty())
-  var fewest = 4
-  for bits in 0..16 {
-    taken = [1, 2, 3, 4].filter(number => ((bits >> (number - 1)) & 1) == 1)
-    if found.all(numbers => numbers.any(number => taken.has(number))) {
-      fewest = min(fewest, taken.size)
-    }
-  }
-
-  with_cupboard(() => {
-    for at, has in drives {
-      write_file("drive{at}/own", "{at}")
-      for document in Document.all {
-        if has[Int(document)] { write_file("drive{at}/{document.path}", document.path) }
-      }
-
-      expect run_command("survey drive{at} --new").exit_code == 0
-    }
-
-    result = run_command("plan", input: Document.all.map(document => document.line).join("\n"))
-    expect result.exit_code == if found.size == 6 { 0 } else { 1 }
-    expect result.stdout.starts_with(
-      "Fetch {fewest.with_noun("drive", "drives")} for {found.size} of 6 wanted files.\n\n"
-    )
-
-    rows = printed_rows(result.stdout)
-    expect rows.size == 6
-    expect Set.of(rows.map(row => copy row.0)).count(heading => heading.starts_with("Drive"))
-      == fewest
-    for at, document in Document.all {
-      if holders[at].is_empty() {
-        expect rows.has(("Not found:", [document.line]))
-      } else {
-        expect holders[at].any(
-          number => rows.has(("Drive {number}:", [document.line, "/{document.path}"]))
-        )
-      }
-    }
   })
 }
 
@@ -1013,29 +740,6 @@ test "after a kill or a power cut, a survey is saved whole or not at all" with s
   with_one_surveyed(
     () => check_all_or_nothing(each("survey red", "survey blue"), reads: reads, except: [:error])
   )
-}
-
-test "a plan can leave out what's already collected" with scenarios {
-  with_cupboard(() => {
-    _ = run_command("survey red")
-    _ = run_command("survey blue")
-    write_drive("out/drive-1", "a docs/c")
-    write_file("out/drive-2/p", "edited")
-
-    write_file("wanted", "c\np\na\nc\n")
-    expect_output("plan wanted --collected out", 0, """
-      Fetch 1 drive for 1 of 1 wanted file.
-
-      Drive 2:
-        p  /p  seen 2027-03-01 09:00 UTC (just now)
-
-      Already collected:
-        c  drive-1/docs/c
-        a  drive-1/a
-      """)
-    expect run_command("plan --collected out", input: "b\np\nabsent\n")
-      == run_command("plan", input: "b\np\nabsent\n")
-  })
 }
 
 test "collects from one drive after another, and hands over nothing that has changed"
