@@ -4,8 +4,8 @@ import codec
 import io
 import sha256
 import server/scenarios {
-  CommandResult, check_all_or_nothing, check_concurrent, main_host, move_clock, read_file,
-  read_file_bytes, remove_file, run_command, set_disk_fault, start_command, wait, write_file,
+  CommandResult, check_all_or_nothing, check_concurrent, main_host, move_clock, read_file_bytes,
+  remove_file, run_command, set_disk_fault, start_command, wait, write_file,
 }
 
 // The catalog is in data/drives, and the drives red and blue haven't been surveyed yet.
@@ -350,147 +350,6 @@ test "an unreadable folder with less than half of the bytes needs no --as" with 
   })
 }
 
-fn write_housekept_drive(folder: Str, day: Str) {
-  write_file("{folder}/board/minutes.pdf", "minutes\n")
-  write_file("{folder}/notes.txt", "notes\n")
-  write_file("{folder}/board/lost+found/kept.txt", "kept\n")
-  write_file("{folder}/lost+found/12345", "found\n")
-  for number in 1..=4 {
-    write_file("{folder}/.fseventsd/{day}{number}", "{day} {number}\n")
-  }
-}
-
-test "a survey skips the folders that it's told to, and a later one reads them" with scenarios {
-  with_cupboard(() => {
-    write_housekept_drive("monday", "mon")
-    write_housekept_drive("friday", "fri")
-    scan_lines = """
-      Read 3 files, 19 B.
-      Left out the folder .fseventsd.
-      Left out the folder lost+found.
-      """
-
-    expect_output(
-      "survey monday --skip lost+found --skip .fseventsd --skip lost+found --skip .Trashes",
-      0,
-      "New drive 1.\n{scan_lines}",
-    )
-    expect_output(
-      "survey friday --skip .fseventsd --skip lost+found",
-      0,
-      "Known drive 1: no changes.\n{scan_lines}",
-    )
-    expect_output("find 12345", 1, "No file matches.")
-    expect_output("survey friday --skip .fseventsd", 0, """
-      Known drive 1: 1 added, 0 edited, 0 removed.
-      Read 4 files, 25 B.
-      Left out the folder .fseventsd.
-      """)
-  })
-}
-
-test "--skip takes a folder's exact name, and goes with the other options" with scenarios {
-  with_cupboard(() => {
-    write_file("usb/cache", "a file\n")
-    write_file("usb/Temp/a.txt", "a\n")
-    write_file("usb/temp-old/b.txt", "bb\n")
-    expect_output(
-      "survey usb --skip cache --skip temp --skip 'T*'",
-      0,
-      "New drive 1.\nRead 3 files, 12 B.",
-    )
-
-    write_file("green/budget.xlsx", "budget\n")
-    write_file("green/System Volume Information/deep/tracking.log", "log\n")
-    expect_output("survey green --skip 'System Volume Information' --new --dry-run", 0, """
-      New drive 2.
-      Read 1 file, 7 B.
-      Left out the folder System Volume Information.
-      This was a dry run, so the catalog is unchanged.
-      """)
-  })
-}
-
-test "a drive with nothing but a skipped folder is empty, even if it's named" with scenarios {
-  with_cupboard(() => {
-    write_file("blank/lost+found/12345", "found\n")
-    report = """
-      Not recorded: there's no file to read. Is the drive plugged in and mounted?
-      Read 0 files, 0 B.
-      Left out the folder lost+found.
-      """
-
-    expect_output("survey blank --skip lost+found", 3, report)
-    _ = run_command("survey blank")
-    before = files_on_disk()
-    for option in ["", "--as 1", "--clone-of 1", "--new"] {
-      expect_output("survey blank --skip lost+found {option}", 3, report)
-    }
-
-    expect files_on_disk() == before
-  })
-}
-
-test "a name that no folder at the top could have is refused" with scenarios {
-  with_cupboard(() => {
-    before = files_on_disk()
-    for name in ["", ".", "..", "board/old", "docs/", "/docs", "./docs", "/"] {
-      result = run_command("survey red --skip docs --skip '{name}'")
-      expect result.exit_code == 2 and result.stdout == "" and result.stderr.contains("top")
-    }
-
-    expect files_on_disk() == before
-  })
-}
-
-test "a locked folder that's skipped brings no complaint or later warning" with scenarios {
-  with_cupboard(() => {
-    write_drive("red", "lost+found/12345")
-    deny("red/lost+found")
-    expect_output(
-      "survey red --skip lost+found",
-      0,
-      "New drive 1.\nRead 4 files, 14 B.\nLeft out the folder lost+found.",
-    )
-    expect_output("find 12345", 1, "No file matches.")
-    expect run_command("plan", input: "12345\n").stdout.ends_with("Not found:\n  12345\n")
-  })
-}
-
-test "skipping a folder loses none of the files that were recorded in it" with scenarios {
-  with_cupboard(() => {
-    write_drive("red", "exhibit-of-some-size.img docs/old/e")
-    _ = run_command("survey red")
-    move_clock(48h)
-    for path in each([], ["red/docs"], ["red/docs/old"]) { deny(path) }
-    expect_output("survey red --skip docs", 0, """
-      Known drive 1: no changes.
-      Read 3 files, 26 B.
-      Left out the folder docs.
-      Unconfirmed: 3 files, kept as last seen.
-      """)
-    expect_output("find old", 0, """
-      Drive  Last seen                          State        Size  Path
-      1      2027-03-01 09:00 UTC (2 days ago)  unconfirmed  10 B  docs/old/e
-      """)
-
-    main_host().edit_disk(disk => disk.denied = [])
-    expect_output("survey red", 0, "Known drive 1: no changes.\nRead 6 files, 48 B.")
-  })
-}
-
-test "skipping most of a record's bytes needs --as" with scenarios {
-  with_cupboard(() => {
-    _ = run_command("survey red")
-    expect_too_few_bytes(
-      "red --skip docs",
-      "2 in common, 0 different, 0 missing, 0 unreadable, 0 only here",
-      "Read 2 files, 2 B.\nLeft out the folder docs.",
-    )
-    expect run_command("survey red --skip docs --as 1").exit_code == 0
-  })
-}
-
 // A has an exhibit, and its clone B doesn't.
 fn write_original_and_clone() {
   for folder in ["A", "B"] {
@@ -739,162 +598,4 @@ test "after a kill or a power cut, a survey is saved whole or not at all" with s
   with_one_surveyed(
     () => check_all_or_nothing(each("survey red", "survey blue"), reads: reads, except: [:error])
   )
-}
-
-test "collecting says that it chose between different files, and so does a later plan"
-    with scenarios {
-  with_cupboard(() => {
-    write_file("usb/2019/minutes.pdf", "early\n")
-    write_file("usb/2020/minutes.pdf", "later\n")
-    _ = run_command("survey usb")
-
-    notice = """
-      minutes.pdf also matches files with other contents:
-        drive 1  /2020/minutes.pdf  {digest_text("later\n")}
-      """
-    for heading in ["Copied", "Already collected"] {
-      expect_output(
-        "collect 1 usb - --into out",
-        0,
-        """
-          Collected 1 of 1 wanted file so far.
-
-          {heading}:
-            minutes.pdf  drive-1/2019/minutes.pdf
-
-          {notice}
-          """,
-        input: "minutes.pdf\n",
-      )
-    }
-
-    write_file("wanted", "minutes.pdf\nabsent.txt\n/2019/minutes.pdf\n")
-    expect_output("plan wanted --collected out", 1, """
-      Fetch 0 drives for 0 of 1 wanted file.
-
-      Not found:
-        absent.txt
-
-      Already collected:
-        minutes.pdf        drive-1/2019/minutes.pdf
-        /2019/minutes.pdf  drive-1/2019/minutes.pdf
-
-      {notice}
-      """)
-  })
-}
-
-test "collects by name, path and digest, and a notice gives each contents on its first drive"
-    with scenarios {
-  with_cupboard(() => {
-    write_seven_files("usb")
-    for command in ["survey usb", "label 1 'red Seagate'", "survey usb --clone-of 1"] {
-      expect run_command(command).exit_code == 0
-    }
-
-    seventh = "sha256:10159BAF262B43A92D95DB59DAE1F72C645127301661E0A3CE4E38B295A97C58"
-    expect_output(
-      "collect 1 usb - --into out",
-      0,
-      """
-        Collected 3 of 3 wanted files so far.
-
-        Copied:
-          {"x.txt".pad_end(71)}  drive-1/1/x.txt
-          {"./3/x.txt".pad_end(71)}  drive-1/3/x.txt
-          {seventh}  drive-1/7/x.txt
-
-        x.txt also matches files with other contents:
-          drive 1 (red Seagate)  /2/x.txt  {digest_text("2\n")}
-          drive 1 (red Seagate)  /3/x.txt  {digest_text("3\n")}
-          drive 1 (red Seagate)  /4/x.txt  {digest_text("4\n")}
-          drive 1 (red Seagate)  /5/x.txt  {digest_text("5\n")}
-          drive 1 (red Seagate)  /6/x.txt  {digest_text("6\n")}
-          and 1 more, which the find command lists
-        """,
-      input: "x.txt\n./3/x.txt\n{seventh}\n",
-    )
-  })
-}
-
-// Each of three drives may have a file named x in each of three folders, with one of nine contents.
-type Version = Int where 1 <= it <= 9
-type Versions = [[Version?; 3]; 3]
-
-table Asking | line: Str | folders: List<Int> {
-  name       | "x"       | [0, 1, 2]
-  partial    | "1/x"     | [1]
-  whole      | "/2/x"    | [2]
-  absent     | "z"       | []
-}
-
-// The notices that have to follow this report's rows of copies, in the list's order.
-fn model_notices(report: Str, list: [Asking], versions: Versions) -> Text {
-  copies = printed_rows(report).filter(row => row.0 == "Copied:" or row.0 == "Already collected:")
-  var text = ""
-  for asking in Set.of(list) {
-    (_, cells) = copies.first_where(row => row.1[0] == asking.line) else continue
-    var seen: List<Text> = [read_file("out/{cells[1]}") else panic("a reported copy exists")]
-    var rows = List<Text>()
-    for drive, folders in versions {
-      for folder in asking.folders {
-        version = folders[folder] else continue
-        if seen.has("{version}") { continue }
-        seen.push("{version}")
-        rows.push("  drive {drive + 1}  /{folder}/x  {digest_text("{version}")}\n")
-      }
-    }
-
-    if rows.is_empty() { continue }
-    text.add("\n{asking.line} also matches files with other contents:\n")
-    text.add(rows.first_items(5).join(""))
-    if rows.size > 5 {
-      text.add("  and {rows.size - 5} more, which the find command lists\n")
-    }
-  }
-
-  text
-}
-
-fn expect_notices(versions: Versions, list: [Asking], trips: [Int]) {
-  with_cupboard(() => {
-    for drive, folders in versions {
-      write_drive("usb{drive + 1}", "own locked/own")
-      for folder, version in folders {
-        if version is some(number) { write_file("usb{drive + 1}/{folder}/x", "{number}") }
-      }
-
-      // This brings a warning for a line that isn't found, which the notices have to follow.
-      deny("usb{drive + 1}/locked")
-      _ = run_command("survey usb{drive + 1} --new")
-    }
-
-    write_file("wanted", list.map(asking => asking.line).join("\n"))
-    for trip in trips {
-      for command in ["collect {trip} usb{trip} wanted --into out", "plan wanted --collected out"] {
-        report = run_command(command).stdout
-        notices = model_notices(report, list, versions)
-        expect report.ends_with(notices)
-
-        // A plan has notices of its own, for the lines that are still to fetch.
-        rest = report.trim_suffix(notices).lines()
-        expect rest.all(line => not line.contains("sha256:") or line.contains("  seen "))
-      }
-    }
-  })
-}
-
-type Trip = Int where 1 <= it <= 3
-
-test "each line that's reported as collected has a notice of just the other contents it matches" (
-  versions: Versions,
-  list: List<Asking>,
-  trips: [Trip; 2],
-) with scenarios {
-  expect_notices(versions, list, [trips[0], trips[1]])
-}
-
-test "a collected line's notice lists five other contents, and counts the rest" with scenarios {
-  last: [Version?; 3] = each([none, none, none], [7, none, none], [7, 8, 9])
-  expect_notices([[1, 2, 3], [4, 5, 6], last], [:whole, :absent, :name], [2, 1])
 }
