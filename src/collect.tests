@@ -3,6 +3,7 @@ import file_details
 import sha256
 import system { FakeDisk }
 import ./delivery { place_of }
+import ./disks { bytes_read, put_file }
 import ./drive { Drive }
 import ./samples { drive_of, file_of }
 
@@ -14,8 +15,6 @@ fn cupboard_of(drives: [Drive]) -> Catalog {
   for drive in drives { catalog.add(drive) }
   catalog
 }
-
-fn put(path: Str, contents: Str) { Fs.files[path] = copy contents.bytes }
 
 fn outcomes_for(lines: Str, catalog: Catalog, number: DriveNumber = 1) -> List<Text> {
   collect(catalog, number, "usb", lines.words().map(line => copy line), "out").entries
@@ -30,11 +29,14 @@ fn outcomes_for(lines: Str, catalog: Catalog, number: DriveNumber = 1) -> List<T
 
 test "tries a confirmed match first, and then those with its contents in order of path" {
   catalog = cupboard_of([drive_of(1, ["d/a=1 y/a=1", "!d y/a=1 x/a=1 e/a=2"])])
-  for (path, contents) in [("d/a", "1"), ("x/a", "1"), ("e/a", "2")] { put("usb/{path}", contents) }
+  for (path, contents) in [("d/a", "1"), ("x/a", "1"), ("e/a", "2")] {
+    put_file("usb/{path}", contents)
+  }
+
   expect outcomes_for("a", catalog) == ["copied drive-1/d/a"]
 
   io.remove_tree("out")
-  put("usb/y/a", "1")
+  put_file("usb/y/a", "1")
   expect outcomes_for("a", catalog) == ["copied drive-1/y/a"]
 }
 
@@ -42,8 +44,8 @@ test "reads only the files that it tries, and each of those once" {
   // Each file is far larger than the record, which is read too.
   large = "x".repeat(10_000)
   catalog = cupboard_of([drive_of(1, ["x/a={large} y/a={large} b={large} c={large} d={large}"])])
-  for path in ["usb/x/a", "usb/y/a", "usb/c", "usb/d", "out/drive-1/c"] { put(path, large) }
-  put("usb/b", "y".repeat(large.size))
+  for path in ["usb/x/a", "usb/y/a", "usb/c", "usb/d", "out/drive-1/c"] { put_file(path, large) }
+  put_file("usb/b", "y".repeat(large.size))
 
   expect outcomes_for("a /x/a b /b c /c", catalog)
     == ["copied drive-1/x/a", "changed b", "had drive-1/c"].flat_map(outcome => [
@@ -51,15 +53,13 @@ test "reads only the files that it tries, and each of those once" {
       copy outcome,
     ])
 
-  bytes_read =
-    Disk.read_at_yielding.calls.sum(call => if call.result is :ok(count) { count } else { 0 })
-  expect bytes_read / large.size == 5  // x/a and b, their drafts, and the copy of c
+  expect bytes_read() / large.size == 5  // x/a and b, their drafts, and the copy of c
 }
 
 test "a link in the draft's place is removed, and nothing is written through it" {
   catalog = cupboard_of([drive_of(1, ["a=1"])])
-  put("usb/a", "1")
-  put("out/letter", "Dear Sir")
+  put_file("usb/a", "1")
+  put_file("out/letter", "Dear Sir")
   if each(false, true) {
     file_details.make_symlink("letter", "out/.drives-unfinished-copy")
   } else {
@@ -115,7 +115,8 @@ fn model_matches(line: Line, sample: Sample) -> List<Int> {
   )
 }
 
-// The ticket's four rules, for a collection from drive 2.
+// The first outcome that fits, of those in README.md's table under "Collecting". Drive 2 is the one
+// that's plugged in.
 fn model_outcome(line: Line, samples: [Sample], plugged_in: Files) -> Text {
   for index, sample in samples {
     for at in model_matches(line, sample).sorted_by(at => paths[at][..]) {
@@ -152,10 +153,10 @@ test "each line and each file ends up as a plain model says" (
 ) {
   catalog = cupboard_of(List.filled_by(3, index => record_of(index + 1, samples[index])))
   for at, path in paths {
-    if plugged_in[at] is some(contents) { put("usb/{path}", contents.text) }
+    if plugged_in[at] is some(contents) { put_file("usb/{path}", contents.text) }
     for index, sample in samples {
       if sample.delivered[at] is some(contents) {
-        put("out/drive-{index + 1}/{path}", contents.text)
+        put_file("out/drive-{index + 1}/{path}", contents.text)
       }
     }
   }

@@ -1,4 +1,5 @@
 import system { FakeDisk, FileTime }
+import ./disks { put_file }
 import ./samples { drive_of }
 
 fn disk_with_drive() -> FakeDisk {
@@ -24,7 +25,7 @@ fn expect_no_copy(obstacle: Obstacle) {
 
 test "a copy has the file's bytes and its modification time" {
   contents = each("", "abc", "x".repeat(200_001))
-  Fs.files["usb/docs/a"] = copy contents.bytes
+  put_file("usb/docs/a", contents)
   modified = FileTime { seconds: each(-86_400, 1_500_000_000), subsecond_nanos: 123 }
   file_details.set_times("usb/docs/a", modified, FileTime { seconds: 7, subsecond_nanos: 0 })
 
@@ -77,7 +78,7 @@ test "a file is missing unless it's a regular file, reached by no link" {
 }
 
 test "a file that's denied couldn't be read, even if it has changed" {
-  Fs.files["usb/docs/a"] = copy each("abc", "longer").bytes
+  put_file("usb/docs/a", each("abc", "longer"))
   if each(false, true) {
     file_details.chmod("usb/docs", 0)
   } else {
@@ -93,7 +94,7 @@ test "a read that fails isn't taken for a failure to write" {
 }
 
 test "a file that has changed leaves nothing behind, even if it has outgrown the disk" {
-  Fs.files["usb/docs/a"] = copy each("abd", "", "x".repeat(50_000)).bytes
+  put_file("usb/docs/a", each("abd", "", "x".repeat(50_000)))
   Fs.free_bytes = 20_000
   expect_no_copy(:changed)
 }
@@ -119,7 +120,7 @@ test "whichever call fails, and then after a power cut, a copy is whole or absen
 test "a path that's too long for Linux is copied, and no link on it is followed" {
   level = "/{"é".repeat(100)}"
   path = "docs{level.repeat(each(9, 10, 11, 30))}/a"
-  Fs.files["usb/{path}"] = copy "abc".bytes
+  put_file("usb/{path}", "abc")
   lead = Lead { drive: 2, path, sighting: drive_of(2, ["a=abc"]).files["a"] }
   drive = io.Folder.open_to_read("usb")
   delivery = io.Folder.open_to_edit("out")

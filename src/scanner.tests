@@ -3,6 +3,7 @@ import file_details
 import io
 import sha256
 import system { FakeDisk, FileTime }
+import ./disks { bytes_read, put_file }
 
 fn disk_with_drive() -> FakeDisk {
   var disk = FakeDisk.new()
@@ -42,7 +43,7 @@ test "keeps the time that a file was modified, even before 1970" {
 test "a file that has changed by the end of its reading is unreadable" {
   // The first look at the open file gives its size before another program added to it.
   before = io.stat("usb/a") else panic("the drive has this file")
-  Fs.files["usb/a"] = copy "abcdef".bytes
+  put_file("usb/a", "abcdef")
   file = io.open("usb/a")
   Disk.stat_file.answer_next(:ok(before))
 
@@ -77,7 +78,7 @@ test "a missing folder isn't an empty drive" {
 test "a drive that has been swapped since it was opened isn't read" {
   drive = OpenDrive("usb")
   io.rename("usb", "elsewhere")
-  Fs.files["usb/other"] = copy "other".bytes
+  put_file("usb/other", "other")
   expect scan_drive(drive) fails Unplugged {}
   expect bytes_read() == 0
 }
@@ -99,14 +100,14 @@ test "however deep a file is, it's found at its whole path for a few calls" (
   var folder = "tree", expected = Set.of(scan_at("usb").files.keys())
   for name_size in levels {
     for name in ["a", "z"] {
-      Fs.files["usb/{folder}/{name}"] = copy "abc".bytes
+      put_file("usb/{folder}/{name}", "abc")
       expected.add("{folder}/{name}")
     }
 
     folder.add("/{"n".repeat(name_size)}")
   }
 
-  Fs.files["usb/{folder}/last"] = copy "abc".bytes
+  put_file("usb/{folder}/last", "abc")
   if is_last_denied { Fs.denied.push("usb/{folder}") } else { expected.add("{folder}/last") }
 
   calls_before = Disk.open.calls.size
@@ -114,11 +115,6 @@ test "however deep a file is, it's found at its whole path for a few calls" (
   expect Set.of(scan.files.keys()) == expected
   expect scan.unreadable.keys() == if is_last_denied { [folder] } else { [] }
   expect Disk.open.calls.size - calls_before <= 3 * expected.size
-}
-
-// The bytes that have been read from files so far.
-fn bytes_read() -> Int {
-  Disk.read_at_yielding.calls.sum(call => if call.result is :ok(count) { count } else { 0 })
 }
 
 table Top | text: Str {
@@ -136,15 +132,13 @@ fn put_on_drive(path: Str, occupant: Occupant) {
   here = io.Folder.open_to_edit(".")
   match occupant {
     :nothing => {}
-    :file | :denied_file => Fs.files[path] = copy "file".bytes
+    :file | :denied_file => put_file(path, "file")
     :link => file_details.make_symlink_below(here, path, "other")
     :empty => here.make_folders(path)
-    :folder | :locked | :denied => for name in ["x", "temp/y"] {
-      Fs.files["{path}/{name}"] = copy name.bytes
-    }
+    :folder | :locked | :denied => for name in ["x", "temp/y"] { put_file("{path}/{name}", name) }
     :deeper => {
       (drive, name) = path.cut('/')
-      Fs.files["{drive}/other/{name else ""}/z"] = copy "z".bytes
+      put_file("{drive}/other/{name else ""}/z", "z")
     }
   }
 
@@ -162,7 +156,7 @@ fn measured_scan(mount: Path, skip: Set<TopName>) -> (Scan, Int, Int) {
 test "a scan finds, opens and reads just what it would if the skipped folders weren't there" (
   slots: [Slot; 4],
 ) {
-  for drive in ["with", "without"] { Fs.files["{drive}/other/a"] = copy "a".bytes }
+  for drive in ["with", "without"] { put_file("{drive}/other/a", "a") }
 
   var skip = Set<TopName>(), left_out = Set<TopName>()
   for at, slot in slots {
@@ -213,14 +207,14 @@ type Names = List<Name> where it.size <= 12
 
 test "linked files are recorded as copies would be, and each is read once" (names: Names) {
   for top in ["linked", "copied"] { io.make_folders("./{top}") }
-  for original in Original.all { Fs.files[original.name] = copy original.contents.bytes }
+  for original in Original.all { put_file(original.name, original.contents) }
 
   here = io.Folder.open_to_edit(".")
   for at, name in names {
     folder = name.place.folder + "{"n".repeat(200)}/".repeat(name.place.depth)
     here.make_folders("linked/{folder}".trim_suffix("/"))
     file_details.make_hard_link_in(here, name.original.name, "linked/{folder}{at}")
-    Fs.files["copied/{folder}{at}"] = copy name.original.contents.bytes
+    put_file("copied/{folder}{at}", name.original.contents)
     if name.is_denied {
       Fs.denied.extend(["linked/{folder}{at}", "copied/{folder}{at}"])
     }
@@ -290,7 +284,7 @@ type Difference = none_at_all | device | inode | size | seconds | nanoseconds | 
 
 test "a reading is reused only for the same linked file, with the same size and time" {
   // The file system reports docs/b as another name for a, but for one difference.
-  Fs.files["usb/docs/b"] = copy "xyz".bytes
+  put_file("usb/docs/b", "xyz")
   var first = file_details.metadata_of(io.open("usb/a"))
   first.links = 2
   var second = copy first

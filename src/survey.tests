@@ -2,6 +2,7 @@ import file_details
 import io
 import system { FakeDisk }
 import ./catalog { Problem }
+import ./disks { put_file }
 import ./drive { Sighting }
 import ./samples { file_of }
 import ./scan { Digest }
@@ -400,7 +401,7 @@ test "whichever disk call fails, the record is the old one or has all that the s
   choice: Choice = each(:known(1), :automatic)
   _ = survey_of(if choice is :automatic { "a=aaaa b=bbbb d/c d/e" } else { "a b d/c d/e" })
   before = cupboard().load(1)
-  Fs.files["usb/x"] = copy "x".bytes
+  put_file("usb/x", "x")
 
   Fs.failing_calls = [each(0..120)]
   var is_saved = true
