@@ -1,4 +1,4 @@
-import ./samples { Word, day, drive_of, file_of, scan_from, scan_of }
+import ./samples { Word, day, digests_by_path, drive_of, file_of, scan_from, scan_of }
 
 test "a survey lists what was removed, edited and added" {
   drive = drive_of(1, ["a b c", "b=2 c d"])
@@ -37,17 +37,13 @@ test "a scan may be of a drive if they only differ where it or the latest survey
   expect not drive.may_be(scan_of(each("a=2 e/y", "b=a e/y", "a", "a e/y f/z", "a e/y dd=")))
 }
 
-fn digests(files: Map<Text, Sighting>) -> Map<Text, Digest> {
-  Map.of_pairs(files.map((path, sighting) => (copy path, sighting.file.digest)))
-}
-
 test "every earlier state can be had back" (first: List<Word>, later: List<List<Word>>) {
   var drive = Drive.new(1, none, scan_from(first))
-  var states = [digests(drive.files)].map(state => copy state)
+  var states = [digests_by_path(drive.files)].map(state => copy state)
   for words in later {
     drive.record(scan_from(words))
-    states.push(digests(drive.files))
+    states.push(digests_by_path(drive.files))
   }
 
-  for survey, state in states { expect digests(drive.files_at(survey)) == state }
+  for survey, state in states { expect digests_by_path(drive.files_at(survey)) == state }
 }

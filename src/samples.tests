@@ -1,7 +1,7 @@
 // Small drives for the tests, written as words.
 import sha256
-import ./drive { Drive, DriveNumber }
-import ./scan { File, Scan }
+import ./drive { Drive, DriveNumber, Sighting }
+import ./scan { Digest, File, Scan }
 
 pub fn day(number: Int) -> Moment { Moment.epoch() + 24h * number }
 
@@ -9,18 +9,28 @@ pub fn file_of(contents: Str) -> File {
   File { digest: sha256.sha256(contents), size: contents.size, modified: 0 }
 }
 
+// What one word says of a drive.
+pub type Item = file(path: Text, contents: Text) | unreadable(path: Text) | skipped(name: Text)
+
 // "a=x" is a file named a that holds x, "a" is short for "a=a", "!a" can't be read, and "-a" is a
-// folder that's left out.
+// name to skip.
+pub fn items_of(words: Str) -> List<Item> { words.words().map(word => item_of(word)) }
+
+fn item_of(word: Str) -> Item {
+  if word.strip_prefix("!") is some(path) { return :unreadable(path) }
+  if word.strip_prefix("-") is some(name) { return :skipped(name) }
+
+  (path, contents) = word.cut('=')
+  :file(path, contents else path)
+}
+
 pub fn scan_of(words: Str, on_day: Int = 0) -> Scan {
   var scan = Scan { time: day(on_day) }
-  for word in words.words() {
-    (path, contents) = word.cut('=')
-    if path.strip_prefix("!") is some(unreadable) {
-      scan.unreadable[unreadable] = "denied"
-    } else if path.strip_prefix("-") is some(folder) {
-      scan.left_out.add(folder)
-    } else {
-      scan.files[path] = file_of(contents else path)
+  for item in items_of(words) {
+    match item {
+      :file(path, contents) => scan.files[path] = file_of(contents)
+      :unreadable(path) => scan.unreadable[path] = "denied"
+      :skipped(name) => scan.left_out.add(name)
     }
   }
 
@@ -32,6 +42,10 @@ pub fn drive_of(number: DriveNumber, scans: [Str]) -> Drive {
   var drive = Drive.new(number, none, scan_of(scans[0]))
   for index in 1..scans.size { drive.record(scan_of(scans[index], index)) }
   drive
+}
+
+pub fn digests_by_path(files: Map<Text, Sighting>) -> Map<Text, Digest> {
+  Map.of_pairs(files.map((path, sighting) => (copy path, sighting.file.digest)))
 }
 
 // Generated scans use few names and contents, so that they often overlap.

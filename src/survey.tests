@@ -4,29 +4,27 @@ import system { FakeDisk }
 import ./catalog { Problem }
 import ./disks { put_file }
 import ./drive { Sighting }
-import ./samples { file_of }
+import ./samples { digests_by_path, file_of, items_of }
 import ./scan { Digest }
 
 with Fs, Disk, FileInfo, FileControl = FakeDisk.new()
 
 fn cupboard() -> Catalog { Catalog { folder: "catalog" } }
 
-// Surveys a drive with these files. "a=x" holds x, "a" holds its own name, "!d" can't be read, and
-// "-d" is a name to skip.
+// Puts the drive that these words describe on the disk, and surveys it.
 fn survey_of(words: Str, choice: Choice = :automatic, is_dry_run: Bool = false) -> Verdict {
   Fs.denied = []
   io.remove_tree("usb")
   io.make_folders("usb")
   var skip = Set<TopName>()
-  for word in words.words() {
-    if word.strip_prefix("!") is some(name) {
-      io.make_folders("usb/{name}")
-      Fs.denied.push("usb/{name}")
-    } else if word.strip_prefix("-") is some(name) {
-      skip.add(name)
-    } else {
-      (path, contents) = word.cut('=')
-      Fs.files["usb/{path}"] = copy (contents else path).bytes
+  for item in items_of(words) {
+    match item {
+      :file(path, contents) => put_file("usb/{path}", contents)
+      :unreadable(name) => {
+        io.make_folders("usb/{name}")
+        Fs.denied.push("usb/{name}")
+      }
+      :skipped(name) => skip.add(name)
     }
   }
 
@@ -335,10 +333,6 @@ fn View.words(self, optional: Set<Optional>) -> Text {
   "{cloned_files} {optional.map(file => file.word).join(" ")} {marks.join(" ")}"
 }
 
-fn contents_by_path(drive: Drive) -> Map<Text, Digest> {
-  Map.of_pairs(drive.files.map((path, seen) => (copy path, seen.file.digest)))
-}
-
 test "an unchanged drive never gets a second record, or alters the files in another's" (
   turns: Turns,
 ) {
@@ -361,7 +355,7 @@ test "an unchanged drive never gets a second record, or alters the files in anot
       if own is not none {
         expect saved().size == before.size
         for was in before.filter(was => was.number != own) {
-          expect contents_by_path(cupboard().load(was.number)) == contents_by_path(was)
+          expect digests_by_path(cupboard().load(was.number).files) == digests_by_path(was.files)
         }
       }
 
