@@ -32,6 +32,19 @@ test "a record from before surveys kept their skipped folders opens, with none s
   expect drive.history.size == 1 and drive.latest().left_out.is_empty()
 }
 
+test "a record with unreadable and skipped folders keeps its saved form" {
+  // This is of a drive with a file a, a folder d that was skipped, and a locked folder e.
+  saved = codec.from_hex(
+    "853043766b777eaecb6ae1e00162416183d8c608f5a9fd1ec0f5aeada464060183f9ac77defcfa582061be55a8"
+      + "e2f6b4e172338bddf184d6dbee29c98853e0a0485ecee7f27b9af0b41b5751426b04a10559015517b368d8c663"
+      + "ec01614164624165506163636573732069732064656e6965641ec0f5aeada4640660408826f125"
+  ) else panic("it's hex")
+
+  drive = decode(saved) else panic("a saved record has to open")
+  expect drive.latest().unreadable.keys() == ["e"] and drive.latest().left_out.keys() == ["d"]
+  expect encode(drive) == saved
+}
+
 test "drives are numbered from 1, and other files are ignored" {
   expect catalog_of([]).next_number() == 1
   catalog = catalog_of([10, 2])
