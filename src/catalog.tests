@@ -29,7 +29,7 @@ test "a record from before surveys kept their skipped folders opens, with none s
 
   drive = decode(saved) else panic("an old record has to open")
   expect drive.files.keys() == ["a"] and drive.files["a"].file.digest == file_of("aaaa").digest
-  expect drive.history.size == 1 and drive.latest().left_out.is_empty()
+  expect drive.history.size == 1 and drive.latest().skipped.is_empty()
 }
 
 test "a record with unreadable and skipped folders keeps its saved form" {
@@ -41,7 +41,7 @@ test "a record with unreadable and skipped folders keeps its saved form" {
   ) else panic("it's hex")
 
   drive = decode(saved) else panic("a saved record has to open")
-  expect drive.latest().unreadable.keys() == ["e"] and drive.latest().left_out.keys() == ["d"]
+  expect drive.latest().unreadable.keys() == ["e"] and drive.latest().skipped.keys() == ["d"]
   expect encode(drive) == saved
 }
 

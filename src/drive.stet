@@ -18,9 +18,11 @@ pub data Survey {
   time: Moment,
   files_read: Size,
   unreadable: Map<Text, Text>,
-  changes: List<Change>,           // since the survey before, so the first has none
-  left_out: Set<TopName> = Set(),  // the folders that it skipped, which old records don't give
+  changes: List<Change>,          // since the survey before, so the first has none
+  skipped: Set<TopName> = Set(),  // old records don't give these
 }
+
+pub Survey is Bytes { skipped as "left_out" }
 
 // The survey of another drive that a clone was found to descend from, as an index in its history.
 pub data Origin { drive: DriveNumber, survey: Size }
@@ -54,7 +56,7 @@ spec fn is_survey_of(survey: Survey, scan: Scan) -> Bool {
   survey.time == scan.time
     and survey.files_read == scan.files.size
     and identical(survey.unreadable, scan.unreadable)
-    and identical(survey.left_out, scan.left_out)
+    and identical(survey.skipped, scan.skipped)
 }
 
 pub fn Drive.latest(self) -> read Survey { @history[@history.size - 1] }
@@ -68,8 +70,8 @@ pub fn Drive.unconfirmed_count(self) -> Size {
 pub fn Drive.may_be(self, scan: Scan) -> Bool {
   claim result == agrees_where_both_looked(self, scan)
 
-  Survey { time, unreadable, left_out, .. } = @latest()
-  last = Scan { time, unreadable, left_out }
+  Survey { time, unreadable, skipped, .. } = @latest()
+  last = Scan { time, unreadable, skipped }
   @files.all(
     (path, sighting) => scan.files.get(path)?.digest == sighting.file.digest
       or scan.hides(path)
@@ -82,7 +84,7 @@ pub spec fn agrees_where_both_looked(drive: Drive, scan: Scan) -> Bool {
     scan.files.get(path)?.digest == drive.files.get(path)?.file.digest
       or scan.hides(path)
       or (any top, _ in drive.latest().unreadable { is_at_or_beneath(path, top) })
-      or any top in drive.latest().left_out { is_beneath(path, top) }
+      or any top in drive.latest().skipped { is_beneath(path, top) }
   }
 }
 
@@ -287,7 +289,7 @@ fn survey_of(scan: Scan, take changes: List<Change>) -> Survey {
     files_read: scan.files.size,
     unreadable: scan.unreadable,
     changes,
-    left_out: scan.left_out,
+    skipped: scan.skipped,
   }
 }
 

@@ -18,7 +18,7 @@ test "files beneath an unreadable folder keep their last sighting, however long 
   expect not drive.files.has("dd")
 }
 
-test "files beneath a folder that's left out keep their last sighting, and nothing is unreadable" {
+test "files beneath a folder that's skipped keep their last sighting, and nothing is unreadable" {
   drive = drive_of(1, ["a d/x dd/y", "a -d"])
   expect drive.files["d/x"] == Sighting { file: file_of("d/x"), time: day(0), is_confirmed: false }
   expect drive.latest().changes.map(change => change.path) == ["dd/y"]

@@ -2,7 +2,7 @@
 //
 // Files are compared by their contents, so a moved file still counts and copies count once. Empty
 // files are on every drive, so their contents don't count at all. Nor do a record's files in a
-// folder that the scan left out.
+// folder that the scan skipped.
 part proofs/likeness
 
 import bitset { BitSet }
@@ -45,14 +45,14 @@ pub data Likeness {
   survey: Size,  // an index in the drive's history
   is_latest: Bool,
   distance: Size,  // the paths, plus the contents, that only one side has. Hidden files don't count
-  paths: BitSet,   // the specimen's numbers for the paths that both have
+  paths: BitSet,  // the specimen's numbers for the paths that both have
   shared: BitSet,  // the specimen's numbers for the contents that both have
-  kept: Size,      // the number of those contents
-  gained: Size,    // contents that only the scan has
-  edited: Size,    // contents that only the record has, where the scan has a file at the same path
+  kept: Size,  // the number of those contents
+  gained: Size,  // contents that only the scan has
+  edited: Size,  // contents that only the record has, where the scan has a file at the same path
   vanished: Size,  // the others that only the record has, and that the scan could have seen
-  hidden: Size,    // contents that the record has in an unreadable place, and nowhere in view
-  older: Size,     // files that differ from the record's, and were modified before them
+  unreadable: Size,  // contents that the record has in an unreadable place, and nowhere in view
+  older: Size,  // files that differ from the record's, and were modified before them
 
   // Whether the scan has a path or contents that the drive only gained after that survey.
   has_later_additions: Bool,
@@ -98,7 +98,7 @@ pub spec fn has_true_counts(likeness: Likeness, files: Map<Text, Sighting>, scan
   likeness.kept == contents_with(:kept, files, scan)
     and likeness.edited == contents_with(:edited, files, scan)
     and likeness.vanished == contents_with(:vanished, files, scan)
-    and likeness.hidden == contents_with(:hidden, files, scan)
+    and likeness.unreadable == contents_with(:unreadable, files, scan)
     and likeness.gained == gained_contents(files, scan)
     and likeness.older == older_files(files, scan)
     and likeness.distance == distance_between(files, scan)
@@ -143,7 +143,10 @@ fn Specimen.compare(self, drive: Drive, survey: Size, files: Map<Text, Sighting>
   claim has_true_counts(result, files, @scan)
   claim has_true_numbers(result, files, self)
 
-  var shared = BitSet.new(), edited = Set<Digest>(), lost = Set<Digest>(), hidden = Set<Digest>()
+  var shared = BitSet.new()
+  var edited = Set<Digest>()
+  var lost = Set<Digest>()
+  var unreadable = Set<Digest>()
   var paths = BitSet.new(), visible_paths = 0, shared_paths = 0, kept = 0, older = 0
   spec entries = files.entry_list()
   for at in 0..files.size {
@@ -165,13 +168,13 @@ fn Specimen.compare(self, drive: Drive, survey: Size, files: Map<Text, Sighting>
     }
 
     // The four sets hold just the contents of the files that have been compared so far.
-    invariant @has_sorted(entries[..at], shared, lost, edited, hidden)
+    invariant @has_sorted(entries[..at], shared, lost, edited, unreadable)
 
     path = files.key_at(at)
     sighting = files.value_at(at)
     digest = sighting.file.digest
     if @scan.hides(path) {
-      if digest != empty_digest and @scan.could_not_read(path) { hidden.add(digest) }
+      if digest != empty_digest and @scan.could_not_read(path) { unreadable.add(digest) }
       continue
     }
 
@@ -198,7 +201,7 @@ fn Specimen.compare(self, drive: Drive, survey: Size, files: Map<Text, Sighting>
     }
   }
 
-  proof contents_add_up(self, files, shared, lost, edited, hidden)
+  proof contents_add_up(self, files, shared, lost, edited, unreadable)
   proof paths_add_up(files, @scan)
 
   gained = @contents.size - kept
@@ -211,7 +214,7 @@ fn Specimen.compare(self, drive: Drive, survey: Size, files: Map<Text, Sighting>
     gained,
     edited: edited.size,
     vanished: lost.size - edited.size,
-    hidden: @count_only_hidden(hidden, shared, lost),
+    unreadable: @count_only_unreadable(unreadable, shared, lost),
     paths,
     shared,
     older,
@@ -231,17 +234,17 @@ fn Specimen.has_later_additions(self, files: Map<Text, Sighting>, later: [Survey
   }))
 }
 
-// Contents that the record also has in view aren't counted as hidden.
-fn Specimen.count_only_hidden(
+// Contents that the record also has in view aren't counted as unreadable.
+fn Specimen.count_only_unreadable(
   self,
-  hidden: Set<Digest>,
+  unreadable: Set<Digest>,
   shared: BitSet,
   lost: Set<Digest>,
 ) -> Size {
   claim result
-    == hidden.keys().count(digest => not lost.has(digest) and not @is_among(shared, digest))
+    == unreadable.keys().count(digest => not lost.has(digest) and not @is_among(shared, digest))
 
-  hidden.count(digest => not lost.has(digest) and not @is_among(shared, digest))
+  unreadable.count(digest => not lost.has(digest) and not @is_among(shared, digest))
 }
 
 fn Specimen.is_among(self, numbers: BitSet, digest: Digest) -> Bool {

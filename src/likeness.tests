@@ -5,18 +5,18 @@ fn likenesses_of(words: Str, history: [Str]) -> List<Likeness> {
   Specimen(scan).likenesses(drive_of(1, history))
 }
 
-test "sorts contents into shared, gained, edited, vanished and hidden" {
+test "sorts contents into shared, gained, edited, vanished and unreadable" {
   [found] = likenesses_of("a moved=b c=2 new blank= !d", ["a b c gone d/x d/y=a blank="]) else {
     panic("one survey has one likeness")
   }
 
   expect (found.shared.count(), found.kept, found.gained) == (2, 2, 2)
-  expect (found.edited, found.vanished, found.hidden) == (1, 1, 1)
+  expect (found.edited, found.vanished, found.unreadable) == (1, 1, 1)
 }
 
-test "contents in a folder that's left out aren't counted, unless they're also elsewhere" {
+test "contents in a folder that's skipped aren't counted, unless they're also elsewhere" {
   found = likenesses_of("a -d !e", ["a gone d/w d/x=a d/y=gone d/z=e/z e/z"])[0]
-  expect (found.kept, found.gained, found.vanished, found.hidden) == (1, 0, 1, 1)
+  expect (found.kept, found.gained, found.vanished, found.unreadable) == (1, 0, 1, 1)
 }
 
 test "counts the files that have gone back to an older version" {

@@ -110,7 +110,7 @@ spec fn is_safe_to_continue(likeness: Likeness) -> Bool {
 // Whether a quarter of the smaller side is in the other, or may be in its unreadable parts. Drives
 // that have less in common, such as a maker's manual, are taken to be different.
 pub fn is_related(likeness: Likeness) -> Bool {
-  overlap = likeness.kept + likeness.hidden
+  overlap = likeness.kept + likeness.unreadable
   overlap > 0 and 3 * overlap >= min(likeness.gained, likeness.edited + likeness.vanished)
 }
 

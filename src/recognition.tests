@@ -36,12 +36,12 @@ test "unreadable files don't count against a match, which leaves it to the surve
   expect verdict("a !d", ["a d/w d/x d/y d/z"]) == :known(1)
 }
 
-test "leaving out a folder doesn't make an unchanged drive uncertain, or its own clone" {
+test "skipping a folder doesn't make an unchanged drive uncertain, or its own clone" {
   expect verdict("a -d", [each("a d/x d/y d/z", "a > a d/x", "a d/x > a -d")]) == :known(1)
   expect verdict("a d/x", ["a d/x > a -d"]) == :known(1)
 }
 
-test "a folder that's left out doesn't make two drives alike, or tell them apart" {
+test "a folder that's skipped doesn't make two drives alike, or tell them apart" {
   expect verdict("x -d", [each("d/a d/b", "a d/b d/c")]) == :new
   expect verdict("a b -d", ["a b d/x", each("a b d/y", "a b")]) == :uncertain(:tie)
 }

@@ -8,7 +8,7 @@ import ./scan { Digest, Scan }
 pub const empty_digest: Digest = sha256.sha256("")
 
 // What has become of some contents that a record has.
-pub type Fate = kept | edited | vanished | hidden | left_out
+pub type Fate = kept | edited | vanished | unreadable | skipped
 
 pub spec fn fate_of(digest: Digest, files: Map<Text, Sighting>, scan: Scan) -> Fate {
   if not is_in_view(digest, files, scan) {
@@ -16,7 +16,7 @@ pub spec fn fate_of(digest: Digest, files: Map<Text, Sighting>, scan: Scan) -> F
       sighting.file.digest == digest and scan.could_not_read(path)
     }
 
-    return if is_unreadable { :hidden } else { :left_out }
+    return if is_unreadable { :unreadable } else { :skipped }
   }
 
   if was_read(digest, scan) { return :kept }
@@ -68,7 +68,7 @@ pub spec fn distance_between(files: Map<Text, Sighting>, scan: Scan) -> Int {
 
 // Whether a quarter of the smaller side is in the other, or may be in its unreadable parts.
 pub spec fn are_related(files: Map<Text, Sighting>, scan: Scan) -> Bool {
-  overlap = contents_with(:kept, files, scan) + contents_with(:hidden, files, scan)
+  overlap = contents_with(:kept, files, scan) + contents_with(:unreadable, files, scan)
   lost = contents_with(:edited, files, scan) + contents_with(:vanished, files, scan)
   overlap > 0 and 4 * overlap >= overlap + min(gained_contents(files, scan), lost)
 }
@@ -85,30 +85,30 @@ pub spec fn is_close_match(files: Map<Text, Sighting>, scan: Scan) -> Bool {
     and older_files(files, scan) == 0
 }
 
-// Whether the scan read all that it didn't leave out, and found just the files that the record has
+// Whether the scan read all that it didn't skip, and found just the files that the record has
 // there, each with the same contents.
 pub spec fn is_unchanged(files: Map<Text, Sighting>, scan: Scan) -> Bool {
   scan.unreadable.is_empty() and every path: Text {
     scan.files.get(path)?.digest
-      == if scan.leaves_out(path) { none } else { files.get(path)?.file.digest }
+      == if scan.skips(path) { none } else { files.get(path)?.file.digest }
   }
 }
 
-// Whether some file that isn't left out isn't empty. A proof doesn't know that sizes go with
+// Whether some file that isn't skipped isn't empty. A proof doesn't know that sizes go with
 // digests, so this says both.
 pub spec fn has_bytes(files: Map<Text, Sighting>, scan: Scan) -> Bool {
   any path, sighting in files {
-    not scan.leaves_out(path) and sighting.file.digest != empty_digest and every _, other in files {
+    not scan.skips(path) and sighting.file.digest != empty_digest and every _, other in files {
       other.file.digest != sighting.file.digest or other.file.size > 0
     }
   }
 }
 
 // Whether the two have the same paths and the same distinct contents, whichever path has which.
-// The record's files in a folder that's left out don't count.
+// The record's files in a folder that's skipped don't count.
 pub spec fn are_twins(files: Map<Text, Sighting>, scan: Scan) -> Bool {
   (every path: Text {
-    (files.has(path) and not scan.leaves_out(path)) == scan.files.has(path)
+    (files.has(path) and not scan.skips(path)) == scan.files.has(path)
   })
     and every digest: Digest {
       (recorded_contents(files).has(digest) and is_in_view(digest, files, scan))
@@ -133,9 +133,7 @@ pub proof fn an_unchanged_drive_matches_fully(files: Map<Text, Sighting>, scan: 
   claim gained_contents(files, scan) == 0
   claim contents_with(:edited, files, scan) == 0 and contents_with(:vanished, files, scan) == 0
   claim every _, file in scan.files { is_in_view(file.digest, files, scan) }
-  claim every path, sighting in files {
-    scan.leaves_out(path) or was_read(sighting.file.digest, scan)
-  }
+  claim every path, sighting in files { scan.skips(path) or was_read(sighting.file.digest, scan) }
 
   claim if has_bytes(files, scan) {
     contents_with(:kept, files, scan) > 0
@@ -148,13 +146,13 @@ pub proof fn an_unchanged_drive_matches_fully(files: Map<Text, Sighting>, scan: 
   }
 
   prove every path, sighting in files {
-    scan.leaves_out(path)
+    scan.skips(path)
       or scan.files.get(path)?.digest == sighting.file.digest
         and was_read(sighting.file.digest, scan)
   }
 
   prove every digest in recorded_contents(files) {
-    fate_of(digest, files, scan) is :kept | :left_out
+    fate_of(digest, files, scan) is :kept | :skipped
   }
 
   prove every digest in scanned_contents(scan) {

@@ -30,7 +30,7 @@ pub fn scan_of(words: Str, on_day: Int = 0) -> Scan {
     match item {
       :file(path, contents) => scan.files[path] = file_of(contents)
       :unreadable(path) => scan.unreadable[path] = "denied"
-      :skipped(name) => scan.left_out.add(name)
+      :skipped(name) => scan.skipped.add(name)
     }
   }
 
@@ -62,7 +62,7 @@ pub table Word | text: Str {
   lookalike    | "dd=7"
   locked       | "!d"
   locked_inner | "!d/e"
-  left_out     | "-d"
+  skipped      | "-d"
 }
 
 pub fn scan_from(words: [Word], on_day: Int = 0) -> Scan {

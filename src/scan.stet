@@ -18,17 +18,17 @@ pub data Scan {
   time: Moment,                         // when the reading began
   files: Map<Text, File> = Map(),       // every regular file that was read to its end
   unreadable: Map<Text, Text> = Map(),  // the files and folders that couldn't be read, and why
-  skipped: Size = 0,                    // the number of links, pipes, sockets and devices
-  left_out: Set<TopName> = Set(),       // the folders that it found, and was told not to open
+  special_count: Size = 0,              // the number of links, pipes, sockets and devices
+  skipped: Set<TopName> = Set(),        // the folders that it found, and was told not to open
 }
 
 // Whether the scan didn't get to look for a file at `path`, so that it may still be there.
 pub fn Scan.hides(self, path: Str) -> Bool {
   claim result
     == ((any top, _ in @unreadable { is_at_or_beneath(path, top) })
-      or any top in @left_out { is_beneath(path, top) })
+      or any top in @skipped { is_beneath(path, top) })
 
-  @could_not_read(path) or @leaves_out(path)
+  @could_not_read(path) or @skips(path)
 }
 
 // Whether `path` is unreadable or is beneath an unreadable folder.
@@ -43,11 +43,11 @@ pub fn Scan.could_not_read(self, path: Str) -> Bool {
   @unreadable.has(path)
 }
 
-pub fn Scan.leaves_out(self, path: Str) -> Bool {
-  claim result == any top in @left_out { is_beneath(path, top) }
+pub fn Scan.skips(self, path: Str) -> Bool {
+  claim result == any top in @skipped { is_beneath(path, top) }
 
-  if @left_out.is_empty() { return false }
-  path.find('/') is some(at) and @left_out.has(path[..at])
+  if @skipped.is_empty() { return false }
+  path.find('/') is some(at) and @skipped.has(path[..at])
 }
 
 pub spec fn is_at_or_beneath(path: Str, top: Str) -> Bool { path == top or is_beneath(path, top) }
@@ -62,9 +62,9 @@ test "an unreadable folder hides what's beneath it, and not names that merely st
   expect not scan.hides(each("", "a", "a/éb", "a/éb/c", "b/a/é"))
 }
 
-test "a folder that's left out hides what's beneath it, and not a file that had its name" {
+test "a folder that's skipped hides what's beneath it, and not a file that had its name" {
   var scan = Scan { time: Moment.epoch() }
-  scan.left_out.add("é")
+  scan.skipped.add("é")
   expect scan.hides(each("é/b", "é/b/c")) and not scan.could_not_read("é/b")
   expect not scan.hides(each("", "é", "éb/c", "É/b", "a/é/b"))
 }

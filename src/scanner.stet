@@ -36,11 +36,11 @@ data LinkKey { device: Int, inode: Int, size: Int, modified: FileTime }
 type LinkedFiles = Map<LinkKey, File>
 
 // Fails if the top folder can't be listed. Anything below it that can't be read is noted instead.
-// A folder at the top whose name is in `skip` is left out.
+// A folder at the top whose name is in `skip` isn't opened.
 pub fn scan_drive(drive: OpenDrive, skip: Set<TopName> = Set()) -> Scan {
   claim never uses files except [files.read]
   claim if succeeds {
-    every name in result.left_out { skip.has(name) }
+    every name in result.skipped { skip.has(name) }
   }
 
   drive.fail_if_unplugged()
@@ -68,8 +68,8 @@ fn scan_below(
   edit scan: Scan,
   edit linked: LinkedFiles,
 ) {
-  // Only a name that's to be skipped is left out.
-  claim every name in scan.left_out { (old scan.left_out).has(name) or skip.has(name) }
+  // Only a name in `skip` is skipped.
+  claim every name in scan.skipped { (old scan.skipped).has(name) or skip.has(name) }
 
   var pending = base.list_names().reversed()
   while pending.pop() is some(path) {
@@ -78,15 +78,15 @@ fn scan_below(
       metadata = file_details.metadata_in(base, path) else fail base.error(path, :missing)
       match metadata.kind {
         :file => scan.files[whole] = read_file(base.open(path), edit linked)
-        :folder if skip.has(whole) => scan.left_out.add(whole)
+        :folder if skip.has(whole) => scan.skipped.add(whole)
         :folder if path.size > max_bytes_below_base =>
           scan_below(base.subfolder(path), "{whole}/", skip, edit scan, edit linked)
         :folder => for name in base.list_names(path).reversed() { pending.push("{path}/{name}") }
-        else => scan.skipped += 1
+        else => scan.special_count += 1
       }
     } catch e {
       if skip.has(whole) and is_listed_as_folder(base, path) {
-        scan.left_out.add(whole)
+        scan.skipped.add(whole)
       } else {
         scan.unreadable[whole] = "{e.reason}"
       }

@@ -54,7 +54,7 @@ test "a file that has changed by the end of its reading is unreadable" {
 test "links are counted, and not followed" {
   file_details.make_symlink("docs", "usb/link")
   scan = scan_at("usb")
-  expect scan.files.size == 3 and scan.skipped == 1
+  expect scan.files.size == 3 and scan.special_count == 1
 }
 
 test "notes what can't be read, and carries on" {
@@ -158,13 +158,13 @@ test "a scan finds, opens and reads just what it would if the skipped folders we
 ) {
   for drive in ["with", "without"] { put_file("{drive}/other/a", "a") }
 
-  var skip = Set<TopName>(), left_out = Set<TopName>()
+  var skip = Set<TopName>(), skipped = Set<TopName>()
   for at, slot in slots {
     name = Top.all[at].text
     put_on_drive("with/{name}", slot.occupant)
     if slot.is_skipped { skip.add(name) }
     if slot.is_skipped and slot.occupant is :empty | :folder | :locked | :denied {
-      left_out.add(name)
+      skipped.add(name)
     } else {
       put_on_drive("without/{name}", slot.occupant)
     }
@@ -172,7 +172,7 @@ test "a scan finds, opens and reads just what it would if the skipped folders we
 
   (scan, opens, bytes) = measured_scan("with", skip)
   (plain, plain_opens, plain_bytes) = measured_scan("without", Set())
-  expect scan == Scan { ..plain, time: scan.time, left_out }
+  expect scan == Scan { ..plain, time: scan.time, skipped }
   expect opens == plain_opens and bytes == plain_bytes
 }
 

@@ -78,7 +78,7 @@ pub fn survey(
     last scan_drive returned scan
       and last Catalog.load returned was
       and every path, seen in was.files {
-        if scan.leaves_out(path) and not scan.files.has(path) {
+        if scan.skips(path) and not scan.files.has(path) {
           saved.files.get(path) is some(kept)
             and kept.file == seen.file
             and kept.time == seen.time
@@ -230,7 +230,7 @@ spec fn has_come_back(number: DriveNumber, scan: Scan) -> Bool {
       if drive.number == number {
         is_unchanged(drive.files, scan)
           and has_bytes(drive.files, scan)
-          and (scan.left_out.is_empty() or has_read_most(scan, drive))
+          and (scan.skipped.is_empty() or has_read_most(scan, drive))
       } else {
         not are_twins(drive.files, scan)
       }

@@ -53,7 +53,7 @@ fn empty_lines(scan: Scan) -> List<Text> {
 fn evidence(likeness: Likeness) -> Text {
   state = if likeness.is_latest { "" } else { " as of its survey {likeness.survey + 1}" }
   "Drive {likeness.drive}{state}: {likeness.kept} in common, {likeness.edited} different, "
-    + "{likeness.vanished} missing, {likeness.hidden} unreadable, {likeness.gained} only here"
+    + "{likeness.vanished} missing, {likeness.unreadable} unreadable, {likeness.gained} only here"
 }
 
 pub fn change_summary(survey: Survey) -> Text {
@@ -69,13 +69,13 @@ fn scan_lines(scan: Scan) -> List<Text> {
   for _, file in scan.files { total += file.size }
 
   var lines: List<Text> = ["Read {display.files(scan.files.size)}, {display.size(total)}."]
-  for name in scan.left_out.keys().sorted_by(name => system.raw_name_bytes(name)) {
+  for name in scan.skipped.keys().sorted_by(name => system.raw_name_bytes(name)) {
     lines.push("Left out the folder {display.safe(name)}.")
   }
 
-  if scan.skipped > 0 {
+  if scan.special_count > 0 {
     lines.push(
-      "Skipped {scan.skipped.with_noun("link or special file", "links or special files")}."
+      "Skipped {scan.special_count.with_noun("link or special file", "links or special files")}."
     )
   }
 

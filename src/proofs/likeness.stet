@@ -14,7 +14,7 @@ spec fn Specimen.has_sorted(
   shared: BitSet,
   lost: Set<Digest>,
   edited: Set<Digest>,
-  hidden: Set<Digest>,
+  unreadable: Set<Digest>,
 ) -> Bool {
   (every digest, number in @contents {
     shared.has(number) == has_at(done, digest, path => not @scan.hides(path))
@@ -29,7 +29,7 @@ spec fn Specimen.has_sorted(
           and has_at(done, digest, path => not @scan.hides(path) and @scan.files.has(path)))
     })
     and every digest: Digest {
-      hidden.has(digest) == has_at(done, digest, path => @scan.could_not_read(path))
+      unreadable.has(digest) == has_at(done, digest, path => @scan.could_not_read(path))
     }
 }
 
@@ -39,9 +39,9 @@ proof fn contents_add_up(
   shared: BitSet,
   lost: Set<Digest>,
   edited: Set<Digest>,
-  hidden: Set<Digest>,
+  unreadable: Set<Digest>,
 ) {
-  require specimen.has_sorted(files.entry_list(), shared, lost, edited, hidden)
+  require specimen.has_sorted(files.entry_list(), shared, lost, edited, unreadable)
 
   spec scan = specimen.scan
   spec kept = specimen.contents.entry_list().count(entry => shared.has(entry.value))
@@ -49,9 +49,9 @@ proof fn contents_add_up(
   claim specimen.contents.size - kept == gained_contents(files, scan)
   claim edited.size == contents_with(:edited, files, scan)
   claim lost.size - edited.size == contents_with(:vanished, files, scan)
-  claim hidden.keys()
+  claim unreadable.keys()
       .count(digest => not lost.has(digest) and not specimen.is_among(shared, digest))
-    == contents_with(:hidden, files, scan)
+    == contents_with(:unreadable, files, scan)
 
   recorded = recorded_contents(files)
   scanned = specimen.contents.keys()
@@ -87,10 +87,10 @@ proof fn contents_add_up(
     digest => fate_of(digest, files, scan) == :vanished,
   )
   set_count(
-    hidden,
+    unreadable,
     digest => not lost.has(digest) and not specimen.is_among(shared, digest),
     recorded,
-    digest => fate_of(digest, files, scan) == :hidden,
+    digest => fate_of(digest, files, scan) == :unreadable,
   )
 }
 
