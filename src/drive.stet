@@ -1,6 +1,7 @@
 // One drive's record: the files that it's believed to hold, and the surveys that led there.
 import bytes { Bytes }
-import ./scan { Digest, File, Scan, TopName, is_at_or_beneath, is_beneath }
+import ./gaps { Gaps, TopName, is_at_or_beneath, is_beneath }
+import ./scan { Digest, File, Scan }
 
 pub type DriveNumber = Int where it >= 1
 
@@ -14,6 +15,7 @@ pub data Sighting {
 // A file that a survey found added (`was` is none), removed (`now` is none) or edited.
 pub data Change { path: Text, was: Sighting?, now: Digest? }
 
+// Saved records have a survey's gaps as two fields of its own, so they can't be one `Gaps` here.
 pub data Survey {
   time: Moment,
   files_read: Size,
@@ -23,6 +25,8 @@ pub data Survey {
 }
 
 pub Survey is Bytes { skipped as "left_out" }
+
+pub fn Survey.gaps(self) -> Gaps { Gaps { unreadable: @unreadable, skipped: @skipped } }
 
 // The survey of another drive that a clone was found to descend from, as an index in its history.
 pub data Origin { drive: DriveNumber, survey: Size }
@@ -55,8 +59,8 @@ pub spec fn is_first_record(drive: Drive, scan: Scan) -> Bool {
 spec fn is_survey_of(survey: Survey, scan: Scan) -> Bool {
   survey.time == scan.time
     and survey.files_read == scan.files.size
-    and identical(survey.unreadable, scan.unreadable)
-    and identical(survey.skipped, scan.skipped)
+    and identical(survey.unreadable, scan.gaps.unreadable)
+    and identical(survey.skipped, scan.gaps.skipped)
 }
 
 pub fn Drive.latest(self) -> read Survey { @history[@history.size - 1] }
@@ -70,19 +74,21 @@ pub fn Drive.unconfirmed_count(self) -> Size {
 pub fn Drive.may_be(self, scan: Scan) -> Bool {
   claim result == agrees_where_both_looked(self, scan)
 
-  Survey { time, unreadable, skipped, .. } = @latest()
-  last = Scan { time, unreadable, skipped }
+  last_gaps = @latest().gaps()
   @files.all(
     (path, sighting) => scan.files.get(path)?.digest == sighting.file.digest
-      or scan.hides(path)
-      or last.hides(path)
-  ) and scan.files.all((path, _) => @files.has(path) or scan.hides(path) or last.hides(path))
+      or scan.gaps.hides(path)
+      or last_gaps.hides(path)
+  )
+    and scan.files.all(
+      (path, _) => @files.has(path) or scan.gaps.hides(path) or last_gaps.hides(path)
+    )
 }
 
 pub spec fn agrees_where_both_looked(drive: Drive, scan: Scan) -> Bool {
   every path: Text {
     scan.files.get(path)?.digest == drive.files.get(path)?.file.digest
-      or scan.hides(path)
+      or scan.gaps.hides(path)
       or (any top, _ in drive.latest().unreadable { is_at_or_beneath(path, top) })
       or any top in drive.latest().skipped { is_beneath(path, top) }
   }
@@ -105,7 +111,7 @@ pub proof fn an_unchanged_drive_may_be_itself(
 // Whether the scan found just the files that are on the disk, wherever it looked.
 spec fn is_true_to(scan: Scan, disk: Map<Text, Digest>) -> Bool {
   every path: Text {
-    scan.hides(path) or scan.files.get(path)?.digest == disk.get(path)
+    scan.gaps.hides(path) or scan.files.get(path)?.digest == disk.get(path)
   }
 }
 
@@ -200,7 +206,7 @@ pub fn Drive.record(edit self, scan: Scan) {
 
   var files = sightings_of(scan)
   for path, was in @files {
-    if not scan.files.has(path) and scan.hides(path) { files[path] = unconfirmed(was) }
+    if not scan.files.has(path) and scan.gaps.hides(path) { files[path] = unconfirmed(was) }
   }
 
   @history.push(survey_of(scan, changes_between(@files, files)))
@@ -229,7 +235,7 @@ spec fn keeps_what_was_hidden(was: Drive, scan: Scan, now: Drive) -> Bool {
   every path: Text {
     if not scan.files.has(path) {
       now.files.get(path)
-        == if scan.hides(path) { was.files.get(path).map(unconfirmed) } else { none }
+        == if scan.gaps.hides(path) { was.files.get(path).map(unconfirmed) } else { none }
     }
   }
 }
@@ -287,9 +293,9 @@ fn survey_of(scan: Scan, take changes: List<Change>) -> Survey {
   Survey {
     time: scan.time,
     files_read: scan.files.size,
-    unreadable: scan.unreadable,
+    unreadable: scan.gaps.unreadable,
     changes,
-    skipped: scan.skipped,
+    skipped: scan.gaps.skipped,
   }
 }
 

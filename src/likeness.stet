@@ -112,7 +112,7 @@ spec fn has_true_numbers(
 ) -> Bool {
   (every number: Int {
     likeness.paths.has(number) == any path, _ in files {
-      not specimen.scan.hides(path) and specimen.paths.get(path) == number
+      not specimen.scan.gaps.hides(path) and specimen.paths.get(path) == number
     }
   })
     and every number: Int {
@@ -150,16 +150,16 @@ fn Specimen.compare(self, drive: Drive, survey: Size, files: Map<Text, Sighting>
   var paths = BitSet.new(), visible_paths = 0, shared_paths = 0, kept = 0, older = 0
   spec entries = files.entry_list()
   for at in 0..files.size {
-    invariant visible_paths == files.keys()[..at].count(path => not @scan.hides(path))
+    invariant visible_paths == files.keys()[..at].count(path => not @scan.gaps.hides(path))
     invariant shared_paths
-      == files.keys()[..at].count(path => not @scan.hides(path) and @scan.files.has(path))
+      == files.keys()[..at].count(path => not @scan.gaps.hides(path) and @scan.files.has(path))
 
     // `older` counts the files so far that the drive has in an older version than the record.
     invariant older == entries[..at].count(entry => is_older(entry.key, entry.value, @scan))
     invariant kept == @contents.entry_list().count(entry => shared.has(entry.value))
     invariant every number: Int {
       paths.has(number) == any entry in entries[..at] {
-        not @scan.hides(entry.key) and @paths.get(entry.key) == number
+        not @scan.gaps.hides(entry.key) and @paths.get(entry.key) == number
       }
     }
 
@@ -173,8 +173,8 @@ fn Specimen.compare(self, drive: Drive, survey: Size, files: Map<Text, Sighting>
     path = files.key_at(at)
     sighting = files.value_at(at)
     digest = sighting.file.digest
-    if @scan.hides(path) {
-      if digest != empty_digest and @scan.could_not_read(path) { unreadable.add(digest) }
+    if @scan.gaps.hides(path) {
+      if digest != empty_digest and @scan.gaps.is_unreadable(path) { unreadable.add(digest) }
       continue
     }
 
@@ -278,7 +278,7 @@ type State { copies: Map<Digest, Int> = Map(), distance: Int = 0 }
 
 // Adds a file if `step` is 1, and removes it if `step` is -1.
 fn State.count(edit self, specimen: Specimen, path: Str, digest: Digest, step: Int) {
-  if specimen.scan.hides(path) { return }
+  if specimen.scan.gaps.hides(path) { return }
   @distance += if specimen.scan.files.has(path) { -step } else { step }
   if digest == empty_digest { return }
 

@@ -34,7 +34,7 @@ fn differences<T: Key + Copy>(a: Set<T>, b: Set<T>) -> Int {
 }
 
 fn plain_distance(files: Map<Text, Sighting>, scan: Scan) -> Int {
-  recorded = files.keys().filter(path => not scan.hides(path))
+  recorded = files.keys().filter(path => not scan.gaps.hides(path))
   was = recorded.map(path => files[path].file).filter(file => file.size > 0)
   now = scan.files.values().filter(file => file.size > 0)
   differences(Set.of(recorded), Set.of(scan.files.keys()))

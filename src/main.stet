@@ -9,11 +9,11 @@ import ./collect_report { already_collected_text, collect_report }
 import ./delivery { already_collected, was_read_intact }
 import ./drive { DriveNumber }
 import ./find { FindOptions, find, names_each_partly_unread }
+import ./gaps { TopName }
 import ./listings
 import ./lookup { has_each_line, has_every_lead, look_up }
 import ./notices { gives_notice }
 import ./plan_report { Report }
-import ./scan { TopName }
 import ./survey { Choice, survey }
 import ./survey_report { survey_report }
 
@@ -130,7 +130,7 @@ fn run_survey(catalog: Catalog, mount: Path, options: SurveyOptions) -> Status {
   }
 
   if outcome.record is none { return :not_recorded }
-  if outcome.scan.unreadable.is_empty() { :done } else { :incomplete }
+  if outcome.scan.gaps.unreadable.is_empty() { :done } else { :incomplete }
 }
 
 // Reads standard input if there's no path.

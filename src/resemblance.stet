@@ -13,7 +13,7 @@ pub type Fate = kept | edited | vanished | unreadable | skipped
 pub spec fn fate_of(digest: Digest, files: Map<Text, Sighting>, scan: Scan) -> Fate {
   if not is_in_view(digest, files, scan) {
     is_unreadable = any path, sighting in files {
-      sighting.file.digest == digest and scan.could_not_read(path)
+      sighting.file.digest == digest and scan.gaps.is_unreadable(path)
     }
 
     return if is_unreadable { :unreadable } else { :skipped }
@@ -22,7 +22,7 @@ pub spec fn fate_of(digest: Digest, files: Map<Text, Sighting>, scan: Scan) -> F
   if was_read(digest, scan) { return :kept }
 
   is_overwritten = any path, sighting in files {
-    sighting.file.digest == digest and not scan.hides(path) and scan.files.has(path)
+    sighting.file.digest == digest and not scan.gaps.hides(path) and scan.files.has(path)
   }
 
   if is_overwritten { :edited } else { :vanished }
@@ -30,7 +30,7 @@ pub spec fn fate_of(digest: Digest, files: Map<Text, Sighting>, scan: Scan) -> F
 
 // Whether the record has these contents in a place where the scan could look.
 pub spec fn is_in_view(digest: Digest, files: Map<Text, Sighting>, scan: Scan) -> Bool {
-  any path, sighting in files { sighting.file.digest == digest and not scan.hides(path) }
+  any path, sighting in files { sighting.file.digest == digest and not scan.gaps.hides(path) }
 }
 
 pub spec fn was_read(digest: Digest, scan: Scan) -> Bool {
@@ -51,7 +51,7 @@ pub spec fn older_files(files: Map<Text, Sighting>, scan: Scan) -> Int {
 }
 
 pub spec fn is_older(path: Str, recorded: Sighting, scan: Scan) -> Bool {
-  not scan.hides(path)
+  not scan.gaps.hides(path)
     and scan.files.get(path) is some(file)
     and file.digest != recorded.file.digest
     and file.modified < recorded.file.modified
@@ -59,8 +59,8 @@ pub spec fn is_older(path: Str, recorded: Sighting, scan: Scan) -> Bool {
 
 // The paths, plus the contents, that only one side has. Hidden files don't count.
 pub spec fn distance_between(files: Map<Text, Sighting>, scan: Scan) -> Int {
-  files.keys().count(path => not scan.hides(path) and not scan.files.has(path))
-    + scan.files.keys().count(path => scan.hides(path) or not files.has(path))
+  files.keys().count(path => not scan.gaps.hides(path) and not scan.files.has(path))
+    + scan.files.keys().count(path => scan.gaps.hides(path) or not files.has(path))
     + gained_contents(files, scan)
     + contents_with(:edited, files, scan)
     + contents_with(:vanished, files, scan)
@@ -88,9 +88,9 @@ pub spec fn is_close_match(files: Map<Text, Sighting>, scan: Scan) -> Bool {
 // Whether the scan read all that it didn't skip, and found just the files that the record has
 // there, each with the same contents.
 pub spec fn is_unchanged(files: Map<Text, Sighting>, scan: Scan) -> Bool {
-  scan.unreadable.is_empty() and every path: Text {
+  scan.gaps.unreadable.is_empty() and every path: Text {
     scan.files.get(path)?.digest
-      == if scan.skips(path) { none } else { files.get(path)?.file.digest }
+      == if scan.gaps.is_skipped(path) { none } else { files.get(path)?.file.digest }
   }
 }
 
@@ -98,9 +98,11 @@ pub spec fn is_unchanged(files: Map<Text, Sighting>, scan: Scan) -> Bool {
 // digests, so this says both.
 pub spec fn has_bytes(files: Map<Text, Sighting>, scan: Scan) -> Bool {
   any path, sighting in files {
-    not scan.skips(path) and sighting.file.digest != empty_digest and every _, other in files {
-      other.file.digest != sighting.file.digest or other.file.size > 0
-    }
+    not scan.gaps.is_skipped(path)
+      and sighting.file.digest != empty_digest
+      and every _, other in files {
+        other.file.digest != sighting.file.digest or other.file.size > 0
+      }
   }
 }
 
@@ -108,7 +110,7 @@ pub spec fn has_bytes(files: Map<Text, Sighting>, scan: Scan) -> Bool {
 // The record's files in a folder that's skipped don't count.
 pub spec fn are_twins(files: Map<Text, Sighting>, scan: Scan) -> Bool {
   (every path: Text {
-    (files.has(path) and not scan.skips(path)) == scan.files.has(path)
+    (files.has(path) and not scan.gaps.is_skipped(path)) == scan.files.has(path)
   })
     and every digest: Digest {
       (recorded_contents(files).has(digest) and is_in_view(digest, files, scan))
@@ -119,7 +121,7 @@ pub spec fn are_twins(files: Map<Text, Sighting>, scan: Scan) -> Bool {
 pub proof fn only_twins_have_no_distance(files: Map<Text, Sighting>, scan: Scan) {
   about are_twins
 
-  require scan.unreadable.is_empty(), distance_between(files, scan) == 0
+  require scan.gaps.unreadable.is_empty(), distance_between(files, scan) == 0
 
   claim are_twins(files, scan)
 }
@@ -133,7 +135,9 @@ pub proof fn an_unchanged_drive_matches_fully(files: Map<Text, Sighting>, scan: 
   claim gained_contents(files, scan) == 0
   claim contents_with(:edited, files, scan) == 0 and contents_with(:vanished, files, scan) == 0
   claim every _, file in scan.files { is_in_view(file.digest, files, scan) }
-  claim every path, sighting in files { scan.skips(path) or was_read(sighting.file.digest, scan) }
+  claim every path, sighting in files {
+    scan.gaps.is_skipped(path) or was_read(sighting.file.digest, scan)
+  }
 
   claim if has_bytes(files, scan) {
     contents_with(:kept, files, scan) > 0
@@ -146,7 +150,7 @@ pub proof fn an_unchanged_drive_matches_fully(files: Map<Text, Sighting>, scan: 
   }
 
   prove every path, sighting in files {
-    scan.skips(path)
+    scan.gaps.is_skipped(path)
       or scan.files.get(path)?.digest == sighting.file.digest
         and was_read(sighting.file.digest, scan)
   }
@@ -160,8 +164,8 @@ pub proof fn an_unchanged_drive_matches_fully(files: Map<Text, Sighting>, scan: 
   }
 
   prove every entry in files.entry_list() { not is_older(entry.key, entry.value, scan) }
-  prove files.keys().count(path => not scan.hides(path) and not scan.files.has(path)) == 0
-  prove scan.files.keys().count(path => scan.hides(path) or not files.has(path)) == 0
+  prove files.keys().count(path => not scan.gaps.hides(path) and not scan.files.has(path)) == 0
+  prove scan.files.keys().count(path => scan.gaps.hides(path) or not files.has(path)) == 0
   prove if has_bytes(files, scan) {
     any digest in recorded_contents(files) { fate_of(digest, files, scan) == :kept }
   }

@@ -29,8 +29,8 @@ pub fn scan_of(words: Str, on_day: Int = 0) -> Scan {
   for item in items_of(words) {
     match item {
       :file(path, contents) => scan.files[path] = file_of(contents)
-      :unreadable(path) => scan.unreadable[path] = "denied"
-      :skipped(name) => scan.skipped.add(name)
+      :unreadable(path) => scan.gaps.unreadable[path] = "denied"
+      :skipped(name) => scan.gaps.skipped.add(name)
     }
   }
 
@@ -67,7 +67,7 @@ pub table Word | text: Str {
 
 pub fn scan_from(words: [Word], on_day: Int = 0) -> Scan {
   var scan = scan_of(words.map(word => word.text).join(" "), on_day)
-  readable = scan.files.keys().filter(path => not scan.hides(path))
+  readable = scan.files.keys().filter(path => not scan.gaps.hides(path))
   scan.files.retain((path, _) => readable.has(path))
   scan
 }

@@ -4,7 +4,8 @@ import io
 import sha256 { Sha256 }
 import system { FileTime }
 import unix { Metadata }
-import ./scan { File, Scan, TopName }
+import ./gaps { TopName }
+import ./scan { File, Scan }
 
 // The folder stopped being the drive that the survey began with.
 pub data Unplugged {}
@@ -40,7 +41,7 @@ type LinkedFiles = Map<LinkKey, File>
 pub fn scan_drive(drive: OpenDrive, skip: Set<TopName> = Set()) -> Scan {
   claim never uses files except [files.read]
   claim if succeeds {
-    every name in result.skipped { skip.has(name) }
+    every name in result.gaps.skipped { skip.has(name) }
   }
 
   drive.fail_if_unplugged()
@@ -69,7 +70,7 @@ fn scan_below(
   edit linked: LinkedFiles,
 ) {
   // Only a name in `skip` is skipped.
-  claim every name in scan.skipped { (old scan.skipped).has(name) or skip.has(name) }
+  claim every name in scan.gaps.skipped { (old scan.gaps.skipped).has(name) or skip.has(name) }
 
   var pending = base.list_names().reversed()
   while pending.pop() is some(path) {
@@ -78,7 +79,7 @@ fn scan_below(
       metadata = file_details.metadata_in(base, path) else fail base.error(path, :missing)
       match metadata.kind {
         :file => scan.files[whole] = read_file(base.open(path), edit linked)
-        :folder if skip.has(whole) => scan.skipped.add(whole)
+        :folder if skip.has(whole) => scan.gaps.skipped.add(whole)
         :folder if path.size > max_bytes_below_base =>
           scan_below(base.subfolder(path), "{whole}/", skip, edit scan, edit linked)
         :folder => for name in base.list_names(path).reversed() { pending.push("{path}/{name}") }
@@ -86,9 +87,9 @@ fn scan_below(
       }
     } catch e {
       if skip.has(whole) and is_listed_as_folder(base, path) {
-        scan.skipped.add(whole)
+        scan.gaps.skipped.add(whole)
       } else {
-        scan.unreadable[whole] = "{e.reason}"
+        scan.gaps.unreadable[whole] = "{e.reason}"
       }
     }
   }

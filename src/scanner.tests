@@ -4,6 +4,7 @@ import io
 import sha256
 import system { FakeDisk, FileTime }
 import ./disks { bytes_read, put_file }
+import ./gaps { Gaps }
 
 fn disk_with_drive() -> FakeDisk {
   var disk = FakeDisk.new()
@@ -18,7 +19,7 @@ fn scan_at(mount: Path, skip: Set<TopName> = Set()) -> Scan { scan_drive(OpenDri
 test "reads each file's size and SHA-256" {
   scan = scan_at("usb")
   expect scan.files.keys() == ["a", "docs/b", "docs/old/c"]
-  expect scan.unreadable.is_empty()
+  expect scan.gaps.unreadable.is_empty()
   expect scan.files["docs/b"].size == 3
   expect codec.hex(scan.files["docs/b"].digest)
     == "ba7816bf8f01cfea414140de5dae2223b00361a396177a9cb410ff61f20015ad"
@@ -62,13 +63,13 @@ test "notes what can't be read, and carries on" {
   file_details.chmod("usb/docs/old", 0)
   scan = scan_at("usb")
   expect scan.files.keys() == ["docs/b"]
-  expect scan.unreadable.keys() == ["a", "docs/old"]
+  expect scan.gaps.unreadable.keys() == ["a", "docs/old"]
 }
 
 test "a folder that can be listed but not entered hides its files" {
   file_details.chmod("usb/docs", 0o400)
   scan = scan_at("usb")
-  expect scan.hides("docs/b") and scan.hides("docs/old/c")
+  expect scan.gaps.hides("docs/b") and scan.gaps.hides("docs/old/c")
 }
 
 test "a missing folder isn't an empty drive" {
@@ -86,7 +87,7 @@ test "a drive that has been swapped since it was opened isn't read" {
 test "whichever call fails, no file is taken to be gone" {
   Fs.failing_calls = [each(0..60)]
   scan = scan_at("usb") catch _ { return }
-  for path in ["a", "docs/b", "docs/old/c"] { expect scan.files.has(path) != scan.hides(path) }
+  for path in ["a", "docs/b", "docs/old/c"] { expect scan.files.has(path) != scan.gaps.hides(path) }
 }
 
 // The names of a chain of folders, each inside the last. Most such paths are too long for Linux.
@@ -113,7 +114,7 @@ test "however deep a file is, it's found at its whole path for a few calls" (
   calls_before = Disk.open.calls.size
   scan = scan_at("usb")
   expect Set.of(scan.files.keys()) == expected
-  expect scan.unreadable.keys() == if is_last_denied { [folder] } else { [] }
+  expect scan.gaps.unreadable.keys() == if is_last_denied { [folder] } else { [] }
   expect Disk.open.calls.size - calls_before <= 3 * expected.size
 }
 
@@ -172,7 +173,7 @@ test "a scan finds, opens and reads just what it would if the skipped folders we
 
   (scan, opens, bytes) = measured_scan("with", skip)
   (plain, plain_opens, plain_bytes) = measured_scan("without", Set())
-  expect scan == Scan { ..plain, time: scan.time, skipped }
+  expect scan == Scan { ..plain, time: scan.time, gaps: Gaps { ..plain.gaps, skipped } }
   expect opens == plain_opens and bytes == plain_bytes
 }
 
@@ -180,7 +181,7 @@ test "whichever call fails, a skipped folder isn't read, and its files aren't ta
   Fs.failing_calls = [each(0..30)]
   scan = scan_at("usb", Set.of(["docs"])) catch _ { return }
   expect bytes_read() <= "abc".size and scan.files.keys().all(path => path == "a")
-  expect scan.hides("docs/b") and scan.hides("docs/old/c")
+  expect scan.gaps.hides("docs/b") and scan.gaps.hides("docs/old/c")
 }
 
 test "a file with 50 names is read once" {
@@ -233,8 +234,8 @@ test "whichever call fails, it costs at most one name of a linked file" {
   for name in ["a2", "a3"] { file_details.make_hard_link("usb/a", "usb/{name}") }
   Fs.failing_calls = [each(0..60)]
   scan = scan_at("usb") catch _ { return }
-  expect scan.unreadable.size <= 1
-  for path in ["a", "a2", "a3"] { expect scan.files.has(path) != scan.hides(path) }
+  expect scan.gaps.unreadable.size <= 1
+  for path in ["a", "a2", "a3"] { expect scan.files.has(path) != scan.gaps.hides(path) }
   for _, file in scan.files {
     expect file.digest == sha256.sha256("abc") and file.size == 3
   }
@@ -245,7 +246,7 @@ test "after a read that fails, the next name is read afresh" {
   Disk.read_at_yielding.answer_next(:failed(:other))
 
   scan = scan_at("usb")
-  expect scan.unreadable.keys() == ["a"]
+  expect scan.gaps.unreadable.keys() == ["a"]
   expect scan.files.keys() == ["a2", "a3", "docs/b", "docs/old/c"]
   expect bytes_read() == 3 * "abc".size
 }

@@ -5,12 +5,13 @@ import ./drive {
   Drive, DriveNumber, Origin, agrees_where_both_looked, has_read_most, is_brought_up_to_date,
   is_first_record,
 }
+import ./gaps { TopName }
 import ./likeness { Likeness, Specimen, is_latest_likeness }
 import ./recognition { Verdict, is_only_full_match, is_related, recognize }
 import ./resemblance {
   are_twins, has_bytes, is_unchanged, are_related, distance_between, is_close_match,
 }
-import ./scan { Scan, TopName }
+import ./scan { Scan }
 import ./scanner { OpenDrive, scan_drive }
 
 // Which drive the operator says this is.
@@ -48,7 +49,7 @@ pub fn survey(
 ) -> Outcome {
   // An empty folder never replaces a record, whatever the operator says.
   claim before Catalog.replace(_, _) {
-    last scan_drive returned scan and (scan.files.size > 0 or scan.unreadable.size > 0)
+    last scan_drive returned scan and (scan.files.size > 0 or scan.gaps.unreadable.size > 0)
   }
 
   // A survey that could read no file only replaces a record whose files are all unreadable.
@@ -56,7 +57,8 @@ pub fn survey(
     last scan_drive returned scan
       and (scan.files.size > 0
         or any Catalog.load returned was {
-          was.number == saved.number and every path, _ in was.files { scan.could_not_read(path) }
+          was.number == saved.number
+            and every path, _ in was.files { scan.gaps.is_unreadable(path) }
         })
   }
 
@@ -78,7 +80,7 @@ pub fn survey(
     last scan_drive returned scan
       and last Catalog.load returned was
       and every path, seen in was.files {
-        if scan.skips(path) and not scan.files.has(path) {
+        if scan.gaps.is_skipped(path) and not scan.files.has(path) {
           saved.files.get(path) is some(kept)
             and kept.file == seen.file
             and kept.time == seen.time
@@ -230,7 +232,7 @@ spec fn has_come_back(number: DriveNumber, scan: Scan) -> Bool {
       if drive.number == number {
         is_unchanged(drive.files, scan)
           and has_bytes(drive.files, scan)
-          and (scan.skipped.is_empty() or has_read_most(scan, drive))
+          and (scan.gaps.skipped.is_empty() or has_read_most(scan, drive))
       } else {
         not are_twins(drive.files, scan)
       }
@@ -304,7 +306,7 @@ fn decide(catalog: Catalog, scan: Scan, choice: Choice) -> (Verdict, Evidence) {
       }
 
       prove every number: DriveNumber {
-        if has_come_back(number, scan) { scan.unreadable.is_empty() }
+        if has_come_back(number, scan) { scan.gaps.unreadable.is_empty() }
       }
 
       prove every number: DriveNumber {
@@ -326,7 +328,7 @@ fn decide(catalog: Catalog, scan: Scan, choice: Choice) -> (Verdict, Evidence) {
 }
 
 fn could_read_none_of(scan: Scan, drive: Drive) -> Bool {
-  scan.unreadable.size > 0 and drive.files.all((path, _) => scan.could_not_read(path))
+  scan.gaps.unreadable.size > 0 and drive.files.all((path, _) => scan.gaps.is_unreadable(path))
 }
 
 fn compare_with_all(catalog: Catalog, specimen: Specimen) -> Evidence {

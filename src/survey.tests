@@ -411,11 +411,11 @@ test "whichever disk call fails, the record is the old one or has all that the s
   after = cupboard().load(1)
   if after == before and not is_saved { return }
 
-  scan = Scan { time: after.latest().time, unreadable: after.latest().unreadable }
+  gaps = after.latest().gaps()
   expect after.history.size == 2 and after.history[0] == before.history[0]
-  expect after.files.has("x") != scan.hides("x")
+  expect after.files.has("x") != gaps.is_unreadable("x")
   for path, was in before.files {
     expect after.files[path].file == was.file
-    expect after.files[path].is_confirmed != scan.hides(path)
+    expect after.files[path].is_confirmed != gaps.is_unreadable(path)
   }
 }

@@ -40,7 +40,7 @@ fn verdict_lines(outcome: Outcome) -> List<Text> {
 }
 
 fn empty_lines(scan: Scan) -> List<Text> {
-  if scan.unreadable.is_empty() {
+  if scan.gaps.unreadable.is_empty() {
     return ["Not recorded: there's no file to read. Is the drive plugged in and mounted?"]
   }
 
@@ -69,7 +69,7 @@ fn scan_lines(scan: Scan) -> List<Text> {
   for _, file in scan.files { total += file.size }
 
   var lines: List<Text> = ["Read {display.files(scan.files.size)}, {display.size(total)}."]
-  for name in scan.skipped.keys().sorted_by(name => system.raw_name_bytes(name)) {
+  for name in scan.gaps.skipped.keys().sorted_by(name => system.raw_name_bytes(name)) {
     lines.push("Left out the folder {display.safe(name)}.")
   }
 
@@ -79,6 +79,9 @@ fn scan_lines(scan: Scan) -> List<Text> {
     )
   }
 
-  for path, reason in scan.unreadable { lines.push("Couldn't read {display.safe(path)}: {reason}") }
+  for path, reason in scan.gaps.unreadable {
+    lines.push("Couldn't read {display.safe(path)}: {reason}")
+  }
+
   lines
 }

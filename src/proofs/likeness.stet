@@ -17,19 +17,19 @@ spec fn Specimen.has_sorted(
   unreadable: Set<Digest>,
 ) -> Bool {
   (every digest, number in @contents {
-    shared.has(number) == has_at(done, digest, path => not @scan.hides(path))
+    shared.has(number) == has_at(done, digest, path => not @scan.gaps.hides(path))
   })
     and (every digest: Digest {
       lost.has(digest)
-        == (not @contents.has(digest) and has_at(done, digest, path => not @scan.hides(path)))
+        == (not @contents.has(digest) and has_at(done, digest, path => not @scan.gaps.hides(path)))
     })
     and (every digest: Digest {
       edited.has(digest)
         == (not @contents.has(digest)
-          and has_at(done, digest, path => not @scan.hides(path) and @scan.files.has(path)))
+          and has_at(done, digest, path => not @scan.gaps.hides(path) and @scan.files.has(path)))
     })
     and every digest: Digest {
-      unreadable.has(digest) == has_at(done, digest, path => @scan.could_not_read(path))
+      unreadable.has(digest) == has_at(done, digest, path => @scan.gaps.is_unreadable(path))
     }
 }
 
@@ -96,16 +96,16 @@ proof fn contents_add_up(
 
 // The paths that both sides have can be counted on either side.
 proof fn paths_add_up(files: Map<Text, Sighting>, scan: Scan) {
-  spec both = files.keys().count(path => not scan.hides(path) and scan.files.has(path))
-  claim files.keys().count(path => not scan.hides(path)) - both
-    == files.keys().count(path => not scan.hides(path) and not scan.files.has(path))
+  spec both = files.keys().count(path => not scan.gaps.hides(path) and scan.files.has(path))
+  claim files.keys().count(path => not scan.gaps.hides(path)) - both
+    == files.keys().count(path => not scan.gaps.hides(path) and not scan.files.has(path))
   claim scan.files.size - both
-    == scan.files.keys().count(path => scan.hides(path) or not files.has(path))
+    == scan.files.keys().count(path => scan.gaps.hides(path) or not files.has(path))
 
   same_count(
     files.keys(),
-    path => not scan.hides(path) and scan.files.has(path),
+    path => not scan.gaps.hides(path) and scan.files.has(path),
     scan.files.keys(),
-    path => not scan.hides(path) and files.has(path),
+    path => not scan.gaps.hides(path) and files.has(path),
   )
 }
