@@ -200,6 +200,26 @@ pub fn Drive.set_label(edit self, label: Str) {
   @label = label
 }
 
+// Whether recording the scan would add, edit or remove a file.
+pub fn Drive.is_altered_by(self, scan: Scan) -> Bool {
+  claim result != alters_nothing(scan, self)
+
+  scan.files.any((path, file) => @files.get(path)?.file.digest != file.digest)
+    or @files.any((path, _) => not scan.files.has(path) and not scan.gaps.hides(path))
+}
+
+pub spec fn alters_nothing(scan: Scan, drive: Drive) -> Bool {
+  every path: Text {
+    scan.files.get(path)?.digest == drive.files.get(path)?.file.digest
+      or not scan.files.has(path) and scan.gaps.hides(path)
+  }
+}
+
+pub proof fn only_alterations_are_changes(was: Drive, scan: Scan, now: Drive) {
+  require is_brought_up_to_date(was, scan, now)
+  claim now.latest().changes.is_empty() == alters_nothing(scan, was)
+}
+
 // Brings the record up to date with a scan of this drive.
 pub fn Drive.record(edit self, scan: Scan) {
   claim is_brought_up_to_date(old self, scan, self)

@@ -1,4 +1,4 @@
-import ./samples { Word, day, digests_by_path, drive_of, file_of, scan_from, scan_of }
+import ./samples { Word, day, digests_by_path, drive_from, drive_of, file_of, scan_from, scan_of }
 
 test "a survey lists what was removed, edited and added" {
   drive = drive_of(1, ["a b c", "b=2 c d"])
@@ -35,6 +35,18 @@ test "a scan may be of a drive if they only differ where it or the latest survey
   drive = drive_of(1, ["a d/x e/y -f", "a e/y {each("-d", "!d")}"])
   expect drive.may_be(scan_of(each("a d/x e/y", "a e/y", "a d/x=2 d/z e/y", "a -e", "!a !e")))
   expect not drive.may_be(scan_of(each("a=2 e/y", "b=a e/y", "a", "a e/y f/z", "a e/y dd=")))
+}
+
+test "a scan alters a record just if recording it lists a change" (
+  first: List<Word>,
+  later: List<List<Word>>,
+  present: List<Word>,
+) {
+  var drive = drive_from(1, first, later)
+  scan = scan_from(each(present, (later.last() else first) + present.first_items(1)))
+  is_altered = drive.is_altered_by(scan)
+  drive.record(scan)
+  expect is_altered != drive.latest().changes.is_empty()
 }
 
 test "every earlier state can be had back" (first: List<Word>, later: List<List<Word>>) {

@@ -5,6 +5,7 @@ import ./likeness { Likeness, Specimen }
 
 pub type Verdict = empty | new | known(DriveNumber) | clone(Origin) | uncertain(Doubt)
 
+// In the order that they're raised.
 pub table Doubt | message: Str {
   no_contents   | "its files are all empty, so there's nothing to recognize it by"
   partial       | "it's only partly like a known drive"
@@ -16,8 +17,8 @@ pub table Doubt | message: Str {
   may_be_known  | "it may be a known drive that wasn't fully read last time"
 }
 
-// `likenesses` compares the specimen with every known drive. This goes by counts of files, and a
-// survey has doubts of its own, about bytes and about what earlier surveys didn't read.
+// `likenesses` compares the specimen with every known drive. This only goes by counts of files,
+// which is the first step of `identify`.
 pub fn recognize(specimen: Specimen, likenesses: [Likeness]) -> Verdict {
   claim (result is :empty) == specimen.scan.files.is_empty()
 

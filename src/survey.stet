@@ -2,8 +2,8 @@
 import io
 import ./catalog { Catalog, has_loaded_all }
 import ./drive {
-  Drive, DriveNumber, Origin, agrees_where_both_looked, has_read_most, is_brought_up_to_date,
-  is_first_record,
+  Drive, DriveNumber, Origin, agrees_where_both_looked, alters_nothing, has_read_most,
+  is_brought_up_to_date, is_first_record, only_alterations_are_changes,
 }
 import ./gaps { TopName }
 import ./likeness { Likeness, Specimen, is_latest_likeness }
@@ -20,18 +20,21 @@ pub type Choice = automatic | new | known(DriveNumber) | clone_of(DriveNumber)
 pub data Outcome {
   scan: Scan,
   verdict: Verdict,
-  related: List<Likeness>,  // the evidence for an automatic verdict
-  record: Drive?,           // the drive's new record, unless the verdict is empty or uncertain
+  evidence: List<Likeness>,  // for an uncertain verdict, the known drives that it's like or may be
+  record: Drive?,            // the drive's new record, unless the verdict is empty or uncertain
+}
+
+data Decision {
+  verdict: Verdict,
+  // for an uncertain verdict, the known drives that it's like or may be
+  evidence: List<Likeness> = [],
+  known: Drive? = none,  // for a known drive, the record that the verdict was reached on
 }
 
 // How a scan compares with the catalog's records.
-data Evidence {
+data Comparison {
   related: List<Likeness> = [],
   possible: List<Likeness> = [],  // the drives that it may be, however little they have in common
-}
-
-fn Evidence.all(self) -> List<Likeness> {
-  @related + @possible.filter(likeness => not is_related(likeness))
 }
 
 pub data CatalogOnDrive {}
@@ -198,30 +201,13 @@ pub fn survey(
   if choice is :known(number) | :clone_of(number) { _ = catalog.load(number) }
 
   scan = scan_drive(plugged_in, skip)
-  (verdict, evidence) = decide(catalog, scan, choice)
-  record = record_for(catalog, scan, verdict)
-
-  // What a drive's last survey didn't read counts as added, so another record may seem nearer.
-  if record is some(drive) and may_be_misplaced(drive, verdict, evidence.possible) {
-    return Outcome {
-      scan,
-      verdict: :uncertain(:may_be_known),
-      related: evidence.all(),
-      record: none,
-    }
-  }
-
+  Decision { verdict, evidence, known } = decide(catalog, scan, choice)
+  record = record_for(catalog, scan, verdict, known)
   if not is_dry_run and record is some(drive) {
     if verdict is :known(_) { catalog.replace(drive) } else { catalog.add(drive) }
   }
 
-  Outcome { scan, verdict, related: evidence.related, record }
-}
-
-// Whether saving this record could give a known drive a second one, or put its files in another's.
-fn may_be_misplaced(record: Drive, verdict: Verdict, possible: [Likeness]) -> Bool {
-  :known(number) = verdict else return not possible.is_empty()
-  not record.latest().changes.is_empty() and possible.any(other => other.drive != number)
+  Outcome { scan, verdict, evidence, record }
 }
 
 // Whether the catalog lists this drive, its record has just what was scanned, and no other is a
@@ -252,86 +238,107 @@ spec fn is_best_match(number: DriveNumber, scan: Scan) -> Bool {
   }
 }
 
-fn decide(catalog: Catalog, scan: Scan, choice: Choice) -> (Verdict, Evidence) {
-  claim if succeeds and result.0 is :known(number) {
-    choice == :known(number)
-      or choice is :automatic and has_loaded_all() and is_best_match(number, scan)
-  }
-
-  claim if succeeds and choice is :automatic {
-    every number: DriveNumber {
-      if has_come_back(number, scan) { result.0 == :known(number) }
-    }
-  }
-
-  claim if succeeds and choice is :automatic {
-    every Catalog.load returned drive {
-      result.0 == :known(drive.number)
-        or result.0 is :uncertain(_)
-        or is_noted(drive, scan, result.1.possible)
-    }
-  }
-
+fn decide(catalog: Catalog, scan: Scan, choice: Choice) -> Decision {
   if scan.files.is_empty() {
     // With nothing to read, the most that a survey may do is to mark a drive's files unconfirmed.
-    if choice is :known(number) and could_read_none_of(scan, catalog.load(number)) {
-      return (:known(number), Evidence {})
+    if choice is :known(number) {
+      drive = catalog.load(number)
+      if could_read_none_of(scan, drive) {
+        return Decision { verdict: :known(number), known: drive }
+      }
     }
 
-    return (:empty, Evidence {})
+    return Decision { verdict: :empty }
   }
 
   match choice {
-    :new => (:new, Evidence {})
-    :known(number) => (:known(number), Evidence {})
+    :automatic => identify(catalog, scan)
+    :new => Decision { verdict: :new }
+    :known(number) => Decision { verdict: :known(number), known: catalog.load(number) }
     :clone_of(number) => {
       survey = Specimen(scan).nearest_survey(catalog.load(number))
-      (:clone(Origin { drive: number, survey }), Evidence {})
-    }
-    :automatic => {
-      specimen = Specimen(scan)
-      evidence = compare_with_all(catalog, specimen)
-      related = evidence.related
-
-      // An unchanged drive is at no distance, and without a twin no other drive is.
-      prove every Catalog.load returned drive {
-        if is_unchanged(drive.files, scan) and has_bytes(drive.files, scan) {
-          not specimen.contents.is_empty()
-            and any own in related { own.is_latest and own.distance == 0 }
-        }
-      }
-
-      prove every other in related {
-        if other.is_latest { specimen.has_all_of(other) }
-      }
-
-      prove every number: DriveNumber {
-        if has_come_back(number, scan) { scan.gaps.unreadable.is_empty() }
-      }
-
-      prove every number: DriveNumber {
-        if has_come_back(number, scan) {
-          not specimen.contents.is_empty() and is_only_full_match(number, specimen, related)
-        }
-      }
-
-      verdict = recognize(specimen, related)
-
-      // Recognition counts files, so a maker's small ones can outvote the only one that matters.
-      if verdict is :known(number) and not catalog.load(number).is_mostly_read_by(scan) {
-        return (:uncertain(:few_bytes), evidence)
-      }
-
-      (verdict, evidence)
+      Decision { verdict: :clone(Origin { drive: number, survey }) }
     }
   }
+}
+
+// Every doubt is raised here, and the first that applies is the one that's reported.
+fn identify(catalog: Catalog, scan: Scan) -> Decision {
+  claim if succeeds and result.verdict is :known(number) {
+    has_loaded_all() and is_best_match(number, scan)
+  }
+
+  claim if succeeds {
+    every number: DriveNumber {
+      if has_come_back(number, scan) { result.verdict == :known(number) }
+    }
+  }
+
+  claim if succeeds {
+    every Catalog.load returned drive {
+      result.verdict is :uncertain(_)
+        or result.verdict == :known(drive.number)
+        or not agrees_where_both_looked(drive, scan)
+        or result.known is some(chosen) and alters_nothing(scan, chosen)
+    }
+  }
+
+  specimen = Specimen(scan)
+  Comparison { related, possible } = compare_with_all(catalog, specimen)
+
+  // An unchanged drive is at no distance, and without a twin no other drive is.
+  prove every Catalog.load returned drive {
+    if is_unchanged(drive.files, scan) and has_bytes(drive.files, scan) {
+      not specimen.contents.is_empty()
+        and any own in related { own.is_latest and own.distance == 0 }
+    }
+  }
+
+  prove every other in related {
+    if other.is_latest { specimen.has_all_of(other) }
+  }
+
+  prove every number: DriveNumber {
+    if has_come_back(number, scan) { scan.gaps.unreadable.is_empty() }
+  }
+
+  prove every number: DriveNumber {
+    if has_come_back(number, scan) {
+      not specimen.contents.is_empty() and is_only_full_match(number, specimen, related)
+    }
+  }
+
+  // 1. The counts of files may leave a doubt.
+  verdict = recognize(specimen, related)
+  if verdict is :uncertain(_) { return Decision { verdict, evidence: related } }
+
+  // 2. In those counts, a maker's small files can outvote the only one that matters.
+  known = if verdict is :known(number) { some(catalog.load(number)) } else { none }
+  if known is some(drive) and not drive.is_mostly_read_by(scan) {
+    return Decision { verdict: :uncertain(:few_bytes), evidence: related }
+  }
+
+  // 3. What a drive's last survey didn't read counts as added, so another record may seem nearer.
+  if may_be_misplaced(scan, known, possible) {
+    unrelated = possible.filter(likeness => not is_related(likeness))
+    return Decision { verdict: :uncertain(:may_be_known), evidence: related + unrelated }
+  }
+
+  Decision { verdict, known }
+}
+
+// Whether recording the scan, in the known record or else a new one, could give one of the possible
+// drives a second record, or put its files in another's.
+fn may_be_misplaced(scan: Scan, known: Drive?, possible: [Likeness]) -> Bool {
+  drive = known else return not possible.is_empty()
+  possible.any(other => other.drive != drive.number) and drive.is_altered_by(scan)
 }
 
 fn could_read_none_of(scan: Scan, drive: Drive) -> Bool {
   scan.gaps.unreadable.size > 0 and drive.files.all((path, _) => scan.gaps.is_unreadable(path))
 }
 
-fn compare_with_all(catalog: Catalog, specimen: Specimen) -> Evidence {
+fn compare_with_all(catalog: Catalog, specimen: Specimen) -> Comparison {
   // No related drive is left out, and each latest likeness is that of a record.
   claim if succeeds {
     has_loaded_all()
@@ -359,7 +366,7 @@ fn compare_with_all(catalog: Catalog, specimen: Specimen) -> Evidence {
     related.append(likenesses.filter(found => is_related(found)))
   }
 
-  Evidence { related, possible }
+  Comparison { related, possible }
 }
 
 spec fn has_each_related(likenesses: [Likeness], specimen: Specimen) -> Bool {
@@ -387,15 +394,11 @@ spec fn has_only_records(likenesses: [Likeness], specimen: Specimen) -> Bool {
   }
 }
 
-fn record_for(catalog: Catalog, scan: Scan, verdict: Verdict) -> Drive? {
-  claim before Catalog.load(_, number) { verdict == :known(number) }
+fn record_for(catalog: Catalog, scan: Scan, verdict: Verdict, take known: Drive?) -> Drive? {
   claim if succeeds and verdict is :known(_) {
-    last Catalog.load returned was and result is some(now) and is_brought_up_to_date(was, scan, now)
-  }
-
-  claim if succeeds and verdict is :known(_) {
-    last Catalog.load returned was
+    old known is some(was)
       and result is some(now)
+      and is_brought_up_to_date(was, scan, now)
       and if is_unchanged(was.files, scan) { now.latest().changes.is_empty() }
   }
 
@@ -403,23 +406,12 @@ fn record_for(catalog: Catalog, scan: Scan, verdict: Verdict) -> Drive? {
     :empty | :uncertain(_) => none
     :new => Drive.new(catalog.next_number(), none, scan)
     :clone(origin) => Drive.new(catalog.next_number(), origin, scan)
-    :known(number) => {
-      var drive = catalog.load(number)
+    :known(_) => {
+      var drive = known else panic("a known drive comes with its record")
       spec was = drive
       drive.record(scan)
-      proof an_unchanged_drive_has_no_changes(was, scan, drive)
+      proof only_alterations_are_changes(was, scan, drive)
       drive
-    }
-  }
-}
-
-proof fn an_unchanged_drive_has_no_changes(was: Drive, scan: Scan, now: Drive) {
-  require is_brought_up_to_date(was, scan, now)
-  claim if is_unchanged(was.files, scan) { now.latest().changes.is_empty() }
-
-  prove every path: Text {
-    if is_unchanged(was.files, scan) {
-      now.files.get(path)?.file.digest == was.files.get(path)?.file.digest
     }
   }
 }

@@ -18,8 +18,8 @@ pub fn survey_report(outcome: Outcome) -> Text {
 fn verdict_lines(outcome: Outcome) -> List<Text> {
   if outcome.verdict is :uncertain(doubt) {
     var lines: List<Text> = ["Not recorded: the match is uncertain, because {doubt.message}."]
-    for likeness in outcome.related.sorted_by(likeness => likeness.distance) {
-      lines.push("  {evidence(likeness)}")
+    for likeness in outcome.evidence.sorted_by(likeness => likeness.distance) {
+      lines.push("  {evidence_line(likeness)}")
     }
 
     return lines + ["Say which drive it is, with --as DRIVE, --clone-of DRIVE or --new."]
@@ -50,7 +50,7 @@ fn empty_lines(scan: Scan) -> List<Text> {
   ]
 }
 
-fn evidence(likeness: Likeness) -> Text {
+fn evidence_line(likeness: Likeness) -> Text {
   state = if likeness.is_latest { "" } else { " as of its survey {likeness.survey + 1}" }
   "Drive {likeness.drive}{state}: {likeness.kept} in common, {likeness.edited} different, "
     + "{likeness.vanished} missing, {likeness.unreadable} unreadable, {likeness.gained} only here"
