@@ -6,6 +6,7 @@ import system
 import ./catalog { Catalog, has_loaded_all }
 import ./collect { collect }
 import ./collect_report { already_collected_text, collect_report }
+import ./decision { Choice }
 import ./delivery { already_collected, was_read_intact }
 import ./drive { DriveNumber }
 import ./find { FindOptions, find, names_each_partly_unread }
@@ -14,7 +15,7 @@ import ./listings
 import ./lookup { has_each_line, has_every_lead, look_up }
 import ./notices { gives_notice }
 import ./plan_report { Report }
-import ./survey { Choice, survey }
+import ./survey { survey }
 import ./survey_report { survey_report }
 
 // Catalogs removable drives, and says which to fetch for a list of files.

@@ -18,7 +18,7 @@ pub table Doubt | message: Str {
 }
 
 // `likenesses` compares the specimen with every known drive. This only goes by counts of files,
-// which is the first step of `identify`.
+// which is the first step of `decision.identify`.
 pub fn recognize(specimen: Specimen, likenesses: [Likeness]) -> Verdict {
   claim (result is :empty) == specimen.scan.files.is_empty()
 

@@ -3,7 +3,7 @@ import io
 import system { FakeDisk }
 import ./catalog { Problem }
 import ./disks { put_file }
-import ./drive { Sighting }
+import ./drive { Origin, Sighting }
 import ./samples { digests_by_path, file_of, items_of }
 import ./scan { Digest }
 
