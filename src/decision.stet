@@ -126,7 +126,7 @@ fn may_be_misplaced(scan: Scan, known: Drive?, possible: [Likeness]) -> Bool {
 }
 
 // Whether the catalog lists this drive, its record has just what was scanned, and no other is a
-// twin.
+// twin. It has to have some bytes, and less than half of them in skipped folders.
 pub spec fn has_come_back(number: DriveNumber, scan: Scan) -> Bool {
   (any Catalog.load returned drive { drive.number == number })
     and every Catalog.load returned drive {
