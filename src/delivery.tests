@@ -3,15 +3,15 @@ import system { FakeDisk }
 import ./disks { put_file }
 import ./drive { Drive }
 import ./samples { drive_of }
-import ./wanted { Request }
+import ./wanted { Search }
 
 with Fs, Disk, FileInfo, FileControl = FakeDisk.new()
 
 // The place of each line that's already collected.
 fn places_for(lines: Str, drives: [Drive]) -> List<Text> {
-  var request = Request.new(lines.words().map(line => copy line))
-  for drive in drives { request.search(drive) }
-  already_collected(io.Folder.open_to_read("out"), request.wanted).map((_, lead) => place_of(lead))
+  var search = Search.new(lines.words().map(line => copy line))
+  for drive in drives { search.add_drive(drive) }
+  already_collected(io.Folder.open_to_read("out"), search.wanted).map((_, lead) => place_of(lead))
 }
 
 test "shows the lowest drive's intact copy, and the first by path" {

@@ -2,7 +2,7 @@
 import ./catalog { Catalog, has_loaded_all }
 import ./display
 import ./drive { DriveNumber }
-import ./wanted { Lead, Request, Wanted, asks_for, is_lead_on, some_spelling_matches }
+import ./wanted { Lead, Search, Wanted, asks_for, is_lead_on, some_spelling_matches }
 
 pub data Lookup { wanted: List<Wanted>, cupboard: Cupboard }
 
@@ -31,7 +31,7 @@ pub fn look_up(catalog: Catalog, lines: [Text]) -> Lookup {
     }
   }
 
-  var request = Request.new(lines)
+  var search = Search.new(lines)
   var drive_names = Map<DriveNumber, Text>(), partly_unread = List<DriveNumber>()
   numbers = catalog.numbers_to_search()
   for at, number in numbers {
@@ -40,13 +40,13 @@ pub fn look_up(catalog: Catalog, lines: [Text]) -> Lookup {
     }
 
     // The leads so far are those of the records so far, and no line has missed a file in them.
-    invariant has_each_line(request.wanted, lines)
-      and has_every_lead(request.wanted)
-      and has_missed_no_file(request.wanted)
+    invariant has_each_line(search.wanted, lines)
+      and has_every_lead(search.wanted)
+      and has_missed_no_file(search.wanted)
 
     drive = catalog.load(number)
-    request.search(drive)
-    prove every wanted in request.wanted {
+    search.add_drive(drive)
+    prove every wanted in search.wanted {
       every path, sighting in drive.files {
         if asks_for(wanted.line, path, sighting.file.digest) { not wanted.leads.is_empty() }
       }
@@ -59,7 +59,7 @@ pub fn look_up(catalog: Catalog, lines: [Text]) -> Lookup {
   }
 
   cupboard = Cupboard { drive_names, partly_unread, now: Clock.now() }
-  Lookup { wanted: request.wanted, cupboard }
+  Lookup { wanted: search.wanted, cupboard }
 }
 
 pub spec fn has_each_line(request: [Wanted], lines: [Text]) -> Bool {

@@ -1,11 +1,11 @@
 import ./drive { Drive }
 import ./samples { Word, drive_from, drive_of }
-import ./wanted { Request }
+import ./wanted { Search }
 
 fn plan_for(lines: Str, drives: [Drive]) -> Plan {
-  var request = Request.new(lines.words().map(line => copy line))
-  for drive in drives { request.search(drive) }
-  plan(request.wanted)
+  var search = Search.new(lines.words().map(line => copy line))
+  for drive in drives { search.add_drive(drive) }
+  plan(search.wanted)
 }
 
 fn summary(lines: Str, drives: [Drive]) -> Text {

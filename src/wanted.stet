@@ -5,6 +5,7 @@
 //     sha256:ba7816bf…                 a file's contents, under any name
 import codec
 import unicode
+import ./accents { normalized }
 import ./drive { Drive, DriveNumber, Sighting }
 import ./scan { Digest }
 
@@ -68,7 +69,7 @@ pub proof fn some_spelling_matches(drive: Drive, line: Str) {
   }
 }
 
-pub type Request {
+pub type Search {
   pub readonly wanted: List<Wanted>,
   // These give indexes in `wanted`. A whole path's key starts with a slash.
   by_path: Map<Text, List<Size>>,
@@ -100,7 +101,7 @@ spec fn is_indexed(
 }
 
 // Blank lines and repeats are left out.
-pub fn Request.new(lines: [Text]) -> Request {
+pub fn Search.new(lines: [Text]) -> Search {
   claim every line in lines {
     line.is_blank() or any wanted in result.wanted { wanted.line == line }
   }
@@ -135,11 +136,11 @@ pub fn Request.new(lines: [Text]) -> Request {
     }
   }
 
-  Request { wanted, by_path, by_digest }
+  Search { wanted, by_path, by_digest }
 }
 
 // Adds the leads that one drive's record has.
-pub fn Request.search(edit self, drive: Drive) {
+pub fn Search.add_drive(edit self, drive: Drive) {
   claim @wanted.map(wanted => wanted.line) == (old @wanted).map(wanted => wanted.line)
   claim every index, wanted in @wanted {
     every lead: Lead {
@@ -169,7 +170,7 @@ pub fn Request.search(edit self, drive: Drive) {
 }
 
 // The files that each line asks for, by its index in `wanted`.
-fn Request.candidates_on(self, drive: Drive) -> Map<Size, List<Lead>> {
+fn Search.candidates_on(self, drive: Drive) -> Map<Size, List<Lead>> {
   claim every index, wanted in @wanted {
     every lead: Lead {
       has_lead(result, index, lead) == is_candidate_on(drive, wanted.line, lead)
@@ -191,7 +192,7 @@ fn Request.candidates_on(self, drive: Drive) -> Map<Size, List<Lead>> {
   found
 }
 
-fn Request.add_candidate(self, candidate: Lead, edit found: Map<Size, List<Lead>>) {
+fn Search.add_candidate(self, candidate: Lead, edit found: Map<Size, List<Lead>>) {
   claim every index, wanted in @wanted {
     every lead: Lead {
       has_lead(found, index, lead)
@@ -275,7 +276,7 @@ fn is_spelled(line: Str, path: Str) -> Bool {
   whole == path_in(line) or whole.ends_with("/{path_in(line)}")
 }
 
-fn Request.note_former(edit self, drive: DriveNumber, path: Str, sighting: Sighting) {
+fn Search.note_former(edit self, drive: DriveNumber, path: Str, sighting: Sighting) {
   claim @wanted.map(wanted => wanted.line) == (old @wanted).map(wanted => wanted.line)
   claim @wanted.map(wanted => wanted.leads) == (old @wanted).map(wanted => wanted.leads)
 
@@ -286,7 +287,7 @@ fn Request.note_former(edit self, drive: DriveNumber, path: Str, sighting: Sight
   }
 }
 
-fn Request.matches(self, path: Str, sighting: Sighting) -> List<Size> {
+fn Search.matches(self, path: Str, sighting: Sighting) -> List<Size> {
   claim every index, wanted in @wanted {
     result.has(index) == asks_for(wanted.line, path, sighting.file.digest)
   }
@@ -324,11 +325,4 @@ fn digest_in(line: Str) -> List<u8>? {
 
   hex = try line.strip_prefix("sha256:")
   if hex.size == 64 { codec.from_hex(hex) } else { none }
-}
-
-// A Mac writes an accent as a character of its own, and most keyboards don't.
-pub fn normalized(path: Str) -> Text {
-  claim result == unicode.nfc_spec(path)
-
-  if path.is_ascii() { path } else { unicode.nfc(path) }
 }

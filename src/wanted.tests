@@ -2,10 +2,10 @@ import codec
 import ./samples { day, drive_of, file_of }
 
 fn look_up(line: Str) -> Wanted {
-  var request = Request.new([line])
-  request.search(drive_of(1, ["a old", "a d/a=2 e/d/a=3 dd/a=4 ba caf\u{e9}"]))
-  request.search(drive_of(2, ["old", "old", "old=2", "copy=a cafe\u{301}"]))
-  request.wanted[0]
+  var search = Search.new([line])
+  search.add_drive(drive_of(1, ["a old", "a d/a=2 e/d/a=3 dd/a=4 ba caf\u{e9}"]))
+  search.add_drive(drive_of(2, ["old", "old", "old=2", "copy=a cafe\u{301}"]))
+  search.wanted[0]
 }
 
 fn places(line: Str) -> Text {
@@ -27,9 +27,9 @@ test "a digest matches contents under any name" {
 
 test "a line that lacks a whole digest is a file's name" {
   name = "sha256:{each("", "cafe", "ab".repeat(31), "ab".repeat(33), "xy".repeat(32))}"
-  var request = Request.new([name])
-  request.search(drive_of(1, ["blobs/{name}"]))
-  expect request.wanted[0].leads.map(lead => copy lead.path) == ["blobs/{name}"]
+  var search = Search.new([name])
+  search.add_drive(drive_of(1, ["blobs/{name}"]))
+  expect search.wanted[0].leads.map(lead => copy lead.path) == ["blobs/{name}"]
 }
 
 test "an accent matches however it's encoded" {
@@ -54,12 +54,12 @@ fn Spelled.path(self) -> Text {
 fn Spelled.letters(self) -> (Int?, Int) { (@folder?.letter, @file.letter) }
 
 fn leads_in(records: [List<Spelled>], line: Str) -> List<Lead> {
-  var request = Request.new([line])
+  var search = Search.new([line])
   for at, files in records {
-    request.search(drive_of(at + 1, [files.map(file => file.path()).join(" ")]))
+    search.add_drive(drive_of(at + 1, [files.map(file => file.path()).join(" ")]))
   }
 
-  request.wanted[0].leads
+  search.wanted[0].leads
 }
 
 test "a file's exact path, or its digest, matches that file and no other in its record" (
@@ -108,12 +108,12 @@ test "a file that's gone has no leads, but its last sighting is known" {
 test "the last sighting of a file that's gone is the latest, whichever drive is searched first" {
   drives = [drive_of(1, ["a old", "a"]), drive_of(2, ["a old", "a old", "a"])]
   first = each(0, 1)
-  var request = Request.new(["old"])
-  for at in [first, 1 - first] { request.search(drives[at]) }
-  expect request.wanted[0].former?.drive == 2
+  var search = Search.new(["old"])
+  for at in [first, 1 - first] { search.add_drive(drives[at]) }
+  expect search.wanted[0].former?.drive == 2
 }
 
 test "every line is wanted once, apart from blank ones" {
-  request = Request.new(["b", "", "/a", " ", "b", "./a"])
-  expect request.wanted.map(wanted => copy wanted.line) == ["b", "/a", "./a"]
+  search = Search.new(["b", "", "/a", " ", "b", "./a"])
+  expect search.wanted.map(wanted => copy wanted.line) == ["b", "/a", "./a"]
 }

@@ -2,7 +2,7 @@
 import glob
 import text_search
 import unicode
-import ./wanted { normalized }
+import ./accents { normalized }
 
 pub type Wildcard {
   symbols: List<Char>,  // folded, and only * and ? are special
