@@ -6,7 +6,8 @@ import ./layout { Table }
 import ./lookup { Cupboard, has_each_line, has_every_lead, look_up }
 import ./notices { notice }
 import ./plan { Pick, Plan, drives_of, plan }
-import ./wanted { Wanted, asks_for, is_lead_on }
+import ./wanted { Wanted, is_lead_on }
+import ./wanted_line { asks_for }
 
 pub type Report { plan: Plan, wanted: Map<Text, Wanted>, cupboard: Cupboard }
 

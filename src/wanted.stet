@@ -1,13 +1,9 @@
-// Looks up a list of wanted files. A line of the list is one of these:
-//
-//     minutes.pdf, 2019/minutes.pdf    a path's last names, in any folder
-//     /board/2019/minutes.pdf          a whole path, from the top of a drive. So is ./board/…
-//     sha256:ba7816bf…                 a file's contents, under any name
-import codec
+// Looks up a list of wanted files.
 import unicode
 import ./accents { normalized }
 import ./drive { Drive, DriveNumber, Sighting }
-import ./scan { Digest }
+import ./line_index { LineIndex }
+import ./wanted_line { WantedLine, asks_for, digest_of, typed_path_of }
 
 // A place where a wanted file was seen.
 pub data Lead { drive: DriveNumber, path: Text, sighting: Sighting }
@@ -18,31 +14,18 @@ pub data Wanted {
   former: Lead? = none,  // the latest sighting that a later survey found gone
 }
 
-// Whether a line of the list asks for the file that has this path and these contents, if it doesn't
-// matter how accents are encoded.
-pub spec fn asks_for(line: Str, path: Str, digest: Digest) -> Bool {
-  if digest_in(line) is some(wanted) { return wanted == digest[..] }
-
-  whole = "/".bytes + unicode.nfc_spec(path)
-  whole == name_in(line) or whole.ends_with("/".bytes + name_in(line))
-}
-
-spec fn name_in(line: Str) -> [u8] { unicode.nfc_spec(spelling_in(line)) }
-
-spec fn spelling_in(line: Str) -> [u8] {
-  if line.starts_with("./") { line.bytes[1..] } else { line.bytes }
-}
-
 // Whether the line is this path, or its last names, byte for byte.
-spec fn spells(line: Str, path: Str) -> Bool {
+spec fn spells(line: Str, path: Str) -> Bool { is_or_ends_with(path, typed_path_of(line)) }
+
+spec fn is_or_ends_with(path: Str, names: [u8]) -> Bool {
   whole = "/".bytes + path.bytes
-  whole == spelling_in(line) or whole.ends_with("/".bytes + spelling_in(line))
+  whole == names or whole.ends_with("/".bytes + names)
 }
 
 // Whether the line spells another of the record's paths, that only differs from this one in how
 // accents are encoded, and doesn't spell this one.
 spec fn prefers_another(drive: Drive, line: Str, path: Str) -> Bool {
-  digest_in(line) is none and not spells(line, path) and any other, _ in drive.files {
+  digest_of(line) is none and not spells(line, path) and any other, _ in drive.files {
     spells(line, other) and unicode.nfc_spec(other) == unicode.nfc_spec(path)
   }
 }
@@ -69,36 +52,8 @@ pub proof fn some_spelling_matches(drive: Drive, line: Str) {
   }
 }
 
-pub type Search {
-  pub readonly wanted: List<Wanted>,
-  // These give indexes in `wanted`. A whole path's key starts with a slash.
-  by_path: Map<Text, List<Size>>,
-  by_digest: Map<List<u8>, List<Size>>,
-}
-  claim is_indexed(@wanted.map(wanted => wanted.line), @by_path, @by_digest)
-
-// Whether each line is in the index under its own key, and under no other.
-spec fn is_indexed(
-  lines: [Text],
-  by_path: Map<Text, List<Size>>,
-  by_digest: Map<List<u8>, List<Size>>,
-) -> Bool {
-  (every index, line in lines {
-    if digest_in(line) is some(digest) {
-      by_digest.get(digest) is some(indexes) and indexes.has(index)
-    } else {
-      any name, indexes in by_path { name == name_in(line) and indexes.has(index) }
-    }
-  })
-    and (every digest, indexes in by_digest {
-      every index in indexes { index < lines.size and digest_in(lines[index]) == digest }
-    })
-    and every name, indexes in by_path {
-      every index in indexes {
-        index < lines.size and digest_in(lines[index]) is none and name == name_in(lines[index])
-      }
-    }
-}
+pub type Search { pub readonly wanted: List<Wanted>, index: LineIndex }
+  claim @wanted.map(wanted => wanted.line) == @index.lines.map(line => line.text)
 
 // Blank lines and repeats are left out.
 pub fn Search.new(lines: [Text]) -> Search {
@@ -109,34 +64,11 @@ pub fn Search.new(lines: [Text]) -> Search {
   claim every wanted in result.wanted { lines.has(wanted.line) and wanted.leads.is_empty() }
   claim result.wanted.all_distinct(wanted => wanted.line)
 
-  var wanted = List<Wanted>()
-  var by_path = Map<Text, List<Size>>()
-  var by_digest = Map<List<u8>, List<Size>>()
-  distinct_lines = Set.of(lines).keys()
-  for at, line in distinct_lines {
-    invariant is_indexed(wanted.map(each => each.line), by_path, by_digest)
-    invariant every done in distinct_lines[..at] {
-      done.is_blank() or any each in wanted { each.line == done }
-    }
-
-    invariant every each in wanted {
-      distinct_lines[..at].has(each.line) and each.leads.is_empty()
-    }
-
-    invariant wanted.all_distinct(each => each.line)
-
-    if line.is_blank() { continue }
-
-    index = wanted.size
-    wanted.push(Wanted { line })
-    if digest_in(line) is some(digest) {
-      by_digest.get_or_insert(digest, []).push(index)
-    } else {
-      by_path.get_or_insert(normalized(path_in(line)), []).push(index)
-    }
+  texts = Set.of(lines).keys().filter(line => not line.is_blank())
+  Search {
+    wanted: texts.map(line => Wanted { line }),
+    index: LineIndex(texts.map(text => WantedLine(text))),
   }
-
-  Search { wanted, by_path, by_digest }
 }
 
 // Adds the leads that one drive's record has.
@@ -161,7 +93,7 @@ pub fn Search.add_drive(edit self, drive: Drive) {
     }
 
     edit wanted = @wanted[index]
-    closest = closest_in_spelling(wanted.line, candidates)
+    closest = closest_in_spelling(@index.lines[index], candidates)
     proof closest_are_the_leads(drive, wanted.line, candidates, closest)
     wanted.leads.append(closest)
   }
@@ -201,7 +133,7 @@ fn Search.add_candidate(self, candidate: Lead, edit found: Map<Size, List<Lead>>
     }
   }
 
-  indexes = @matches(candidate.path, candidate.sighting)
+  indexes = @index.matches(candidate.path, candidate.sighting.file.digest)
   for at, index in indexes {
     invariant every other: Size {
       every lead: Lead {
@@ -220,38 +152,39 @@ spec fn has_lead(found: Map<Size, List<Lead>>, index: Int, lead: Lead) -> Bool {
 
 // Of paths that differ only in how accents are encoded, keeps just those that the line has byte for
 // byte, if there are any.
-fn closest_in_spelling(line: Str, candidates: [Lead]) -> List<Lead> {
-  claim are_closest(result, line, candidates)
+fn closest_in_spelling(line: WantedLine, candidates: [Lead]) -> List<Lead> {
+  claim are_closest(result, line.text, candidates)
 
-  if digest_in(line) is not none or candidates.all(lead => is_spelled(line, lead.path)) {
-    return candidates
-  }
+  :path(as_typed) = line.target else return candidates
+  if candidates.all(lead => is_spelled(as_typed, lead.path)) { return candidates }
 
   var spelled = Set<Text>()
   for at, lead in candidates {
     invariant every name in spelled {
       any done in candidates[..at] {
-        spells(line, done.path) and name == unicode.nfc_spec(done.path)
+        spells(line.text, done.path) and name == unicode.nfc_spec(done.path)
       }
     }
 
     invariant every done in candidates[..at] {
-      if spells(line, done.path) {
+      if spells(line.text, done.path) {
         any name in spelled { name == unicode.nfc_spec(done.path) }
       }
     }
 
-    if is_spelled(line, lead.path) { spelled.add(normalized(lead.path)) }
+    if is_spelled(as_typed, lead.path) { spelled.add(normalized(lead.path)) }
   }
 
-  candidates.filter(lead => is_spelled(line, lead.path) or not spelled.has(normalized(lead.path)))
+  candidates.filter(
+    lead => is_spelled(as_typed, lead.path) or not spelled.has(normalized(lead.path))
+  )
 }
 
 spec fn are_closest(closest: [Lead], line: Str, candidates: [Lead]) -> Bool {
   every lead: Lead {
     closest.has(lead)
       == (candidates.has(lead)
-        and (digest_in(line) is not none or spells(line, lead.path) or every other in candidates {
+        and (digest_of(line) is not none or spells(line, lead.path) or every other in candidates {
           not spells(line, other.path)
             or unicode.nfc_spec(other.path) != unicode.nfc_spec(lead.path)
         }))
@@ -269,60 +202,20 @@ proof fn closest_are_the_leads(drive: Drive, line: Str, candidates: [Lead], clos
   }
 }
 
-fn is_spelled(line: Str, path: Str) -> Bool {
-  claim result == spells(line, path)
+fn is_spelled(as_typed: Str, path: Str) -> Bool {
+  claim result == is_or_ends_with(path, as_typed)
 
   whole = "/{path}"
-  whole == path_in(line) or whole.ends_with("/{path_in(line)}")
+  whole == as_typed or whole.ends_with("/{as_typed}")
 }
 
 fn Search.note_former(edit self, drive: DriveNumber, path: Str, sighting: Sighting) {
   claim @wanted.map(wanted => wanted.line) == (old @wanted).map(wanted => wanted.line)
   claim @wanted.map(wanted => wanted.leads) == (old @wanted).map(wanted => wanted.leads)
 
-  for index in @matches(path, sighting) {
+  for index in @index.matches(path, sighting.file.digest) {
     edit former = @wanted[index].former
     if former is some(other) and other.sighting.time > sighting.time { continue }
     former = Lead { drive, path, sighting }
   }
-}
-
-fn Search.matches(self, path: Str, sighting: Sighting) -> List<Size> {
-  claim every index, wanted in @wanted {
-    result.has(index) == asks_for(wanted.line, path, sighting.file.digest)
-  }
-
-  var found = List<Size>()
-  if @by_digest.get(sighting.file.digest[..]) is some(indexes) { found.extend(indexes) }
-
-  whole = "/{normalized(path)}"
-  if @by_path.get(whole) is some(indexes) { found.extend(indexes) }
-  for at in 0..whole.size {
-    invariant every index, wanted in @wanted {
-      found.has(index)
-        == if digest_in(wanted.line) is some(digest) {
-          digest == sighting.file.digest[..]
-        } else {
-          whole == name_in(wanted.line)
-            or whole.ends_with("/".bytes + name_in(wanted.line))
-              and whole.size - name_in(wanted.line).size <= at
-        }
-    }
-
-    if whole[at] == '/' and @by_path.get(whole[at + 1..]) is some(indexes) { found.extend(indexes) }
-  }
-
-  found
-}
-
-fn path_in(line: Str) -> Str {
-  if line.starts_with("./") { line[1..] } else { line }
-}
-
-fn digest_in(line: Str) -> List<u8>? {
-  claim (result is not none)
-    == (line.size == 71 and line.starts_with("sha256:") and codec.is_hex(line.bytes[7..]))
-
-  hex = try line.strip_prefix("sha256:")
-  if hex.size == 64 { codec.from_hex(hex) } else { none }
 }
