@@ -3,7 +3,7 @@ import system { FakeDisk }
 import ./disks { put_file }
 import ./drive { Drive }
 import ./samples { drive_of }
-import ./wanted { Search }
+import ./search { Search }
 
 with Fs, Disk, FileInfo, FileControl = FakeDisk.new()
 

@@ -2,7 +2,8 @@
 import ./catalog { Catalog, has_loaded_all }
 import ./display
 import ./drive { DriveNumber }
-import ./wanted { Lead, Search, Wanted, is_lead_on, some_spelling_matches }
+import ./search { Search }
+import ./wanted { Lead, Wanted, is_lead_on, some_spelling_matches }
 import ./wanted_line { asks_for }
 
 pub data Lookup { wanted: List<Wanted>, cupboard: Cupboard }

@@ -1,6 +1,6 @@
 import ./drive { Drive }
 import ./samples { Word, drive_from, drive_of }
-import ./wanted { Search }
+import ./search { Search }
 
 fn plan_for(lines: Str, drives: [Drive]) -> Plan {
   var search = Search.new(lines.words().map(line => copy line))
