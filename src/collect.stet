@@ -3,9 +3,10 @@ import io
 import ./catalog { Catalog, Problem, has_loaded_all }
 import ./checksums { checksums_name, read_checksums, with_copies }
 import ./copier { Obstacle, remove_draft, try_copy }
+import ./cupboard { Cupboard }
 import ./delivery { already_collected, folder_for, in_order, was_read_intact }
 import ./drive { DriveNumber }
-import ./lookup { Cupboard, has_each_line, has_every_lead, look_up }
+import ./lookup { has_each_line, has_every_lead, look_up }
 import ./plan { best_lead }
 import ./wanted { Lead, Wanted }
 
@@ -89,7 +90,7 @@ pub fn collect(
   }
 
   lookup = look_up(catalog, lines)
-  if not lookup.cupboard.drive_names.has(number) { fail Problem.no_such_drive(number) }
+  if not lookup.cupboard.drives.has(number) { fail Problem.no_such_drive(number) }
 
   drive = io.Folder.open_to_read(mount)
   if io.is_within(into, mount) or io.is_within(mount, into) or io.is_same_file(into, mount) {

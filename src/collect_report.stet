@@ -1,9 +1,10 @@
 // Says what has been collected, and what hasn't.
 import ./collect { Collection, Entry, Outcome }
+import ./cupboard { Cupboard }
 import ./delivery { place_of }
 import ./display
 import ./layout { Table }
-import ./lookup { Cupboard, Lookup }
+import ./lookup { Lookup }
 import ./notices { gives_notice, notice }
 import ./wanted { Lead }
 
@@ -49,7 +50,7 @@ pub fn collect_report(collection: Collection) -> Text {
     text.add(section_text(section, rows_of(section, collection)))
   }
 
-  if entries.any(entry => entry.outcome is :not_found) { text.add(cupboard.unread_parts()) }
+  if entries.any(entry => entry.outcome is :not_found) { text.add(cupboard.unread_warnings()) }
   text + notices_for(entries, cupboard)
 }
 
@@ -133,5 +134,5 @@ fn copy_row(line: Str, lead: Lead) -> List<Text> {
 // As in "drive 2 (blue), drive 5".
 fn holders(leads: [Lead], cupboard: Cupboard) -> Text {
   numbers = Set.of(leads.map(lead => lead.drive)).keys().sorted()
-  numbers.map(number => "drive {cupboard.drive_names[number]}").join(", ")
+  numbers.map(number => "drive {cupboard.name_of(number)}").join(", ")
 }

@@ -46,7 +46,7 @@ pub fn find(catalog: Catalog, pattern: Str, options: FindOptions) -> Findings {
 
     found.sort_by(cells => cells[path_column][..])
     rows.append(found)
-    warnings.add(unread_parts(drive, wildcard))
+    warnings.add(warning_with_matches(drive, wildcard))
   }
 
   has_match = rows.size > 1
@@ -68,7 +68,7 @@ pub spec fn names_each_partly_unread(text: Str) -> Bool {
 }
 
 // Warns even if no unreadable path matches, since any name may be in an unreadable folder.
-fn unread_parts(drive: Drive, wildcard: Wildcard) -> Text {
+fn warning_with_matches(drive: Drive, wildcard: Wildcard) -> Text {
   unreadable = drive.latest().unreadable
   if unreadable.is_empty() { return "" }
 

@@ -1,19 +1,12 @@
 // Looks up a list of wanted files in every record of the catalog.
 import ./catalog { Catalog, has_loaded_all }
-import ./display
+import ./cupboard { Cupboard, Summary }
 import ./drive { DriveNumber }
 import ./search { Search }
 import ./wanted { Lead, Wanted, is_lead_on, some_spelling_matches }
 import ./wanted_line { asks_for }
 
 pub data Lookup { wanted: List<Wanted>, cupboard: Cupboard }
-
-// What a report needs to know of the drives that were searched.
-pub data Cupboard {
-  drive_names: Map<DriveNumber, Text>,
-  partly_unread: List<DriveNumber>,
-  now: Moment,  // after the records were read, so that no sighting seems to be in the future
-}
 
 pub fn look_up(catalog: Catalog, lines: [Text]) -> Lookup {
   // It has just these lines, once each, with every match in every record of the catalog.
@@ -28,13 +21,12 @@ pub fn look_up(catalog: Catalog, lines: [Text]) -> Lookup {
   claim if succeeds { has_missed_no_file(result.wanted) }
 
   claim if succeeds {
-    every number, _ in result.cupboard.drive_names {
+    every number, _ in result.cupboard.drives {
       any Catalog.load returned drive { drive.number == number }
     }
   }
 
-  var search = Search.new(lines)
-  var drive_names = Map<DriveNumber, Text>(), partly_unread = List<DriveNumber>()
+  var search = Search.new(lines), drives = Map<DriveNumber, Summary>()
   numbers = catalog.numbers_to_search()
   for at, number in numbers {
     invariant every done in numbers[..at] {
@@ -56,12 +48,10 @@ pub fn look_up(catalog: Catalog, lines: [Text]) -> Lookup {
       some_spelling_matches(drive, wanted.line)
     }
 
-    drive_names[drive.number] = display.drive_name(drive.number, drive.label)
-    if not drive.latest().unreadable.is_empty() { partly_unread.push(drive.number) }
+    drives[drive.number] = Summary(drive)
   }
 
-  cupboard = Cupboard { drive_names, partly_unread, now: Clock.now() }
-  Lookup { wanted: search.wanted, cupboard }
+  Lookup { wanted: search.wanted, cupboard: Cupboard { drives, now: Clock.now() } }
 }
 
 pub spec fn has_each_line(request: [Wanted], lines: [Text]) -> Bool {
@@ -88,27 +78,4 @@ spec fn has_missed_no_file(request: [Wanted]) -> Bool {
       }
     }
   }
-}
-
-pub fn Cupboard.seen(self, lead: Lead) -> Text {
-  "seen {display.when_as_of(lead.sighting.time, @now)}{if lead.sighting.is_confirmed { "" } else { ", UNCONFIRMED" }}"
-}
-
-pub fn Cupboard.not_found_row(self, line: Str, former: Lead?) -> List<Text> {
-  claim result.first() == display.safe(line)
-
-  var row: List<Text> = [display.safe(line)]
-  if former is some(lead) {
-    last_seen = display.when_as_of(lead.sighting.time, @now)
-    row.push("gone from drive {@drive_names[lead.drive]}, last seen {last_seen}")
-  }
-
-  row
-}
-
-pub fn Cupboard.unread_parts(self) -> Text {
-  var text = ""
-  for drive in @partly_unread { text.add(display.unread_warning(@drive_names[drive])) }
-
-  text
 }

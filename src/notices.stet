@@ -1,7 +1,7 @@
 // A name doesn't say which of several different files is meant, so the others mustn't go unnoticed.
+import ./cupboard { Cupboard }
 import ./display
 import ./layout { indented_table }
-import ./lookup { Cupboard }
 import ./wanted { Lead, Wanted }
 
 // A name such as index.html can match thousands of files.
@@ -63,7 +63,7 @@ fn with_other_contents(leads: [Lead], chosen: Lead) -> List<Lead> {
 }
 
 fn row(lead: Lead, cupboard: Cupboard, shows_when_seen: Bool) -> List<Text> {
-  var cells: List<Text> = ["drive {cupboard.drive_names[lead.drive]}", "/{display.safe(lead.path)}"]
+  var cells: List<Text> = ["drive {cupboard.name_of(lead.drive)}", "/{display.safe(lead.path)}"]
   if shows_when_seen { cells.push(cupboard.seen(lead)) }
   cells + [display.digest(lead.sighting.file.digest)]
 }

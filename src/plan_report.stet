@@ -1,9 +1,10 @@
 // Answers a list of wanted files from the catalog, as a list of drives to fetch.
 import ./catalog { Catalog, has_loaded_all }
+import ./cupboard { Cupboard }
 import ./display
 import ./drive { DriveNumber }
 import ./layout { Table }
-import ./lookup { Cupboard, has_each_line, has_every_lead, look_up }
+import ./lookup { has_each_line, has_every_lead, look_up }
 import ./notices { notice }
 import ./plan { Pick, Plan, drives_of, plan }
 import ./wanted { Wanted, is_lead_on }
@@ -71,7 +72,7 @@ pub fn Report.text(self) -> Text {
     rest.add(notice(@wanted[pick.line], pick.lead, @cupboard, shows_when_seen: true))
   }
 
-  if not @has_found_all() { rest.add(@not_found().text() + @cupboard.unread_parts()) }
+  if not @has_found_all() { rest.add(@not_found().text() + @cupboard.unread_warnings()) }
   text + rest
 }
 
@@ -104,7 +105,7 @@ fn Report.trips(self) -> List<Table> {
   })
 }
 
-fn Report.heading(self, drive: DriveNumber) -> Text { "Drive {@cupboard.drive_names[drive]}" }
+fn Report.heading(self, drive: DriveNumber) -> Text { "Drive {@cupboard.name_of(drive)}" }
 
 fn Report.pick_row(self, pick: Pick) -> List<Text> {
   claim result.size == 3
