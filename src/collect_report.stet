@@ -112,14 +112,14 @@ fn row_for(entry: Entry, cupboard: Cupboard) -> List<Text> {
     result.get(1) == display.safe(place_of(lead))
   }
 
-  claim if entry.outcome is :not_copied(lead, _) { result.get(1) == "/{display.safe(lead.path)}" }
+  claim if entry.outcome is :not_copied(lead, _) { result.get(1) == display.whole_path(lead.path) }
 
   line = entry.wanted.line
   match entry.outcome {
     :copied(lead) | :already_collected(lead) => copy_row(line, lead)
     :not_copied(lead, obstacle) => [
       display.safe(line),
-      "/{display.safe(lead.path)}",
+      display.whole_path(lead.path),
       obstacle.reason,
     ]
     :on_other_drives => [display.safe(line), holders(entry.wanted.leads, cupboard)]

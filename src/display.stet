@@ -1,8 +1,8 @@
-// How times, sizes and counts are worded.
+// The wording that several reports share.
 import codec
 import printf
 import time
-import ./drive { DriveNumber }
+import ./drive { DriveNumber, Origin, Survey }
 import ./scan { Digest }
 
 // As in "2027-01-09 07:02 UTC (3 days ago)". The clock is read here, after the record was, so that
@@ -36,9 +36,29 @@ pub fn drive_name(number: DriveNumber, label: Str) -> Text {
   if label.is_empty() { "{number}" } else { "{number} ({safe(label)})" }
 }
 
+pub fn clone_of(origin: Origin) -> Text {
+  "a clone of drive {origin.drive} as of its survey {origin.survey + 1}"
+}
+
+// As in "2 added, 0 edited, 1 removed".
+pub fn changes(survey: Survey) -> Text {
+  if survey.changes.is_empty() { return "no changes" }
+
+  added = survey.changes.count(change => change.was is none)
+  removed = survey.changes.count(change => change.now is none)
+  "{added} added, {survey.changes.size - added - removed} edited, {removed} removed"
+}
+
 // `name` is the drive's, as `drive_name` gives it.
 pub fn unread_warning(name: Str) -> Text {
   "Part of drive {name} couldn't be read, and may hold more files.\n"
+}
+
+// From the top of its drive, in the form that a list of wanted files takes.
+pub fn whole_path(path: Str) -> Text {
+  claim result == "/{safe(path)}"
+
+  "/{safe(path)}"
 }
 
 // Other people named these files, so a name mustn't be able to start a line or move the cursor.

@@ -74,7 +74,7 @@ fn warning_with_matches(drive: Drive, wildcard: Wildcard) -> Text {
 
   matched = unreadable.keys().filter(path => is_match(wildcard, path)).sorted()
   display.unread_warning(display.drive_name(drive.number, drive.label))
-    + matched.map(path => "  /{display.safe(path)}: {unreadable[path]}\n").join("")
+    + matched.map(path => "  {display.whole_path(path)}: {unreadable[path]}\n").join("")
 }
 
 const path_column = 4

@@ -3,7 +3,6 @@ import ./catalog { Catalog }
 import ./display
 import ./drive { Change, Drive }
 import ./layout
-import ./survey_report { change_summary }
 
 pub fn list_drives(catalog: Catalog) -> Text {
   var rows: List<List<Text>> = [["Drive", "Files", "Unconfirmed", "Last surveyed", "Clone of"]]
@@ -20,15 +19,13 @@ pub fn list_drives(catalog: Catalog) -> Text {
 
 pub fn history(drive: Drive) -> Text {
   var text = "Drive {display.drive_name(drive.number, drive.label)}"
-  if drive.origin is some(origin) {
-    text.add(", a clone of drive {origin.drive} as of its survey {origin.survey + 1}")
-  }
+  if drive.origin is some(origin) { text.add(", {display.clone_of(origin)}") }
 
   text.add("\n")
   for index, survey in drive.history {
     text.add("Survey {index + 1}, {display.when(survey.time)}: ")
     text.add("read {display.files(survey.files_read)}")
-    text.add(if index == 0 { "\n" } else { ", {change_summary(survey)}\n" })
+    text.add(if index == 0 { "\n" } else { ", {display.changes(survey)}\n" })
     for change in survey.changes {
       text.add("  {kind_of(change).pad_end(10)}  {display.safe(change.path)}\n")
     }

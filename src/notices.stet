@@ -63,7 +63,7 @@ fn with_other_contents(leads: [Lead], chosen: Lead) -> List<Lead> {
 }
 
 fn row(lead: Lead, cupboard: Cupboard, shows_when_seen: Bool) -> List<Text> {
-  var cells: List<Text> = ["drive {cupboard.name_of(lead.drive)}", "/{display.safe(lead.path)}"]
+  var cells: List<Text> = ["drive {cupboard.name_of(lead.drive)}", display.whole_path(lead.path)]
   if shows_when_seen { cells.push(cupboard.seen(lead)) }
   cells + [display.digest(lead.sighting.file.digest)]
 }

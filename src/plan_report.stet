@@ -110,10 +110,10 @@ fn Report.heading(self, drive: DriveNumber) -> Text { "Drive {@cupboard.name_of(
 fn Report.pick_row(self, pick: Pick) -> List<Text> {
   claim result.size == 3
     and result[0] == display.safe(pick.line)
-    and result[1] == "/{display.safe(pick.lead.path)}"
+    and result[1] == display.whole_path(pick.lead.path)
   claim pick.lead.sighting.is_confirmed or result[2].ends_with("UNCONFIRMED")
 
-  [display.safe(pick.line), "/{display.safe(pick.lead.path)}", @cupboard.seen(pick.lead)]
+  [display.safe(pick.line), display.whole_path(pick.lead.path), @cupboard.seen(pick.lead)]
 }
 
 fn Report.not_found(self) -> Table {

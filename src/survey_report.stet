@@ -1,7 +1,6 @@
 // Tells the operator what a survey found, and what to do if it wasn't recorded.
 import system
 import ./display
-import ./drive { Drive, Survey }
 import ./likeness { Likeness }
 import ./scan { Scan }
 import ./survey { Outcome }
@@ -29,10 +28,10 @@ fn verdict_lines(outcome: Outcome) -> List<Text> {
 
   match outcome.verdict {
     :known(_) => [
-      "Known drive {display.drive_name(drive.number, drive.label)}: {change_summary(drive.latest())}.",
+      "Known drive {display.drive_name(drive.number, drive.label)}: {display.changes(drive.latest())}.",
     ]
     :clone(origin) => [
-      "New drive {drive.number}: a clone of drive {origin.drive} as of its survey {origin.survey + 1}.",
+      "New drive {drive.number}: {display.clone_of(origin)}.",
       "Either may be the one that was surveyed first, so check how the two are marked.",
     ]
     else => ["New drive {drive.number}."]
@@ -54,14 +53,6 @@ fn evidence_line(likeness: Likeness) -> Text {
   state = if likeness.is_latest { "" } else { " as of its survey {likeness.survey + 1}" }
   "Drive {likeness.drive}{state}: {likeness.kept} in common, {likeness.edited} different, "
     + "{likeness.vanished} missing, {likeness.unreadable} unreadable, {likeness.gained} only here"
-}
-
-pub fn change_summary(survey: Survey) -> Text {
-  if survey.changes.is_empty() { return "no changes" }
-
-  added = survey.changes.count(change => change.was is none)
-  removed = survey.changes.count(change => change.now is none)
-  "{added} added, {survey.changes.size - added - removed} edited, {removed} removed"
 }
 
 fn scan_lines(scan: Scan) -> List<Text> {
