@@ -6,7 +6,7 @@ import ./copier { Obstacle, remove_draft, try_copy }
 import ./cupboard { Cupboard }
 import ./delivery { already_collected, folder_for, in_order, was_read_intact }
 import ./drive { DriveNumber }
-import ./lookup { has_each_line, has_every_lead, look_up }
+import ./lookup { Lookup, has_each_line, has_every_lead, look_up }
 import ./plan { best_lead }
 import ./wanted { Lead, Wanted }
 
@@ -27,6 +27,23 @@ pub fn Entry.intact_copy(self) -> Lead? {
 
 pub fn Collection.is_complete(self) -> Bool {
   @entries.all(entry => entry.intact_copy() is not none)
+}
+
+// A collection of just the lines that are already collected, given each one's copy.
+pub fn collection_so_far(take lookup: Lookup, collected: Map<Text, Lead>) -> Collection {
+  claim every wanted in (old lookup).wanted {
+    if collected.get(wanted.line) is some(lead) {
+      result.entries.has(Entry { wanted, outcome: :already_collected(lead) })
+    }
+  }
+
+  var entries = List<Entry>()
+  for wanted in take lookup.wanted {
+    lead = collected.get(wanted.line) else continue
+    entries.push(Entry { wanted, outcome: :already_collected(lead) })
+  }
+
+  Collection { entries, cupboard: lookup.cupboard }
 }
 
 pub type Overlap = drive_and_delivery | catalog_among_copies

@@ -4,7 +4,6 @@ import ./cupboard { Cupboard }
 import ./delivery { place_of }
 import ./display
 import ./layout { Table }
-import ./lookup { Lookup }
 import ./notices { gives_notice, notice }
 import ./wanted { Lead }
 
@@ -67,18 +66,14 @@ fn notices_for(entries: [Entry], cupboard: Cupboard) -> Text {
   text
 }
 
-// The table and the notices that follow a plan.
-pub fn already_collected_text(collected: Map<Text, Lead>, lookup: Lookup) -> Text {
-  claim every wanted in lookup.wanted {
-    if collected.get(wanted.line) is some(lead) { gives_notice(result, wanted, lead) }
+// The table and the notices that follow a plan, for the lines that it left out.
+pub fn already_collected_text(collection: Collection) -> Text {
+  claim every entry in collection.entries {
+    if entry.outcome is :already_collected(lead) { gives_notice(result, entry.wanted, lead) }
   }
 
-  var text = section_text(:already_collected, collected.map((line, lead) => copy_row(line, lead)))
-  for wanted in lookup.wanted {
-    if collected.get(wanted.line) is some(lead) { text.add(notice(wanted, lead, lookup.cupboard)) }
-  }
-
-  text
+  section_text(:already_collected, rows_of(:already_collected, collection))
+    + notices_for(collection.entries, collection.cupboard)
 }
 
 fn summary(entries: [Entry]) -> Text {
@@ -116,7 +111,7 @@ fn row_for(entry: Entry, cupboard: Cupboard) -> List<Text> {
 
   line = entry.wanted.line
   match entry.outcome {
-    :copied(lead) | :already_collected(lead) => copy_row(line, lead)
+    :copied(lead) | :already_collected(lead) => [display.safe(line), display.safe(place_of(lead))]
     :not_copied(lead, obstacle) => [
       display.safe(line),
       display.whole_path(lead.path),
@@ -125,10 +120,6 @@ fn row_for(entry: Entry, cupboard: Cupboard) -> List<Text> {
     :on_other_drives => [display.safe(line), holders(entry.wanted.leads, cupboard)]
     :not_found => cupboard.not_found_row(line, entry.wanted.former)
   }
-}
-
-fn copy_row(line: Str, lead: Lead) -> List<Text> {
-  [display.safe(line), display.safe(place_of(lead))]
 }
 
 // As in "drive 2 (blue), drive 5".

@@ -4,7 +4,7 @@ import io
 import settings
 import system
 import ./catalog { Catalog, has_loaded_all }
-import ./collect { collect }
+import ./collect { collect, collection_so_far }
 import ./collect_report { already_collected_text, collect_report }
 import ./decision { Choice }
 import ./delivery { already_collected, was_read_intact }
@@ -182,7 +182,7 @@ fn run_remaining_plan(catalog: Catalog, lines: [Text], delivery: Path) -> Status
   lookup = look_up(catalog, lines)
   collected = already_collected(copies, lookup.wanted)
   status = run_plan(catalog, lines.filter(line => not collected.has(line)))
-  io.write_stdout(already_collected_text(collected, lookup))
+  io.write_stdout(already_collected_text(collection_so_far(lookup, collected)))
   status
 }
 
