@@ -7,14 +7,14 @@ import ./accents { normalized }
 pub type Wildcard {
   symbols: List<Char>,  // folded, and only * and ? are special
   as_glob: Text,
-  loosely: Text?,  // the same with a * for each ?, if it has any
+  as_wider_glob: Text?,  // the same with a * for each ?, if it has any, so that it misses no match
 }
 
 pub fn wildcard_for(pattern: Str) -> Wildcard {
   text = folded(pattern)
   as_glob = text.replace(`\`, `\\`)
-  loosely = if text.has('?') { some(as_glob.replace("?", "*")) } else { none }
-  Wildcard { symbols: text.char_list(), as_glob, loosely }
+  as_wider_glob = if text.has('?') { some(as_glob.replace("?", "*")) } else { none }
+  Wildcard { symbols: text.char_list(), as_glob, as_wider_glob }
 }
 
 pub fn is_match(wildcard: Wildcard, path: Str) -> Bool {
@@ -22,28 +22,31 @@ pub fn is_match(wildcard: Wildcard, path: Str) -> Bool {
   letters = folded(whole)
   if glob.find_wildcard(wildcard.as_glob, letters) is not none { return true }
 
-  // Glob only lets a ? take one folded letter. It's much faster, so it rules out what it can.
+  // Glob only lets a ? take one folded letter, so it may have missed a match. But it's much faster
+  // than going by characters, so the wider glob first rules out what it can.
   not whole.is_ascii()
-    and wildcard.loosely is some(loose)
-    and glob.find_wildcard(loose, letters) is not none
+    and wildcard.as_wider_glob is some(wider)
+    and glob.find_wildcard(wider, letters) is not none
     and matches_by_character(wildcard.symbols, whole)
 }
 
 // Lets a ? take a whole character too, which may fold to several letters, as ß does, or to none.
 fn matches_by_character(symbols: [Char], path: Str) -> Bool {
-  // Each says whether that many symbols match an end of what has been read.
-  var reached = List.filled(symbols.size + 1, false)
-  advance(edit reached, symbols, '?')
+  // `reached[count]` says whether the first `count` symbols match an end of what has been read.
+  // Before anything has been read, only stars can, since they may take nothing.
+  leading_stars = symbols.find_where(symbol => symbol != '*') else symbols.size
+  var reached = List.filled_by(symbols.size + 1, count => count <= leading_stars)
 
   for character in unicode.graphemes(path) {
-    var as_one = copy reached
-    advance(edit as_one, symbols, '?')
+    // The character is read both whole and letter by letter, and a match may go on from either.
+    var reached_if_whole = copy reached
+    advance(edit reached_if_whole, symbols, :whole_character)
     for letter in folded(character).chars {
-      advance(edit reached, symbols, letter)
+      advance(edit reached, symbols, :letter(letter))
       if reached[symbols.size] { return true }
     }
 
-    for count, is_reached in as_one {
+    for count, is_reached in reached_if_whole {
       if is_reached { reached[count] = true }
     }
 
@@ -53,18 +56,22 @@ fn matches_by_character(symbols: [Char], path: Str) -> Bool {
   false
 }
 
-// Reads one more letter. A '?' stands for one that only a wildcard matches.
-fn advance(edit reached: [Bool], symbols: [Char], letter: Char) {
-  var had_previous = replace(edit reached[0], true)
+// What's read of a path at one step. Only a wildcard can take a whole character.
+type Step = letter(Char) | whole_character
+
+// Updates `reached` in place for one more step. A match may start anywhere, so `reached[0]` stays
+// true.
+fn advance(edit reached: [Bool], symbols: [Char], step: Step) {
+  var was_previous_reached = true
   for at, symbol in symbols {
-    had = reached[at + 1]
+    was_reached = reached[at + 1]
     reached[at + 1] = if symbol == '*' {
-      had or reached[at]
+      was_reached or reached[at]  // The star takes this step too, or starts after it.
     } else {
-      had_previous and (symbol == '?' or symbol == letter)
+      was_previous_reached and (symbol == '?' or step == :letter(symbol))
     }
 
-    had_previous = had
+    was_previous_reached = was_reached
   }
 }
 
