@@ -96,9 +96,11 @@ fn rows_of(section: Section, collection: Collection) -> List<List<Text>> {
     if section_for(entry.outcome) == section { result.has(row_for(entry, collection.cupboard)) }
   }
 
-  collection.entries
-    .filter(entry => section_for(entry.outcome) == section)
-    .map(entry => row_for(entry, collection.cupboard))
+  collection.entries.filter_map(entry => if section_for(entry.outcome) == section {
+    some(row_for(entry, collection.cupboard))
+  } else {
+    none
+  })
 }
 
 fn row_for(entry: Entry, cupboard: Cupboard) -> List<Text> {

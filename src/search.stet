@@ -17,11 +17,12 @@ pub fn Search.new(lines: [Text]) -> Search {
   claim every wanted in result.wanted { lines.has(wanted.line) and wanted.leads.is_empty() }
   claim result.wanted.all_distinct(wanted => wanted.line)
 
-  texts = Set.of(lines).keys().filter(line => not line.is_blank())
-  Search {
-    wanted: texts.map(line => Wanted { line }),
-    index: LineIndex(texts.map(text => WantedLine(text))),
+  var seen = Set<Str>(), parsed = List<WantedLine>()
+  for text in lines {
+    if not text.is_blank() and seen.add(text) { parsed.push(WantedLine(text)) }
   }
+
+  Search { wanted: parsed.map(line => Wanted { line: line.text }), index: LineIndex(parsed) }
 }
 
 // Adds the leads that one drive's record has, and notes the wanted files that it used to have.

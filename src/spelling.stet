@@ -38,8 +38,11 @@ pub fn closest_in_spelling(line: WantedLine, candidates: [Lead]) -> List<Lead> {
 fn is_spelled(as_typed: Str, path: Str) -> Bool {
   claim result == is_or_ends_with(path, as_typed)
 
-  whole = "/{path}"
-  whole == as_typed or whole.ends_with("/{as_typed}")
+  if path.strip_suffix(as_typed) is some(rest) and (rest.is_empty() or rest.ends_with("/")) {
+    return true
+  }
+
+  as_typed.strip_prefix("/") == path
 }
 
 pub spec fn are_closest(closest: [Lead], line: Str, candidates: [Lead]) -> Bool {

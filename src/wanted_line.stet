@@ -8,9 +8,9 @@ import unicode
 import ./scan { Digest }
 
 // What a line asks for. A whole path starts with a slash.
-pub type Target = contents(digest: List<u8>) | path(as_typed: Text)
+pub type Target = contents(digest: List<u8>) | path(as_typed: Str)
 
-pub type WantedLine { pub readonly text: Text, pub readonly target: Target }
+pub type WantedLine { pub readonly text: Str, pub readonly target: Target }
   claim match @target {
     :contents(digest) => digest_of(@text) == digest
     :path(as_typed) => digest_of(@text) is none and as_typed == typed_path_of(@text)
