@@ -173,6 +173,8 @@ fn compare_with_all(catalog: Catalog, specimen: Specimen) -> Comparison {
     // The likenesses so far are those of the related records so far, with none missing or made up.
     invariant has_each_related(related, specimen)
     invariant has_only_records(related, specimen)
+
+    // Each record so far that the scan may be of is among the possible ones.
     invariant has_each_possible(possible, specimen.scan)
 
     known = catalog.load(number)

@@ -50,6 +50,7 @@ fn with_other_contents(leads: [Lead], chosen: Lead) -> List<Lead> {
 
   var digests = Set.of([chosen.sighting.file.digest]), others = List<Lead>()
   for at, lead in leads {
+    // A lead has been kept just if one so far has other contents.
     invariant others.is_empty() != has_other_contents(leads[..at], chosen)
     invariant digests.has(chosen.sighting.file.digest)
     invariant every digest in digests {
